@@ -1,0 +1,102 @@
+fn texts(source: Str) -> List<Text> { split(source).map(token => token.text.utf8_lossy()) }
+fn shown(source: Str) -> Text { texts(source).join(" ") }
+fn is_same(a: Str, b: Str) -> Bool { split(a) == split(b) }
+
+test "the longest symbol is taken" {
+  expect shown("a+++b<<=c->*d") == "a ++ + b <<= c ->* d"
+  expect shown("list<::name>") == "list < :: name >"
+  expect not is_same("a + ++b", "a++ + b")
+}
+
+test "a number includes its exponent, separators and suffix, but not its sign" {
+  expect shown("-1.5e-3f+.5-1'000u") == "- 1.5e-3f + .5 - 1'000u"
+}
+
+test "comments and spacing leave no trace" {
+  expect is_same("int a=1;", "/* x */ int\ta // it's \"y\n  = 1 /*/ // **/ ;\r\n")
+  expect is_same("#if A\nb\n#endif", "\u{feff}  # if /* \n */ A // x\r\n\r\nb\r#endif\n")
+  expect not is_same("ab", "a/**/b")
+}
+
+test "what looks like a comment or spacing in a literal is part of it" {
+  expect texts(`"a // b" '"' "\" /* c */" "\\" d`)
+    == [`"a // b"`, `'"'`, `"\" /* c */"`, `"\\"`, "d"]
+  expect not is_same(`"a b"`, `"a  b"`)
+  expect not is_same("#include <a//b.h>", "#include <a//c.h>")
+  expect not is_same("#if __has_include(<a b>)", "#if __has_include(<a  b>)")
+}
+
+test "a literal's prefix and suffix are part of it" {
+  expect texts(`L"a" L "a"sv u8'b' x"c"`) == [`L"a"`, "L", `"a"sv`, "u8'b'", "x", `"c"`]
+}
+
+test "a raw string only ends at its own tag" {
+  raw = "R\"x(a )\" // b \\\n c)x\""
+  expect texts("{raw};") == [raw, ";"]
+}
+
+test "a backslash joins two lines anywhere" {
+  expect is_same("jump += 1", "\\\nju\\\nmp +\\ \r\n= 1")
+  expect shown("a // comment \\\n b\n c") == "a c"
+  expect shown("a /\\\n* b *\\\n/ c") == "a c"
+}
+
+test "spacing counts where the preprocessor gives it a meaning" {
+  expect not is_same("#define A\nb", "#define A b")
+  expect not is_same("a\n#b", "a #b")
+  expect not is_same("#define F(x) x", each("#define F (x) x", "#define F/**/(x) x"))
+  expect is_same("#define F(x) g(x)", "#define F\\\n( x ) \\\n  g (x)")
+}
+
+test "what isn't closed still makes a token" {
+  expect texts("#error can't go\nb") == ["#", "error", "can", "'t go", "", "b"]
+  expect not is_same("a", "a /* b")
+  expect texts(`R"(a`) == [`R"(a`]
+}
+
+const samples: List<Text> = [
+  "a",
+  "R",
+  "u8",
+  "é",
+  "1",
+  "1e",
+  "0x1p-2",
+  "1'0",
+  ".",
+  "...",
+  "+",
+  "++",
+  "/",
+  "*",
+  "<",
+  "::",
+  "(",
+  `"/*"`,
+  `'\''`,
+  `R"(")"`,
+]
+
+const gaps: List<Text> = [" ", "\t", "\n", "\r\n", " /* \" */", " // ' /*\n", " \\\n"]
+
+test "tokens read back the same, whatever separates them" (picks: List<(u8, u8)>) {
+  var source = "", expected = List<Text>()
+  for (sample, gap) in picks {
+    expected.push(samples[Int(sample) % samples.size])
+    source += samples[Int(sample) % samples.size] + gaps[Int(gap) % gaps.size]
+  }
+
+  expect texts(source) == expected
+}
+
+test "a splice changes nothing, wherever it's put" (picks: List<u8>, place: u8) {
+  alphabet = "/*\"'\n #<:.+e1L("
+  source = picks.map(pick => alphabet[Int(pick) % alphabet.size])
+  at = Int(place) % (source.size + 1)
+  expect split(concat([source[..at], "\\\n", source[at..]])) == split(source)
+}
+
+test "any bytes can be split" (start: u8, rest: List<u8>) {
+  source = concat([["", "R\"", "\"\\", "/*", "#include <", "1'"][Int(start) % 6], rest])
+  expect split(source).sum(token => token.text.size) <= source.size
+}
