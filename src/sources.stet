@@ -1,0 +1,97 @@
+// Separates a file into its marked numbers and its code, which is everything else that matters.
+import sha256
+import ./numbers { NumberType }
+import ./tokens { Token }
+
+pub type Digest = [u8; 32]
+
+// A marked number, such as TUNE_FLOAT("player.jump", 4.5).
+pub data Mark { name: Text, value: Text }
+
+pub data Source {
+  digest: Digest,  // This covers every token but the marked numbers and their signs.
+  marks: List<Mark> = [],
+  warnings: List<Text> = [],
+}
+
+const c_extensions: List<Text> = [
+  "c", "h", "cc", "hh", "cpp", "hpp", "cxx", "hxx", "c++", "h++", "inl", "ipp", "tpp", "cppm",
+  "ixx",
+]
+
+pub fn parse(file: Str, contents: [u8]) -> Source {
+  (_, extension) = file.cut_last('.')
+  if extension is some(letters) and c_extensions.has(letters.lower_ascii()) {
+    return parse_c(contents)
+  }
+
+  // In an unknown language, any byte might matter.
+  opaque("file", contents)
+}
+
+// Stands for something that has no marks. The label keeps different kinds of thing apart.
+pub fn opaque(label: Str, contents: [u8]) -> Source {
+  var hash = sha256.Sha256.new()
+  hash.add("{label}\n")
+  Source { digest: hash.digest_with(contents) }
+}
+
+fn parse_c(contents: [u8]) -> Source {
+  all = tokens.split(contents)
+  var code = List<u8>(), marks = List<Mark>(), warnings = List<Text>(), at = 0
+  while at < all.size {
+    if opening_of(all[at..]) is some((kind, name)) {
+      if not is_valid_name(name) {
+        warnings.push(
+          "\"{name}\" isn't tunable: a name can only have letters, digits and _ . / : -"
+        )
+      } else if number_of(all[at + opening_size..], kind) is some((value, size)) {
+        marks.push(Mark { name, value })
+        for token in all[at..at + opening_size] { add_token(edit code, token) }
+        add_token(edit code, Token { kind: :number, text: [] })  // No real number is empty.
+        at += opening_size + size
+        continue
+      } else {
+        warnings.push("\"{name}\" isn't tunable: {kind.marker} needs {kind.description}")
+      }
+    }
+
+    add_token(edit code, all[at])
+    at += 1
+  }
+
+  Source { digest: sha256.sha256(code), marks, warnings }
+}
+
+// The size goes in too, so that different lists of tokens can't give the same bytes.
+fn add_token(edit code: List<u8>, token: Token) {
+  code.push(u8(Int(token.kind)))
+  code.put_le64(u64(token.text.size))
+  code.extend(token.text)
+}
+
+const opening_size = 4
+
+// Returns the type and the name if the tokens begin like `TUNE_INT("name",`.
+fn opening_of(rest: [Token]) -> (NumberType, Text)? {
+  [marker, open, name, comma, ..] = rest else return none
+  if open.text != "(" or comma.text != "," { return none }
+  kind = try NumberType.all.first_where(each => marker.text == each.marker.bytes)
+  unquoted = try (try name.text.strip_prefix("\"")).strip_suffix("\"")
+  (kind, unquoted.utf8_lossy())
+}
+
+// Returns the value and how many tokens it takes, if the tokens begin like `-4.5)`.
+fn number_of(rest: [Token], kind: NumberType) -> (Text, Int)? {
+  first = try rest.first()
+  sign_size = if first.text == "-" or first.text == "+" { 1 } else { 0 }
+  [number, close, ..] = rest[sign_size..] else return none
+  if number.kind is not :number or close.text != ")" { return none }
+  (try kind.value_of(number.text, first.text == "-"), sign_size + 1)
+}
+
+// A name goes down the pipe as it's written, so it can't have a space or an escape.
+fn is_valid_name(name: Str) -> Bool {
+  not name.is_empty()
+    and name.bytes.all(c => c.is_letter() or c.is_digit() or c is '_' | '.' | '/' | ':' | '-')
+}

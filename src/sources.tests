@@ -1,0 +1,85 @@
+fn c(text: Str) -> Source { parse("game.c", text) }
+
+fn marks_in(text: Str) -> Text {
+  c(text).marks.map(mark => "{mark.name}={mark.value}").join(" ")
+}
+
+test "marks are found in code and in macros" {
+  expect marks_in(`f(TUNE_INT("a", 3), TUNE_FLOAT("b.c", - /* down */ 9.8f))`) == "a=3 b.c=-9.8"
+  expect marks_in("#define JUMP TUNE_FLOAT(\"jump\", \\\n +4)") == "jump=4"
+}
+
+test "a mark in a comment or a string isn't one" {
+  text = each(
+    `// TUNE_INT("a", 1)`,
+    `/* TUNE_INT("a", 1) */`,
+    `R"(TUNE_INT("a", 1))"`,
+    `MY_TUNE_INT("a", 1)`,
+    "#define TUNE_INT(name, value) (value)",
+  )
+  expect c(text).marks.is_empty() and c(text).warnings.is_empty()
+}
+
+test "a marked number and its sign aren't code" {
+  expect c(`TUNE_FLOAT("a", 4.5f)`).digest
+    == c("TUNE_FLOAT(\"a\", {each("5", "-1e3", "+.1")})").digest
+}
+
+test "a mark's name and type are code, and so is whether it has a number" {
+  edited = each(`TUNE_INT("b", 1)`, `TUNE_FLOAT("a", 1)`, `TUNE_INT("a", )`, "1")
+  expect c(`TUNE_INT("a", 1)`).digest != c(edited).digest
+}
+
+test "a mark that can't be tuned is code, with a warning" {
+  text = "TUNE_INT(\"a\", {each("1.5", "1 + 1", "- -1", "x", "3000000000")})"
+  expect c(text).marks.is_empty() and c(text).digest != c(`TUNE_INT("a", 1)`).digest
+  expect c(text).warnings == [`"a" isn't tunable: TUNE_INT needs a whole number that fits an int`]
+}
+
+test "a name can't break the pipe's lines" {
+  source = c("TUNE_INT(\"{each("", "a b", `a\nb`, "é")}\", 1)")
+  expect source.marks.is_empty() and source.warnings.size == 1
+}
+
+test "a file that's cut off anywhere in a mark has no mark" {
+  text = `TUNE_INT("a", -12)`
+  expect c(text[..each(0..text.size)]).marks.is_empty()
+}
+
+test "other kinds of file are compared byte for byte" {
+  file = each("Makefile", "c", "a.c/notes", "a.glsl")
+  expect parse(file, "a b").digest != parse(file, "a  b").digest
+  expect parse(file, `TUNE_INT("a", 1)`).marks.is_empty()
+}
+
+// The tokens of a program that has two marks. The numbers are at the positions in `marked`.
+fn program(lives: i32, jump: i16) -> List<Text> {
+  text = "int n = TUNE_INT ( \"lives\" , {lives} ) * 2 ; y -= TUNE_FLOAT ( \"jump\" , {jump}.5 ) ;"
+  text.words().map(word => "{word}")
+}
+
+const marked = [7, 18]
+const gaps: List<Text> = [" ", "\n\n", "\t", "/* TUNE_INT(\"lives\", 9) */", " // 7 \"\r\n"]
+
+fn lay_out(words: [Text], picks: [u8; 21]) -> Text {
+  List.filled_by(words.size, at => words[at] + gaps[Int(picks[at]) % gaps.size]).join("")
+}
+
+test "tuning and layout leave the code alone" (lives: i32, jump: i16, picks: [u8; 21]) {
+  text = lay_out(program(lives, jump), picks)
+  expect c(text).digest == c(program(3, 4).join(" ")).digest
+  expect marks_in(text) == "lives={lives} jump={jump}.5"
+}
+
+test "changing, adding or removing any other token changes the code" {
+  original = program(3, 4)
+  at = each(0..original.size)
+  var words = copy original
+  match each("change", "add", "remove") {
+    "change" if not marked.has(at) => words[at] = each("x", "9", `"s"`)
+    "add" => words.insert(at, each("x", "9", "*"))
+    else => _ = words.remove(at)
+  }
+
+  expect c(words.join(" ")).digest != c(original.join(" ")).digest
+}
