@@ -1,0 +1,30 @@
+import ./sources
+
+fn snapshot(files: [(Str, Str)]) -> Snapshot {
+  Snapshot.of(Map.of(files, ((file, text)) => ("{file}", sources.parse(file, text))))
+}
+
+test "each mark is a setting, and its number isn't code" {
+  before = snapshot([("a.c", `TUNE_INT("a", 1)`), ("b.c", `TUNE_INT("b", 2)`)])
+  after = snapshot([("b.c", `TUNE_INT("b", 3)`), ("a.c", `TUNE_INT("a", 1)`)])
+  expect after.code == before.code
+  expect after.settings.size == 2 and after.settings["b"] == Setting { file: "b.c", value: "3" }
+}
+
+test "a name that two files use is code" {
+  before = snapshot([("bat.c", `TUNE_INT("speed", 1)`), ("wolf.c", `TUNE_INT("speed", 1)`)])
+  after = snapshot([("bat.c", `TUNE_INT("speed", 2)`), ("wolf.c", `TUNE_INT("speed", 1)`)])
+  expect before.settings.is_empty() and after.settings.is_empty()
+  expect changed_files(before.code, after.code) == ["bat.c"]
+}
+
+test "a name that one file repeats is code, and its other marks can still be tuned" {
+  text = `TUNE_INT("a", 1) `.repeat(each(2, 3)) + `TUNE_INT("b", 2)`
+  expect snapshot([("a.c", text[..])]).settings.keys() == ["b"]
+}
+
+test "added, edited and removed files have changed" {
+  before = snapshot([("edited.c", "a"), ("removed.c", ""), ("same.c", "a")])
+  after = snapshot([("same.c", " a"), ("edited.c", "b"), ("added.c", "")])
+  expect changed_files(before.code, after.code) == ["added.c", "edited.c", "removed.c"]
+}
