@@ -1,0 +1,154 @@
+// Decides when to build, when to restart the game and which values to send. The watcher reports
+// what has happened, and then asks what to do.
+import ./snapshots { Code, Snapshot }
+
+pub type Build =
+  | needed  // Nothing on the disk is known to be built from the current code.
+  | running
+  | outdated  // It's still running, but the code has changed under it.
+  | succeeded
+  | failed
+
+pub type Game =
+  | wanted
+  | running(Live)
+  | stopping
+  | closed  // It quit by itself, and stays closed until there's something new to try.
+
+// A running game: the code that it was built from, and the last value that it was sent for each
+// name.
+pub data Live { code: Map<Text, Code>, values: Map<Text, Text> }
+
+pub type Step = start_build | stop_build | start_game | stop_game
+
+pub type Session {
+  pub readonly sources: Snapshot,
+  pub readonly build: Build = :needed,
+  build_code: Map<Text, Code> = Map(),  // the code when the last build started
+  game: Game = :wanted,
+}
+  claim if @build is :running | :succeeded | :failed { @build_code == @sources.code }
+
+pub fn Session.new(take sources: Snapshot) -> Session { Session { sources } }
+
+pub fn Session.observe(edit self, take sources: Snapshot) {
+  claim identical(@sources, old sources)
+
+  // Tuning never makes a build necessary, or spoils one. Any other change does.
+  claim if (old sources).code == (old @sources).code {
+    @build == old @build
+  } else {
+    @build is :needed | :outdated
+  }
+
+  // An outdated build stays so even if the edit is undone, since the compiler may have seen it.
+  claim if old @build is :outdated { @build is :outdated }
+
+  if sources.code != @sources.code {
+    @build = if @build is :running | :outdated { :outdated } else { :needed }
+  }
+
+  if @game is :closed and sources != @sources { @game = :wanted }
+  @sources = sources
+}
+
+pub fn Session.next_step(self) -> Step? {
+  // A game that has the current code is left alone.
+  claim if @game is :running(live) and live.code == @sources.code {
+    result is none or result == :stop_build
+  }
+
+  // A game that lacks it is only left alone while it's being rebuilt, or if that has failed.
+  claim if @game is :running(live) and live.code != @sources.code and result is none {
+    @build is :running | :failed and @build_code == @sources.code
+  }
+
+  // A game is only started or replaced after a successful build of the current code.
+  claim if result is some(:start_game | :stop_game) {
+    @build is :succeeded and @build_code == @sources.code
+  }
+
+  wants_new_game = match @game {
+    :running(live) => live.code != @sources.code
+    :wanted => true
+    :stopping | :closed => false
+  }
+
+  match @build {
+    :outdated => :stop_build
+    :needed if wants_new_game => :start_build
+    :succeeded if wants_new_game => if @game is :wanted { :start_game } else { :stop_game }
+    :needed | :succeeded | :running | :failed => none
+  }
+}
+
+// Records that the watcher is taking the step that `next_step` gave.
+pub fn Session.begin(edit self, step: Step) {
+  claim if step is :start_game { @game is :running(live) and live.values.is_empty() }
+
+  match step {
+    :start_build => {
+      @build_code = @sources.code
+      @build = :running
+    }
+    :stop_build => {}
+    // There's no telling whether the compiler read a file before or after it was tuned, so none of
+    // a new game's values is known, and all of them are sent.
+    :start_game => @game = :running(Live { code: @build_code, values: Map() })
+    :stop_game => @game = :stopping
+  }
+}
+
+pub fn Session.build_ended(edit self, has_succeeded: Bool) {
+  claim (@build is :succeeded) == (has_succeeded and old @build is :running)
+
+  if @build is not :running {
+    @build = :needed
+  } else if has_succeeded {
+    @build = :succeeded
+  } else {
+    @build = :failed
+  }
+}
+
+pub fn Session.game_ended(edit self) {
+  // Quitting a game that's about to be replaced doesn't call off its replacement.
+  was_current = @game is :running(live) and live.code == @sources.code
+  @game = if was_current { :closed } else { :wanted }
+}
+
+// Returns the values that the game should be sent, by name.
+pub fn Session.unsent(self) -> Map<Text, Text> {
+  // A value is only sent to its own name, and only if its file still has the game's code.
+  claim every name, value in result {
+    @game is :running(live)
+      and @sources.settings.get(name) is some(setting)
+      and value == setting.value
+      and live.values.get(name) != value
+      and live.code.get(setting.file) == @sources.code.get(setting.file)
+  }
+
+  // In such a file, every value that the game lacks is sent. That covers undoing and replaying.
+  claim if @game is :running(live) {
+    every name, setting in @sources.settings {
+      if live.code.get(setting.file) == @sources.code.get(setting.file) {
+        result.has(name) or live.values.get(name) == setting.value
+      }
+    }
+  }
+
+  var values = Map<Text, Text>()
+  :running(live) = @game else return values
+  for name, setting in @sources.settings {
+    has_same_code = live.code.get(setting.file) == @sources.code.get(setting.file)
+    if has_same_code and live.values.get(name) != setting.value { values[name] = setting.value }
+  }
+
+  values
+}
+
+pub fn Session.sent(edit self, values: Map<Text, Text>) {
+  if edit @game is :running(live) {
+    for name, value in values { live.values[name] = value }
+  }
+}
