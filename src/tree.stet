@@ -1,0 +1,76 @@
+// What the watched folder held when it was last read.
+import file_details
+import glob
+import io
+import system
+import ./sources { Source }
+
+// Hidden files, and the backups that editors leave beside a file.
+const ignored_by_default = ".*\n*~\n\\#*#\n"
+
+pub type Tree {
+  pub readonly top: Path,
+  ignored: glob.Gitignore,
+  pub readonly files: Map<Text, Source> = Map(),  // by their paths below the top
+}
+
+// The patterns are lines of a .gitignore file. The tree is empty until it's refreshed.
+pub fn Tree.new(top: Path, patterns: [Text]) -> Tree {
+  Tree { top, ignored: glob.parse_gitignore(ignored_by_default + patterns.join("\n")) }
+}
+
+pub fn Tree.ignores(self, path: Str, is_folder: Bool) -> Bool { @ignored.ignores(path, is_folder) }
+
+// Reads these paths again, with everything below them. "" is the top.
+pub fn Tree.refresh(edit self, paths: Set<Text>) {
+  folder = io.Folder.open_to_read(@top)
+  @files.retain((file, _) => not paths.has(file) and not is_below_any(file, paths))
+  for path in paths {
+    if not is_below_any(path, paths) { @load(folder, path) }
+  }
+}
+
+fn is_below_any(path: Str, folders: Set<Text>) -> Bool {
+  var rest = path
+  while rest.cut_last('/') is (parent, some(_)) {
+    if folders.has(parent) { return true }
+    rest = parent
+  }
+
+  path != "" and folders.has("")
+}
+
+fn Tree.load(edit self, folder: io.Folder, path: Str) fails io.Error {
+  @read_entry(folder, path) catch e {
+    if path == "" or e.reason is :canceled { fail e }
+    if e.reason is :missing | :not_folder { return }
+
+    // It may hold anything now, so it counts as a change of code.
+    Log.line("warning: can't read {e}")
+    @files[path] = sources.opaque("unreadable", [])
+  }
+}
+
+fn Tree.read_entry(edit self, folder: io.Folder, path: Str) fails io.Error {
+  stat = folder.stat(path) else return
+  if path != "" and @ignores(path, stat.kind is :folder) { return }
+
+  match stat.kind {
+    :folder => for name in folder.list_names(path) {
+      @load(folder, if path == "" { name } else { "{path}/{name}" })
+    }
+    :file => {
+      source = sources.parse(path, folder.read(path))
+      for warning in source.warnings {
+        Log.line("warning: {path}: {system.unquoted_line(warning)}")
+      }
+
+      @files[path] = source
+    }
+    :link => {
+      Log.line("warning: {path} is a link, and links aren't followed")
+      @files[path] = sources.opaque("link", file_details.link_target_in(folder, path))
+    }
+    :pipe | :socket | :char_device | :block_device | :unknown => {}
+  }
+}

@@ -1,0 +1,58 @@
+import system { Disks, FakeDisk, FakeLog }
+
+with Fs, Disk, Disks, FileInfo, FileControl = FakeDisk.new(), Log = FakeLog.new()
+
+fn write(path: Str, text: Str = "") { Fs.files["src/{path}"] = copy text.bytes }
+fn Tree.names(self) -> Text { @files.keys().sorted().join(" ") }
+
+fn loaded(patterns: [Text] = []) -> Tree {
+  var tree = Tree.new("src", patterns)
+  tree.refresh(Set.of([""]))
+  tree
+}
+
+test "hidden files, backups and the given patterns are left out" {
+  for path in [
+    "a.c", "a.c~", "#a.c#", ".a.c.swp", ".git/HEAD", ".config", "ai/b.c", "ai/b.o", "out/c.c",
+  ] {
+    write(path)
+  }
+
+  expect loaded().names() == "a.c ai/b.c ai/b.o out/c.c"
+  expect loaded(["*.o", "/out/", "!.config"]).names() == ".config a.c ai/b.c"
+}
+
+test "only the given paths are read again" {
+  for path in ["a.c", "b.c"] { write(path) }
+  var tree = loaded()
+  for path in ["a.c", "b.c"] { write(path, `TUNE_INT("n", 1)`) }
+  tree.refresh(Set.of(["a.c", "never-there.c"]))
+  expect tree.names() == "a.c b.c"
+  expect tree.files["a.c"].marks.size == 1 and tree.files["b.c"].marks.is_empty()
+}
+
+test "a folder takes its files with it when it's moved" {
+  for path in ["ai/deep/a.c", "ai/b.c", "aim.c"] { write(path) }
+  var tree = loaded()
+  io.rename("src/ai", "src/brain")
+  tree.refresh(Set.of(["ai", "brain", "brain/b.c"]))
+  expect tree.names() == "aim.c brain/b.c brain/deep/a.c"
+}
+
+test "a link is known by its target" {
+  write("a.c", `TUNE_INT("n", 1)`)
+  file_details.make_symlink("a.c", "src/link.c")
+  expect loaded().files["link.c"] == sources.opaque("link", "a.c")
+  expect Log.lines == ["warning: link.c is a link, and links aren't followed"]
+}
+
+test "a file that can't be read counts as changed" {
+  write("a.c")
+  var tree = loaded()
+  before = tree.files["a.c"].digest
+  file_details.chmod("src/a.c", 0)
+  tree.refresh(Set.of(["a.c"]))
+  expect tree.files["a.c"].digest != before and Log.lines.size == 1
+}
+
+test "a missing top folder is a failure" { expect loaded() fails io.Error { reason: :missing, .. } }
