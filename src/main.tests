@@ -1,0 +1,128 @@
+// These run the real main with a fake disk, fake commands and simulated time.
+import clock { FakeRandom }
+import exec { FakeExec, FakeStreams, Script, Scripts }
+import net
+import sockets { FakeSignals }
+import system { Disks, FakeDisk, FakeEnv, FakeLog }
+import tasks
+import unix { FakeWatch }
+
+fn player(jump: Str, logic: Str = "y") -> Text { "{logic} += TUNE_FLOAT(\"jump\", {jump});\n" }
+
+fn first_files() -> FakeDisk {
+  var disk = FakeDisk.new()
+  disk.files["src/player.c"] = player("4").into_bytes()
+  disk
+}
+
+fn programs() -> FakeExec {
+  var fake = FakeExec.new()
+  fake.register("sh", Script { steps: [:sleep(2m)] }, ["make"])
+  fake.register("sh", Script { steps: [:read_to_end] }, ["./game"])
+  fake
+}
+
+with Env = FakeEnv {
+  vars: Map(),
+  arguments: ["src", "--build", "make", "--game", "./game", "--ignore", "*.o"],
+},
+  Fs, Disk, Disks, FileInfo, FileControl = first_files(),
+  Watch = FakeWatch.new(),
+  Exec, Scripts = programs(),
+  Net = FakeStreams.new(),
+  Signals = FakeSignals.new(),
+  Random = FakeRandom.new(),
+  Log = FakeLog.new()
+
+fn wait(time: Duration) { _ = tasks.sleep(time) }
+fn wait_for_build() { wait(3m) }
+
+fn save(text: Str, file: Str = "player.c") {
+  io.save("src/{file}", text) catch e { panic("the save failed: {e}") }
+  wait(1s)
+}
+
+// Runs `edits` once the first game has started.
+fn while_playing(edits: concurrent fn()) {
+  code = tasks.cancel_when(
+    () => main(),
+    () => {
+      wait_for_build()
+      edits()
+    },
+  )
+  expect code == 0
+}
+
+// Lists the commands that were run, each with what came down its pipe.
+fn history() -> Text {
+  List
+    .filled_by(Exec.calls.size, n => "{Exec.calls[n][2]}({Exec.stdin_of(n).replace("\n\n", ";")})")
+    .join(" ")
+}
+
+test "tuning and undoing go down the pipe, and comments and ignored files do nothing" {
+  while_playing(() => {
+    save(player("5.5f"))
+    save("// higher\n\n" + player("5.5f"))
+    save("junk", "player.o")
+    save(player("4"))
+  })
+
+  expect history() == "make() ./game(jump 4;jump 5.5;jump 4;)"
+}
+
+test "a change of code rebuilds, and tuning during the build is replayed" {
+  while_playing(() => {
+    save(player("4", "z"))
+    save(player("6", "z"))
+    wait_for_build()
+  })
+
+  expect history() == "make() ./game(jump 4;) make() ./game(jump 6;)"
+}
+
+test "a change of code at any moment near the build's end makes it run again" {
+  delay = each(1m, 118.95s, 119.05s, 119.099s, 119.15s)
+  while_playing(() => {
+    save(player("4", "z"))
+    wait(delay)
+    save(player("7", "w"))
+    wait_for_build()
+  })
+
+  expect history() == "make() ./game(jump 4;) make() make() ./game(jump 7;)"
+}
+
+test "the game outlives a failed build, and can be tuned once the edit is undone" {
+  while_playing(() => {
+    Exec.register_once("sh", Script { code: 2 }, ["make"])
+    save(player("5", "oops"))
+    save(player("6", "oops"))
+    save(player("7"))
+  })
+
+  expect history() == "make() ./game(jump 4;jump 7;) make()"
+  expect Log.lines.has("the build failed with exit code 2")
+}
+
+test "a save whose events were lost is found" {
+  while_playing(() => {
+    Fs.files["src/player.c"] = player("8").into_bytes()
+    Watch.emit(-1, :events_lost, false, 0, [])
+    wait(1s)
+  })
+
+  expect history() == "make() ./game(jump 4;jump 8;)"
+}
+
+test "a signal stops whichever command is running" {
+  Signals.after(each(1m, 5m), :int)
+  _ = main()
+  expect Exec.signals.has(:term)
+}
+
+test "a missing folder is reported" {
+  Fs.files.clear()
+  expect main() == 1 and history() == ""
+}

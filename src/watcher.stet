@@ -1,0 +1,159 @@
+// The event loop. It waits for files to change and for commands to end, and does what the session
+// decides.
+import exec
+import file_watch
+import io
+import system
+import tasks
+import unix
+import ./burst { Burst }
+import ./commands { Commands }
+import ./session { Session, Step }
+import ./snapshots { Snapshot }
+import ./tree { Tree }
+
+type Watcher {
+  tree: Tree,
+  commands: Commands,
+  session: Session = Session.new(Snapshot.of(Map())),
+  burst: Burst? = none,
+  // How the build ended. The session isn't told until the saves from before then have been read.
+  build_status: exec.ExitStatus? = none,
+}
+
+// Runs until the task is canceled, or the folder can't be watched any more.
+pub fn run(take files: Tree, take runner: Commands) {
+  var watcher = Watcher { tree: files, commands: runner }
+  watcher.watch() catch e {
+    watcher.commands.stop_all()
+    if not tasks.is_canceled() { fail e }
+  }
+
+  watcher.commands.stop_all()
+}
+
+fn Watcher.watch(edit self) {
+  // The watch begins before the first read, so that no save can fall between them.
+  var events = file_watch.watch_tree_filtered(
+    @tree.top,
+    [],
+    (path, is_folder) => skips(@tree, path, is_folder),
+  )
+  @tree.refresh(Set.of([""]))
+  @burst = Burst.new(Clock.monotonic())
+  Log.line("watching {@tree.files.size} files in {@tree.top.display()}")
+
+  while not tasks.is_canceled() {
+    time_left = if @burst is some(current) { current.end() - Clock.monotonic() } else { forever }
+    changes = tasks.limit_waits(
+      time_left,
+      () => tasks.cancel_when_with(
+        edit @commands,
+        () => events.next_skipping((path, is_folder) => skips(@tree, path, is_folder)),
+        (edit running) => running.wait(),
+      ),
+    )
+
+    if changes is some(list) { @read_changes(list) }
+    @collect_exits()
+    if @burst is some(current) and Clock.monotonic() >= current.end() { @end_burst() }
+    if @burst is none and not tasks.is_canceled() {
+      if @session.next_step() is some(step) { @take_step(step) }
+      @send_values()
+    }
+  }
+}
+
+fn skips(files: Tree, path: [u8], is_folder: Bool) -> Bool {
+  files.ignores(system.decode_file_name(path), is_folder)
+}
+
+// Files are read at once, but the session only sees them when the burst ends. By then a read that
+// caught a later save halfway has been put right.
+fn Watcher.read_changes(edit self, changes: [unix.Change]) {
+  var current = @burst.take() else Burst.new(Clock.monotonic()), paths = Set<Text>()
+  for change in changes {
+    if change.kind is :watch_ended { fail io.error(@tree.top, :missing) }
+    path = if change.kind is :events_lost { "" } else { system.decode_file_name(change.name) }
+    current.note(path, change.kind, change.is_folder)
+    paths.add(path)
+  }
+
+  @tree.refresh(paths.difference(current.open_files))
+  current.prolong(Clock.monotonic())
+  @burst = current
+}
+
+fn Watcher.collect_exits(edit self) {
+  while @commands.next_exit() is some((role, status)) {
+    match role {
+      :game => {
+        Log.line("the game {commands.describe(status)}")
+        @session.game_ended()
+      }
+      :build => {
+        @build_status = status
+        now = Clock.monotonic()
+        if edit @burst is some(current) { current.restart(now) } else { @burst = Burst.new(now) }
+      }
+    }
+  }
+}
+
+fn Watcher.end_burst(edit self) {
+  ended = @burst.take() else panic("there's a burst to end")
+  @tree.refresh(ended.open_files)
+  @observe(Snapshot.of(@tree.files))
+
+  if @build_status.take() is some(status) {
+    Log.line("the build {commands.describe(status)}")
+    @session.build_ended(status is :exited(0))
+  }
+}
+
+fn Watcher.observe(edit self, take latest: Snapshot) {
+  changed = snapshots.changed_files(@session.sources.code, latest.code)
+  if not @session.sources.code.is_empty() {
+    match changed {
+      [] => {}
+      [file] => Log.line("code changed in {file}")
+      [file, ..] => Log.line("code changed in {file} and {changed.size - 1} more")
+    }
+  }
+
+  for file in changed {
+    code = latest.code.get(file) else continue
+    for mark in code.clashing {
+      Log.line("warning: {file}: {mark.name} isn't tunable: another mark has that name")
+    }
+  }
+
+  @session.observe(latest)
+}
+
+fn Watcher.take_step(edit self, step: Step) {
+  @session.begin(step)
+  match step {
+    :start_build => {
+      Log.line("building")
+      @commands.start(:build)
+    }
+    :start_game => {
+      Log.line("starting the game")
+      @commands.start(:game)
+    }
+    :stop_build => @commands.stop(:build)
+    :stop_game => @commands.stop(:game)
+  }
+}
+
+const max_values_to_list = 10
+
+fn Watcher.send_values(edit self) {
+  values = @session.unsent()
+  if values.is_empty() or not @commands.send(values) { return }
+
+  @session.sent(values)
+  if values.size > max_values_to_list { return Log.line("sent {values.size} values") }
+  for name, value in values { Log.line("sent {name} = {value}") }
+}
