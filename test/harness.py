@@ -1,0 +1,44 @@
+"""Runs the built watcher, $PROGRAM, on ./src for the scripts in this folder."""
+import contextlib
+import os
+import subprocess
+import time
+from pathlib import Path
+
+PROJECT = Path(__file__).resolve().parent.parent
+COMPILE = f"cc -Wall -Wextra -Werror -pthread -I'{PROJECT}/client' '{PROJECT}/client/tune.c'"
+
+
+def log():
+    return Path("log").read_text()
+
+
+def output():
+    return Path("output").read_text().splitlines()
+
+
+def builds():
+    return log().count("building\n")
+
+
+def wait_for(condition, seconds=30):
+    deadline = time.monotonic() + seconds
+    while not condition():
+        assert time.monotonic() < deadline, f"timed out\n{log()[-2000:]}\n{output()[-10:]}"
+        time.sleep(0.01)
+
+
+def wait_for_line(line):
+    wait_for(lambda: output()[-1:] == [line])
+
+
+@contextlib.contextmanager
+def watching(build, game):
+    with open("output", "w") as out, open("log", "w") as errors:
+        command = [os.environ["PROGRAM"], "src", "--build", build, "--game", game]
+        watcher = subprocess.Popen(command, stdout=out, stderr=errors)
+    try:
+        yield watcher
+    finally:
+        watcher.terminate()
+        watcher.wait(20)
