@@ -1,9 +1,19 @@
 import cli
+import exec
+import file_details
 import io
 import sockets
 import ./commands { Commands }
 import ./tree { Tree }
 import ./watcher
+
+// The watcher never changes what's in a file, though the commands that it starts may.
+claim never uses files except [
+  files.read,
+  io.Folder.open_to_edit,
+  file_details.set_metadata,
+  exec.start,
+]
 
 // Builds and runs a game, sends it the marked numbers that you edit, and rebuilds for other edits.
 data Options {

@@ -74,3 +74,11 @@ fn Tree.read_entry(edit self, folder: io.Folder, path: Str) fails io.Error {
     :pipe | :socket | :char_device | :block_device | :unknown => {}
   }
 }
+
+// Gives a file the current time, unless it's already newer than `time` or isn't there.
+pub fn Tree.make_newer_than(self, file: Str, time: Moment) {
+  folder = io.Folder.open_to_edit(@top)
+  if folder.stat(file) is some(stat) and stat.modified.moment() <= time {
+    file_details.set_metadata(folder, file, modified: system.FileTime.of(Clock.now()))
+  }
+}

@@ -19,6 +19,8 @@ type Watcher {
   burst: Burst? = none,
   // How the build ended. The session isn't told until the saves from before then have been read.
   build_status: exec.ExitStatus? = none,
+  last_build_end: Moment? = none,
+  edited: Set<Text> = Set(),  // files with new code, whose times haven't been checked yet
 }
 
 // Runs until the task is canceled, or the folder can't be watched any more.
@@ -93,6 +95,7 @@ fn Watcher.collect_exits(edit self) {
       }
       :build => {
         @build_status = status
+        @last_build_end = Clock.now()
         now = Clock.monotonic()
         if edit @burst is some(current) { current.restart(now) } else { @burst = Burst.new(now) }
       }
@@ -109,10 +112,25 @@ fn Watcher.end_burst(edit self) {
     Log.line("the build {commands.describe(status)}")
     @session.build_ended(status is :exited(0))
   }
+
+  if @session.build is not (:running | :outdated) { @mend_file_times() }
+}
+
+// Make skips a file that's older than its object. New code can be, if it was saved while the old
+// code was being compiled, or was restored from a backup. The rebuild would then leave it out.
+fn Watcher.mend_file_times(edit self) {
+  files = replace(edit @edited, Set())
+  build_end = @last_build_end else return
+  for file in files {
+    @tree.make_newer_than(file, build_end) catch e {
+      Log.line("warning: the build may skip a file whose time can't be set: {e}")
+    }
+  }
 }
 
 fn Watcher.observe(edit self, take latest: Snapshot) {
   changed = snapshots.changed_files(@session.sources.code, latest.code)
+  @edited.extend(changed)
   if not @session.sources.code.is_empty() {
     match changed {
       [] => {}
