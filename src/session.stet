@@ -84,7 +84,9 @@ pub fn Session.next_step(self) -> Step? {
 
 // Records that the watcher is taking the step that `next_step` gave.
 pub fn Session.begin(edit self, step: Step) {
-  claim if step is :start_game { @game is :running(live) and live.values.is_empty() }
+  claim if step is :start_game {
+    @game is :running(live) and live.code == @build_code and live.values.is_empty()
+  }
 
   match step {
     :start_build => {
@@ -148,6 +150,12 @@ pub fn Session.unsent(self) -> Map<Text, Text> {
 }
 
 pub fn Session.sent(edit self, values: Map<Text, Text>) {
+  claim if old @game is :running(before) {
+    @game is :running(after) and identical(after.code, before.code) and every name: Text {
+      after.values.get(name) == (values.get(name) else before.values.get(name))
+    }
+  }
+
   if edit @game is :running(live) {
     for name, value in values { live.values[name] = value }
   }
