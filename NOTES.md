@@ -19,3 +19,27 @@
 5. Tuning that's done during a build reaches the new game.
 6. Undoing an edit sends the original value back.
 7. The watcher never changes what's in a source file.
+
+## Other rules
+- A tunable number is one literal, with an optional sign, that fits its mark's `int` or `float`.
+  Hexadecimal floats, long doubles and negated unsigned numbers aren't tunable.
+- A mark's name is a string of ASCII letters, digits and `_ . / : -`.
+- A mark that breaks either rule, or shares its name with another (even under `#if 0`), gets a
+  warning, and editing its number causes a rebuild.
+- Spacing that changes the tokens is code: `a + ++b` and `a++ + b`, `> >` and `>>`, the end of a `#`
+  line, and a space before a macro's parameters.
+- A file is C or C++ by its extension. They're listed in src/sources.stet.
+- Adding, removing or renaming a file is a change of code, and so is a file's becoming unreadable.
+- A save counts once its file is closed and the folder has been quiet for 100 ms, or after 5 s at the
+  latest. An edit that's undone within that time isn't seen, even if a compiler happened to read it.
+- The watcher always builds once when it starts.
+- During a build, and after a failed one, the old game keeps running. Files whose code it still has
+  can be tuned as usual.
+- A change of code stops a running build. Another starts, unless the code is back to the game's.
+- A failed build isn't tried again until the code changes, or the watcher is restarted.
+- A game that has quit starts again at the next change of a number or of code.
+- If a file has new code but isn't newer than the last build's end, its modification time is set to
+  now, so that make doesn't skip it. An editor may then say that the file changed on disk.
+- If the game stops reading and its pipe fills, it gets the latest values when it reads again.
+- A command is stopped by SIGTERM, and 3 s later by SIGKILL, along with all that it started.
+- The watcher exits with 1 if its folder is missing or is removed, and with 2 for a wrong option.
