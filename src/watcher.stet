@@ -43,7 +43,7 @@ fn Watcher.watch(edit self) {
   )
   @tree.refresh(Set.of([""]))
   @burst = Burst.new(Clock.monotonic())
-  Log.line("watching {@tree.files.size} files in {@tree.top.display()}")
+  Log.line("watching {@tree.top.display()}")
 
   while not tasks.is_canceled() {
     time_left = if @burst is some(current) { current.end() - Clock.monotonic() } else { forever }
@@ -141,8 +141,8 @@ fn Watcher.observe(edit self, take latest: Snapshot) {
 
   for file in changed {
     code = latest.code.get(file) else continue
-    for mark in code.clashing {
-      Log.line("warning: {file}: {mark.name} isn't tunable: another mark has that name")
+    for name in Set.of(code.clashing.map(mark => mark.name)) {
+      Log.line("warning: {file}: {name} isn't tunable: another mark has that name")
     }
   }
 
