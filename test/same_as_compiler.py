@@ -14,18 +14,26 @@ for _ in range(300):
     marks.append(("FLOAT", f"{sign}{rng.getrandbits(rng.randint(1, 62))}"))
     marks.append(("FLOAT", f"{sign}{rng.random():.20f}e{rng.randint(-30, 30)}{rng.choice(['', 'f'])}"))
 
+marks += [("INT", n) for n in ["2147483647", "-2147483648", "16777217"]]
+
+# A mark falls back on its compiled number. So the game also asks by name with a fallback that no
+# mark has, and can then only be right if the value came down the pipe.
 Path("src").mkdir()
 Path("src/game.c").write_text(
     r"""
+#include <math.h>
 #include <stdio.h>
 #include <string.h>
 #include "tune.h"
 #define CHECK(type, tuned, number) \
   { type a = tuned, b = (type)(number); if (memcmp(&a, &b, sizeof a)) puts(#number); }
+#define SENT_INT(name) tune_int(name, -2147483647)
+#define SENT_FLOAT(name) tune_float(name, NAN)
 int main(void) {
 """
     + "".join(
         f'CHECK({kind.lower()}, TUNE_{kind}("n{index}", {number}), {number})\n'
+        f'CHECK({kind.lower()}, SENT_{kind}("n{index}"), {number})\n'
         for index, (kind, number) in enumerate(marks)
     )
     + 'printf("%g\\n", tune_float("n5", 0));\n}\n'
