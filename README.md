@@ -33,8 +33,8 @@ the build or the game writes there,** or it counts as new code and the build sta
 are as in .gitignore: `--ignore '*.o' --ignore /build/`. Links aren't followed.
 
 The pipe is the game's standard input, and `RETUNE_FD=0` tells the game so. Each save is a line of
-`NAME VALUE` for each changed number, and then an empty line. A new game is first sent every value.
-To watch that, pass `--game cat`.
+`NAME VALUE` for each changed number, and then an empty line. A new game is first sent every value,
+or just the empty line if there are none. To watch that, pass `--game cat`.
 
 ## What's proved
 These hold of the decisions in src/session.stet and src/snapshots.stet, given what was read from the

@@ -69,11 +69,16 @@ static void apply(char *lines) {
   freelocale(plain);
 }
 
+/* A batch ends with an empty line, which may be all that it has. */
+static bool ends_batch(const char *text, size_t size) {
+  return size > 0 && text[size - 1] == '\n' && (size == 1 || text[size - 2] == '\n');
+}
+
 /* Reads up to the end of a batch, so that the values of one save take effect together. */
 static void receive(void) {
   char *text = NULL;
   size_t size = 0;
-  while (size < 2 || memcmp(text + size - 2, "\n\n", 2) != 0) {
+  while (!ends_batch(text, size)) {
     text = (char *)checked(realloc(text, size + read_size + 1));
     ssize_t count = read(pipe_fd, text + size, read_size);
     if (count < 0 && errno == EINTR) continue;

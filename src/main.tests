@@ -72,6 +72,12 @@ test "tuning and undoing go down the pipe, and comments and ignored files do not
   expect history() == "make() ./game(jump 4;jump 5.5;jump 4;)"
 }
 
+test "a game with nothing to tune is sent an empty batch, so that it doesn't wait forever" {
+  Fs.files["src/player.c"] = copy "y += 4;".bytes
+  while_playing(() => save("y += 4; // higher?"))
+  expect history() == "make() ./game(\n)"
+}
+
 test "a change of code rebuilds, and tuning during the build is replayed" {
   while_playing(() => {
     save(player("4", "z"))

@@ -159,6 +159,9 @@ fn Watcher.take_step(edit self, step: Step) {
     :start_game => {
       Log.line("starting the game")
       @commands.start(:game)
+
+      // The game waits for its first batch, even if it has nothing to tune.
+      if @session.unsent().is_empty() { _ = @commands.send(Map()) }
     }
     :stop_build => @commands.stop(:build)
     :stop_game => @commands.stop(:game)

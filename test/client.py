@@ -106,6 +106,12 @@ for language in ["c", "c++"]:
     assert ask(game) == ask(game) == "1 16777217 1"
     finish(game)
 
+    # With nothing to tune, the first batch is empty.
+    game, pipe = start()
+    pipe.write(b"\n")
+    assert ask(game) == "1 2 3.5"
+    finish(game)
+
 build("-DTUNE_DISABLED game.c")
 game, pipe = start()
 pipe.write(b"life 7\njump 7\n\n")
