@@ -72,6 +72,16 @@ test "tuning and undoing go down the pipe, and comments and ignored files do not
   expect history() == "make() ./game(jump 4;jump 5.5;jump 4;)"
 }
 
+test "a header can be tuned, and spacing in it only rebuilds if it changes the meaning" {
+  Fs.files["src/moves.h"] = copy `#define DASH(x) TUNE_INT("dash", 1)`.bytes
+  while_playing(() => {
+    save(`#define  DASH( x ) TUNE_INT("dash", 2) // far`, "moves.h")
+    save(`#define DASH (x) TUNE_INT("dash", 2)`, "moves.h")
+  })
+
+  expect history() == "make() ./game(dash 1\njump 4;dash 2;) make()"
+}
+
 test "a game with nothing to tune is sent an empty batch, so that it doesn't wait forever" {
   Fs.files["src/player.c"] = copy "y += 4;".bytes
   while_playing(() => save("y += 4; // higher?"))

@@ -46,6 +46,56 @@ test "a file that's cut off anywhere in a mark has no mark" {
   expect c(text[..each(0..text.size)]).marks.is_empty()
 }
 
+test "every kind of C or C++ file can be tuned and commented" {
+  extensions = "c h cc hh cpp hpp cxx hxx c++ h++ inl ipp tpp cppm ixx C H CPP".words().list()
+  file = "ai.v2/bat.fly.{extensions[each(0..extensions.size)]}"
+  after = parse(file, `TUNE_INT("a", 2) // faster`)
+  expect after.digest == parse(file, `TUNE_INT("a", 1)`).digest
+  expect after.marks == [Mark { name: "a", value: "2" }]
+}
+
+test "spacing that changes the meaning changes the code" {
+  (before, after) = each(
+    ("#define F(x) x", "#define F (x) x"),
+    ("#define A\nb", "#define A b"),
+    ("a - --b", "a-- - b"),
+    ("a && b", "a & &b"),
+    ("int a", "inta"),
+    ("a/ *b", "a/*b"),
+    (`"a b"`, `"a  b"`),
+  )
+  expect c(before).digest != c(after).digest
+}
+
+// The last two are what the digest puts before a word's text, with and without its size.
+const pieces: List<Text> = [
+  "#define F",
+  "(",
+  " ",
+  "\n",
+  "a",
+  "1",
+  "#",
+  "/*",
+  "\"",
+  "\0\u{1}\0\0\0\0\0\0\0",
+  "\0",
+]
+
+test "two files with no marks have the same digest just when they have the same tokens" {
+  texts = pieces.flat_map(a => pieces.flat_map(b => pieces.map(last => a + b + last)))
+  by_digest = texts.group_by(text => c(text).digest)
+  for _, same in by_digest {
+    expect same.all(text => tokens.split(text) == tokens.split(same[0]))
+  }
+
+  expect by_digest.size == Set.of(texts.map(text => "{tokens.split(text)}")).size
+}
+
+test "a name can have every character that the notes allow" {
+  expect marks_in(`TUNE_INT("azAZ09_./:-", 1)`) == "azAZ09_./:-=1"
+}
+
 test "other kinds of file are compared byte for byte" {
   file = each("Makefile", "c", "a.c/notes", "a.glsl")
   expect parse(file, "a b").digest != parse(file, "a  b").digest

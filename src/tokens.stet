@@ -181,7 +181,8 @@ fn Lexer.expects_header(self) -> Bool {
   if before.kind is :directive_start {
     is_one_of(last.text, ["include", "include_next", "import", "embed"])
   } else {
-    last.text == "(" and is_one_of(before.text, ["__has_include", "__has_include_next"])
+    last.text == "("
+      and is_one_of(before.text, ["__has_include", "__has_include_next", "__has_embed"])
   }
 }
 

@@ -8,13 +8,46 @@ test "the longest symbol is taken" {
   expect not is_same("a + ++b", "a++ + b")
 }
 
+// These are from the C++ standard's [lex.operators]. Keep them apart from the lexer's own list.
+const standard_symbols = `{ } [ ] ( ) <: :> <% %> ; : ... ? :: . .* -> ->* ~ ! + - * / % ^ & |`
+  + ` = += -= *= /= %= ^= &= |= == != < > <= >= <=> && || << >> <<= >>= ++ -- , # ## %: %:%:`
+
+fn longest_first(text: Str, symbols: [Text]) -> List<Text> {
+  if text.is_empty() { return [] }
+  first = symbols.filter(symbol => text.starts_with(symbol)).max_by(symbol => symbol.size)
+    else panic("every character is a symbol")
+  [first] + longest_first(text[first.size..], symbols)
+}
+
+test "any two symbols with no space between them are split as the standard says" {
+  symbols = standard_symbols.words().map(word => "{word}")
+  left = symbols[each(0..symbols.size)]
+  for right in symbols {
+    text = left + right
+    if text.contains("//") or text.contains("/*") or text == "<::" { continue }
+    expect texts("a {text}") == ["a"] + longest_first(text, symbols)
+  }
+}
+
+test "<:: begins with a bracket only before : or >" {
+  expect shown("<::") == "< ::"
+  expect shown("<:::") == "<: ::"
+  expect shown("<::>") == "<: :>"
+}
+
+test "every character that can be in a name is part of it" {
+  expect texts("a_1$é Z9") == ["a_1$é", "Z9"]
+}
+
 test "a number includes its exponent, separators and suffix, but not its sign" {
   expect shown("-1.5e-3f+.5-1'000u") == "- 1.5e-3f + .5 - 1'000u"
+  expect shown("1E+3-0x1P-3+0x1p+3-1f+3") == "1E+3 - 0x1P-3 + 0x1p+3 - 1f + 3"
 }
 
 test "comments and spacing leave no trace" {
   expect is_same("int a=1;", "/* x */ int\ta // it's \"y\n  = 1 /*/ // **/ ;\r\n")
   expect is_same("#if A\nb\n#endif", "\u{feff}  # if /* \n */ A // x\r\n\r\nb\r#endif\n")
+  expect is_same("a b c", "a\u{b}b\u{c}c")
   expect not is_same("ab", "a/**/b")
 }
 
@@ -28,6 +61,26 @@ test "what looks like a comment or spacing in a literal is part of it" {
 
 test "a literal's prefix and suffix are part of it" {
   expect texts(`L"a" L "a"sv u8'b' x"c"`) == [`L"a"`, "L", `"a"sv`, "u8'b'", "x", `"c"`]
+}
+
+test "every prefix of a literal is known" {
+  prefix = each("", "L", "u", "U", "u8")
+  literals = ["{prefix}'a'", "{prefix}\"a\"", "{prefix}R\"(\" /* a */ \")\"_s"]
+  expect texts(literals.join(" ")) == literals
+}
+
+test "a header's name is one token wherever it can be written" {
+  before = each(
+    "#include ",
+    "#include_next ",
+    "#import ",
+    "#embed ",
+    "%:include ",
+    "#if __has_include(",
+    "#if __has_include_next(",
+    "#if __has_embed(",
+  )
+  expect texts("{before}<a//b c>").has("<a//b c>")
 }
 
 test "a raw string only ends at its own tag" {
