@@ -25,7 +25,7 @@
   Hexadecimal floats, long doubles and negated unsigned numbers aren't tunable.
 - A mark's name is a string of ASCII letters, digits and `_ . / : -`.
 - A mark that breaks either rule, or shares its name with another (even under `#if 0`), gets a
-  warning, and editing its number causes a rebuild.
+  warning, and editing its number causes a rebuild. The other mark needn't be tunable.
 - Spacing that changes the tokens is code: `a + ++b` and `a++ + b`, `> >` and `>>`, the end of a `#`
   line, and a space before a macro's parameters.
 - A file is C or C++ by its extension. They're listed in src/sources.stet.

@@ -24,6 +24,11 @@ pub fn Snapshot.of(files: Map<Text, Source>) -> Snapshot {
     every mark in source.marks { agrees(result.settings, file, mark) }
   }
 
+  // The game looks a mark up by its name, even if what it holds can't be tuned.
+  claim every _, source in files {
+    every name in source.untunable { not result.settings.has(name) }
+  }
+
   // Nothing is overlooked: a mark that isn't a setting is part of the code.
   claim every file, source in files {
     result.code.get(file) is some(code)
@@ -82,6 +87,10 @@ fn settings_in(files: Map<Text, Source>) -> Map<Text, Setting> {
     }
 
     spec finished = finished + [file]
+  }
+
+  for _, source in files {
+    for name in source.untunable { _ = settings.swap_remove(name) }
   }
 
   settings

@@ -23,6 +23,14 @@ test "a name that one file repeats is code, and its other marks can still be tun
   expect snapshot([("a.c", text[..])]).settings.keys() == ["b"]
 }
 
+test "a value can't reach a mark of the same name that holds more than a number" {
+  plain = `TUNE_INT("a", 1)`
+  sum = `TUNE_INT("a", 2 * 3)`
+  (first, second) = each((plain, sum), (sum, plain))
+  expect snapshot([("a.c", first), ("b.c", second)]).settings.is_empty()
+  expect snapshot([("a.c", "{first} {second}"[..])]).settings.is_empty()
+}
+
 test "added, edited and removed files have changed" {
   before = snapshot([("edited.c", "a"), ("removed.c", ""), ("same.c", "a")])
   after = snapshot([("same.c", " a"), ("edited.c", "b"), ("added.c", "")])

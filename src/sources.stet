@@ -11,6 +11,7 @@ pub data Mark { name: Text, value: Text }
 pub data Source {
   digest: Digest,  // This covers every token but the marked numbers and their signs.
   marks: List<Mark> = [],
+  untunable: Set<Text> = Set(),  // the names of marks that hold something else, such as 2 * 3
   warnings: List<Text> = [],
 }
 
@@ -38,7 +39,8 @@ pub fn opaque(label: Str, contents: [u8]) -> Source {
 
 fn parse_c(contents: [u8]) -> Source {
   all = tokens.split(contents)
-  var code = List<u8>(), marks = List<Mark>(), warnings = List<Text>(), at = 0
+  var code = List<u8>(), marks = List<Mark>(), untunable = Set<Text>()
+  var warnings = List<Text>(), at = 0
   while at < all.size {
     if opening_of(all[at..]) is some((kind, name)) {
       if not is_valid_name(name) {
@@ -52,6 +54,7 @@ fn parse_c(contents: [u8]) -> Source {
         at += opening_size + size
         continue
       } else {
+        untunable.add(name)
         warnings.push("\"{name}\" isn't tunable: {kind.marker} needs {kind.description}")
       }
     }
@@ -60,7 +63,7 @@ fn parse_c(contents: [u8]) -> Source {
     at += 1
   }
 
-  Source { digest: sha256.sha256(code), marks, warnings }
+  Source { digest: sha256.sha256(code), marks, untunable, warnings }
 }
 
 // The size goes in too, so that different lists of tokens can't give the same bytes.
