@@ -9,6 +9,10 @@
   a successful rebuild restarts the game without asking.
 - **What about spacing that a program can see?** `__LINE__` and a macro's `#argument` depend on
   spacing. The spec says that spacing never causes a rebuild, so they lag until the next one.
+- **What if a save during a build can't be checked?** The next save may replace it before the watcher
+  has read it, typically within a millisecond, or the system may lose events. Either it was tuning
+  (rules 1 and 2) or it was code (rule 4), and there's no telling. The build starts over, since a
+  needless build does less harm than a wrong game.
 
 ## Rules that must always hold
 1. Changing comments or spacing never causes a rebuild, and never sends a value.
@@ -31,14 +35,16 @@
 - A file is C or C++ by its extension. They're listed in src/sources.stet.
 - Adding, removing or renaming a file is a change of code, and so is a file's becoming unreadable.
 - A save counts once its file is closed and the folder has been quiet for 100 ms, or after 5 s at the
-  latest. An edit that's undone within that time isn't seen, even if a compiler happened to read it.
+  latest. An edit that's undone within that time does nothing, unless a build is running.
+- During a build, every save is checked. Other code in it stops the build, even if it's undone at
+  once, and so does a C or C++ file that's added and removed again.
 - The watcher always builds once when it starts.
 - During a build, and after a failed one, the old game keeps running. Files whose code it still has
   can be tuned as usual.
 - A change of code stops a running build. Another starts, unless the code is back to the game's.
 - A failed build isn't tried again until the code changes, or the watcher is restarted.
 - A game that has quit starts again at the next change of a number or of code.
-- If a file has new code but isn't newer than the last build's end, its modification time is set to
+- If a file has new code, or may have had other code during a build, but isn't newer than the last build's end, its modification time is set to
   now, so that make doesn't skip it. An editor may then say that the file changed on disk.
 - If the game stops reading and its pipe fills, it gets the latest values when it reads again.
 - A command is stopped by SIGTERM, and 3 s later by SIGKILL, along with all that it started.

@@ -42,6 +42,21 @@ fn save(text: Str, file: Str = "player.c") {
   wait(1s)
 }
 
+type Way = in_place | by_rename | with_backup
+
+// Saves player.c as an editor does, and doesn't wait.
+fn write(text: Str, way: Way) {
+  {
+    if way is :by_rename { return io.save("src/player.c", text) }
+    if way is :with_backup { io.rename("src/player.c", "src/player.c~") }
+    file = io.open_to_write("src/player.c")
+    file.resize(0)
+    file.add(text)
+  } catch e {
+    panic("the save failed: {e}")
+  }
+}
+
 // Runs `edits` once the first game has started.
 fn while_playing(edits: concurrent fn()) {
   code = tasks.cancel_when(
@@ -108,6 +123,47 @@ test "a change of code at any moment near the build's end makes it run again" {
   })
 
   expect history() == "make() ./game(jump 4;) make() make() ./game(jump 7;)"
+}
+
+test "an edit that's undone at once makes the build run again" {
+  way = each(Way.all)
+  gap = Duration.from_ms(each(0, 1, 2, 4, 6, 8, 50))
+  while_playing(() => {
+    save(player("4", "z"))
+    write(player("4", "oops"), way)
+    if gap > 0s { wait(gap) }
+    write(player("4", "z"), way)
+    wait_for_build()
+  })
+
+  expect history() == "make() ./game(jump 4;) make() make() ./game(jump 4;)"
+}
+
+test "quick tuning doesn't make the build run again" {
+  way = each(Way.all)
+  while_playing(() => {
+    save(player("4", "z"))
+    for jump in ["5", "6", "5"] {
+      write(player(jump, "z"), way)
+      wait(30ms)
+    }
+
+    wait_for_build()
+  })
+
+  expect history() == "make() ./game(jump 4;) make() ./game(jump 5;)"
+}
+
+test "with no build running, an edit that's undone at once does nothing" {
+  way = each(Way.all)
+  while_playing(() => {
+    write(player("4", "oops"), way)
+    wait(50ms)
+    write(player("4"), way)
+    wait_for_build()
+  })
+
+  expect history() == "make() ./game(jump 4;)"
 }
 
 test "the game outlives a failed build, and can be tuned once the edit is undone" {

@@ -52,6 +52,11 @@ pub fn Session.observe(edit self, take sources: Snapshot) {
   @sources = sources
 }
 
+// Records that the compiler may have read code that the files no longer have.
+pub fn Session.outdate_build(edit self) {
+  if @build is :running { @build = :outdated }
+}
+
 pub fn Session.next_step(self) -> Step? {
   // A game that has the current code is left alone.
   claim if @game is :running(live) and live.code == @sources.code {

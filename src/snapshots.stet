@@ -46,11 +46,19 @@ pub fn Snapshot.of(files: Map<Text, Source>) -> Snapshot {
           and every mark in its.marks { settings.has(mark.name) or code.clashing.has(mark) })
     }
 
-    clashing = source.marks.filter(mark => not settings.has(mark.name))
-    by_file[file] = Code { digest: source.digest, clashing }
+    by_file[file] = code_of(source, settings)
   }
 
   Snapshot { code: by_file, settings }
+}
+
+// Returns whether the code would stay the same if the file were to hold `source`.
+pub fn Snapshot.has_code(self, file: Str, source: Source) -> Bool {
+  @code.get(file) == code_of(source, @settings)
+}
+
+fn code_of(source: Source, settings: Map<Text, Setting>) -> Code {
+  Code { digest: source.digest, clashing: source.marks.filter(mark => not settings.has(mark.name)) }
 }
 
 fn settings_in(files: Map<Text, Source>) -> Map<Text, Setting> {

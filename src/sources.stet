@@ -20,11 +20,13 @@ const c_extensions: List<Text> = [
   "ixx",
 ]
 
-pub fn parse(file: Str, contents: [u8]) -> Source {
+pub fn is_c(file: Str) -> Bool {
   (_, extension) = file.cut_last('.')
-  if extension is some(letters) and c_extensions.has(letters.lower_ascii()) {
-    return parse_c(contents)
-  }
+  extension is some(letters) and c_extensions.has(letters.lower_ascii())
+}
+
+pub fn parse(file: Str, contents: [u8]) -> Source {
+  if is_c(file) { return parse_c(contents) }
 
   // In an unknown language, any byte might matter.
   opaque("file", contents)

@@ -75,6 +75,11 @@ fn Tree.read_entry(edit self, folder: io.Folder, path: Str) fails io.Error {
   }
 }
 
+// Returns none if the file is missing or out of reach.
+pub fn Tree.stat(self, file: Str) -> io.Stat? {
+  io.Folder.open_to_read(@top).stat(file) catch _ { none }
+}
+
 // Gives a file the current time, unless it's already newer than `time` or isn't there.
 pub fn Tree.make_newer_than(self, file: Str, time: Moment) {
   folder = io.Folder.open_to_edit(@top)

@@ -8,6 +8,7 @@ import tasks
 import unix
 import ./burst { Burst }
 import ./commands { Commands }
+import ./overlap { Overlap, Reading }
 import ./session { Session, Step }
 import ./snapshots { Snapshot }
 import ./tree { Tree }
@@ -17,6 +18,7 @@ type Watcher {
   commands: Commands,
   session: Session = Session.new(Snapshot.of(Map())),
   burst: Burst? = none,
+  overlap: Overlap? = none,  // from a build's start until the session is told of its end
   // How the build ended. The session isn't told until the saves from before then have been read.
   build_status: exec.ExitStatus? = none,
   last_build_end: Moment? = none,
@@ -78,12 +80,29 @@ fn Watcher.read_changes(edit self, changes: [unix.Change]) {
     if change.kind is :watch_ended { fail io.error(@tree.top, :missing) }
     path = if change.kind is :events_lost { "" } else { system.decode_file_name(change.name) }
     current.note(path, change.kind, change.is_folder)
+    if edit @overlap is some(saves) { saves.note(path, change.kind, @session.sources) }
     paths.add(path)
   }
 
-  @tree.refresh(paths.difference(current.open_files))
+  @reread(paths.difference(current.open_files))
   current.prolong(Clock.monotonic())
   @burst = current
+}
+
+// Reads these paths, and checks the saves that a build may have met.
+fn Watcher.reread(edit self, paths: Set<Text>) {
+  edit saves = @overlap else return @tree.refresh(paths)
+  stats = saves.unread.map(file => ("{file}", @tree.stat(file)))
+  @tree.refresh(paths)
+  for (file, before) in stats {
+    saves.check(file, steady_reading(@tree, file, before), @session.sources)
+  }
+}
+
+fn steady_reading(files: Tree, file: Str, before: io.Stat?) -> Reading? {
+  stat = try files.stat(file)
+  if before != stat { return none }
+  Reading { source: try files.files.get(file), stat }
 }
 
 fn Watcher.collect_exits(edit self) {
@@ -108,12 +127,20 @@ fn Watcher.end_burst(edit self) {
   @tree.refresh(ended.open_files)
   @observe(Snapshot.of(@tree.files))
 
-  if @build_status.take() is some(status) {
-    Log.line("the build {commands.describe(status)}")
-    @session.build_ended(status is :exited(0))
+  if @session.build is :running and @overlap?.suspects.keys().min() is some(file) {
+    Log.line("code may have changed in {file} while it was being built")
+    @session.outdate_build()
   }
 
+  if @build_status.take() is some(status) { @end_build(status) }
   if @session.build is not (:running | :outdated) { @mend_file_times() }
+}
+
+fn Watcher.end_build(edit self, status: exec.ExitStatus) {
+  Log.line("the build {commands.describe(status)}")
+  saves = @overlap.take() else panic("a build that ends has started")
+  @edited.add_all(saves.suspects)
+  @session.build_ended(status is :exited(0))
 }
 
 // Make skips a file that's older than its object. New code can be, if it was saved while the old
@@ -154,6 +181,7 @@ fn Watcher.take_step(edit self, step: Step) {
   match step {
     :start_build => {
       Log.line("building")
+      @overlap = Overlap.new()
       @commands.start(:build)
     }
     :start_game => {

@@ -1,0 +1,59 @@
+// The saves that overlap one build. The compiler may read a file at any moment, so it isn't enough
+// that the code is unchanged once a burst has ended. Every save has to be read and checked.
+import io
+import unix { ChangeKind }
+import ./snapshots { Snapshot }
+import ./sources { Source }
+
+// What a file held after a save. The stat tells apart two saves that have the same tokens.
+pub data Reading { source: Source, stat: io.Stat }
+
+pub type Overlap {
+  writing: Set<Text> = Set(),
+  pub readonly unread: Set<Text> = Set(),  // files whose latest save hasn't been checked
+  last_readings: Map<Text, Reading> = Map(),
+  // Files that had other code than the build's, or had contents that the watcher never saw.
+  pub readonly suspects: Set<Text> = Set(),
+}
+
+pub fn Overlap.new() -> Overlap { Overlap {} }
+
+// `built` has the code that's being built.
+pub fn Overlap.note(edit self, path: Str, kind: ChangeKind, built: Snapshot) {
+  if kind is :events_lost { return @suspects.extend(built.code.keys()) }
+
+  // Editors make temporary files, but a build might have picked up one with a source's name.
+  if not built.code.has(path) {
+    if kind is :removed and sources.is_c(path) { @suspects.add(path) }
+    return
+  }
+
+  match kind {
+    :created | :written => { @writing.add(path) }
+    :closed_after_write | :moved_away | :removed | :moved_here => {
+      if @writing.swap_remove(path) { @note_save(path) }
+      if kind is :moved_here { @note_save(path) }
+    }
+    :metadata_changed | :unreadable | :events_lost | :watch_ended => {}
+  }
+}
+
+fn Overlap.note_save(edit self, file: Str) {
+  if not @unread.add(file) { @suspects.add(file) }
+}
+
+// Checks a file in `unread`, once the events so far have been noted and it has been read again.
+// There's no reading if it was missing, or changed as it was read.
+pub fn Overlap.check(edit self, file: Str, reading: Reading?, built: Snapshot) {
+  @unread.swap_remove(file)
+  some(found) = reading else {
+    @suspects.add(file)
+    return
+  }
+
+  // A read that comes too late gets the next save's contents. That shows when the next save is
+  // checked, and the file turns out to be just as it was.
+  was_missed = @writing.has(file) or @last_readings.get(file) == found
+  if was_missed or not built.has_code(file, found.source) { @suspects.add(file) }
+  @last_readings[file] = found
+}
