@@ -13,6 +13,12 @@
   has read it, typically within a millisecond, or the system may lose events. Either it was tuning
   (rules 1 and 2) or it was code (rule 4), and there's no telling. The build starts over, since a
   needless build does less harm than a wrong game.
+- **What if a build reads a half-saved file, and succeeds?** Most editors empty a file and then write
+  it, and the watcher can't see when the compiler reads. Distrusting every such build would make
+  tuning during a build start it over (rule 2), so a success is trusted. Should the compiler hit that
+  instant and the program link without the missing code, the game lacks it until the next build.
+  Saving by rename rules that out. So would building from a copy, but the build's command and its
+  error messages would then have to name the copy.
 
 ## Rules that must always hold
 1. Changing comments or spacing never causes a rebuild, and never sends a value.
@@ -42,10 +48,13 @@
 - During a build, and after a failed one, the old game keeps running. Files whose code it still has
   can be tuned as usual.
 - A change of code stops a running build. Another starts, unless the code is back to the game's.
-- A failed build isn't tried again until the code changes, or the watcher is restarted.
+- A failed build is tried again if a file was half written or missing at some moment while it ran,
+  as in any save that isn't a rename. With no change of code or a number, that happens three times at
+  most. Otherwise it isn't tried again until the code changes, or the watcher is restarted.
 - A game that has quit starts again at the next change of a number or of code.
-- If a file has new code, or may have had other code during a build, but isn't newer than the last build's end, its modification time is set to
-  now, so that make doesn't skip it. An editor may then say that the file changed on disk.
+- When a build is needed, a file that has new code, or that the last build may have misread, gets the
+  current time unless it's newer than that build's end. That keeps make from skipping it. An editor
+  may then say that the file changed on disk.
 - If the game stops reading and its pipe fills, it gets the latest values when it reads again.
 - A command is stopped by SIGTERM, and 3 s later by SIGKILL, along with all that it started.
 - The watcher exits with 1 if its folder is missing or is removed, and with 2 for a wrong option.

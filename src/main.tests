@@ -154,6 +154,20 @@ test "quick tuning doesn't make the build run again" {
   expect history() == "make() ./game(jump 4;) make() ./game(jump 5;)"
 }
 
+test "a build that fails is tried again if it may have read a half-saved file" {
+  way = each(Way.all)
+  while_playing(() => {
+    Exec.register_once("sh", Script { steps: [:sleep(10s)], code: 2 }, ["make"])
+    save(player("4", "z"))
+    write(player("6", "z"), way)
+    wait_for_build()
+  })
+
+  // A rename replaces the file all at once, so there the failure must be the code's.
+  retry = if way is :by_rename { "" } else { " make() ./game(jump 6;)" }
+  expect history() == "make() ./game(jump 4;) make(){retry}"
+}
+
 test "with no build running, an edit that's undone at once does nothing" {
   way = each(Way.all)
   while_playing(() => {

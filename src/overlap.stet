@@ -14,6 +14,8 @@ pub type Overlap {
   last_readings: Map<Text, Reading> = Map(),
   // Files that had other code than the build's, or had contents that the watcher never saw.
   pub readonly suspects: Set<Text> = Set(),
+  // Files that were missing, empty or half written for a moment, as in most editors' saves.
+  pub readonly disturbed: Set<Text> = Set(),
 }
 
 pub fn Overlap.new() -> Overlap { Overlap {} }
@@ -22,9 +24,12 @@ pub fn Overlap.new() -> Overlap { Overlap {} }
 pub fn Overlap.note(edit self, path: Str, kind: ChangeKind, built: Snapshot) {
   if kind is :events_lost { return @suspects.extend(built.code.keys()) }
 
-  // Editors make temporary files, but a build might have picked up one with a source's name.
-  if not built.code.has(path) {
-    if kind is :removed and sources.is_c(path) { @suspects.add(path) }
+  // Editors make temporary files, but a build might pick up one that's named like a source.
+  is_known = built.code.has(path)
+  if not is_known and not sources.is_c(path) { return }
+  if kind is :created | :written | :moved_away | :removed { @disturbed.add(path) }
+  if not is_known {
+    if kind is :removed { @suspects.add(path) }
     return
   }
 

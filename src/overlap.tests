@@ -96,3 +96,13 @@ test "a source that comes and goes is suspect, but an editor's temporary file is
   overlap.see([:created, :written, :closed_after_write, :removed], "b.c")
   expect overlap.suspects.keys() == ["b.c"] and overlap.unread.is_empty()
 }
+
+test "a file is disturbed if it's ever incomplete or missing" {
+  var overlap = Overlap.new()
+  overlap.see([:moved_here, :metadata_changed, :closed_after_write])
+  overlap.see([:created, :written, :closed_after_write, :moved_away], "sedAbC")
+  expect overlap.disturbed.is_empty()
+
+  overlap.see([each(:created, :written, :moved_away, :removed)])
+  expect overlap.disturbed.keys() == ["a.c"]
+}

@@ -21,11 +21,15 @@ pub data Live { code: Map<Text, Code>, values: Map<Text, Text> }
 
 pub type Step = start_build | stop_build | start_game | stop_game
 
+// A build that rewrites a watched file disturbs itself, and mustn't be tried again forever.
+const max_retries = 3
+
 pub type Session {
   pub readonly sources: Snapshot,
   pub readonly build: Build = :needed,
   build_code: Map<Text, Code> = Map(),  // the code when the last build started
   game: Game = :wanted,
+  retries: Size = 0,  // since code or a number last changed
 }
   claim if @build is :running | :succeeded | :failed { @build_code == @sources.code }
 
@@ -48,7 +52,11 @@ pub fn Session.observe(edit self, take sources: Snapshot) {
     @build = if @build is :running | :outdated { :outdated } else { :needed }
   }
 
-  if @game is :closed and sources != @sources { @game = :wanted }
+  if sources != @sources {
+    @retries = 0
+    if @game is :closed { @game = :wanted }
+  }
+
   @sources = sources
 }
 
@@ -106,13 +114,18 @@ pub fn Session.begin(edit self, step: Step) {
   }
 }
 
-pub fn Session.build_ended(edit self, has_succeeded: Bool) {
+// A build was disturbed if it may have read a file in the middle of a save. Its failure then says
+// nothing about the code.
+pub fn Session.build_ended(edit self, has_succeeded: Bool, was_disturbed: Bool) {
   claim (@build is :succeeded) == (has_succeeded and old @build is :running)
 
   if @build is not :running {
     @build = :needed
   } else if has_succeeded {
     @build = :succeeded
+  } else if was_disturbed and @retries < max_retries {
+    @retries += 1
+    @build = :needed
   } else {
     @build = :failed
   }

@@ -29,8 +29,8 @@ fn Session.save(edit self, project: Project) -> Text {
   @obey()
 }
 
-fn Session.end_build(edit self, has_succeeded: Bool) -> Text {
-  @build_ended(has_succeeded)
+fn Session.end_build(edit self, has_succeeded: Bool, was_disturbed: Bool = false) -> Text {
+  @build_ended(has_succeeded, was_disturbed)
   @obey()
 }
 
@@ -86,6 +86,26 @@ test "a failed build leaves the game running, and waits for a change of code" {
   expect session.end_build(false) == ""
   expect session.save(Project { logic: 1, jump: 5, speed: 2, comments: 1 }) == "speed=2"
   expect session.save(Project { logic: 2, speed: 2 }) == "start_build"
+}
+
+test "a build that fails is tried again for as long as tuning disturbs it" {
+  var session = playing()
+  expect session.save(Project { logic: 1 }) == "start_build"
+  for jump in 0..10 {
+    expect session.save(Project { logic: 1, jump }) == ""
+    expect session.end_build(false, was_disturbed: true) == "start_build"
+  }
+
+  expect session.end_build(true, was_disturbed: true) == "stop_game"
+}
+
+test "a failing build that disturbs itself is only tried again three times" {
+  var session = playing()
+  expect session.save(Project { logic: 1 }) == "start_build"
+  for next in ["start_build", "start_build", "start_build", ""] {
+    expect session.save(Project { logic: 1 }) == ""
+    expect session.end_build(false, was_disturbed: true) == next
+  }
 }
 
 test "a game that quit is started again by tuning, with no build" {
@@ -155,7 +175,7 @@ fn Studio.happen(edit self, event: Event) {
     :finish_build => if @is_building {
       @happen(:compile)
       @is_building = false
-      @session.build_ended(true)
+      @session.build_ended(true, was_disturbed: false)
     }
     :quit => if @game.take() is not none { @session.game_ended() }
   }

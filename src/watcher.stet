@@ -22,7 +22,7 @@ type Watcher {
   // How the build ended. The session isn't told until the saves from before then have been read.
   build_status: exec.ExitStatus? = none,
   last_build_end: Moment? = none,
-  edited: Set<Text> = Set(),  // files with new code, whose times haven't been checked yet
+  edited: Set<Text> = Set(),  // files that the next build mustn't skip
 }
 
 // Runs until the task is canceled, or the folder can't be watched any more.
@@ -133,14 +133,19 @@ fn Watcher.end_burst(edit self) {
   }
 
   if @build_status.take() is some(status) { @end_build(status) }
-  if @session.build is not (:running | :outdated) { @mend_file_times() }
+  if @session.build is :needed { @mend_file_times() }
 }
 
 fn Watcher.end_build(edit self, status: exec.ExitStatus) {
   Log.line("the build {commands.describe(status)}")
   saves = @overlap.take() else panic("a build that ends has started")
-  @edited.add_all(saves.suspects)
-  @session.build_ended(status is :exited(0))
+  @edited.add_all(saves.suspects.union(saves.disturbed))
+  was_current = @session.build is :running
+  disturbed = saves.disturbed.keys().min()
+  @session.build_ended(status is :exited(0), was_disturbed: disturbed is not none)
+  if was_current and @session.build is :needed and disturbed is some(file) {
+    Log.line("trying again, since {file} may have been read while it was being saved")
+  }
 }
 
 // Make skips a file that's older than its object. New code can be, if it was saved while the old

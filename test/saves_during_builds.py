@@ -2,6 +2,7 @@
 """Makes saves meet the compiler's read. The build does the saving itself, to get the timing right."""
 import os
 import tempfile
+import time
 from pathlib import Path
 
 from harness import builds, log, output, wait_for, watching
@@ -38,3 +39,19 @@ for pause in ["true", "sleep 0.03"] * 3:
 rename = "echo edited > edited; mv edited src/game.c; read code < src/game.c; mv original src/game.c"
 assert run(rename) == [CODE, "jump 4"], log()
 assert builds() == 2
+
+# Only the number is saved, but the file is empty or missing when it's read. The object is then empty
+# and newer than its source, so the second build would skip it, were its time not mended.
+TUNED = CODE.replace("4", "5")
+for save in [
+    f"{{ read code < src/game.c; echo '{TUNED}'; }} > src/game.c",
+    f"mv src/game.c backup; read code < src/game.c; echo '{TUNED}' > src/game.c",
+]:
+    assert run(save) == [TUNED, "jump 5"], log()
+    assert builds() == 2 and "trying again" in log(), log()
+
+# A build that's broken, and that rewrites a watched file with what it had, is given up on.
+with watching("cat src/game.c > same; cat same > src/game.c; false", "true"):
+    wait_for(lambda: log().count("the build failed") == 4)
+    time.sleep(0.5)
+    assert builds() == 4, log()
