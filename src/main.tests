@@ -2,6 +2,7 @@
 import clock { FakeRandom }
 import exec { FakeExec, FakeStreams, Script, Scripts }
 import net
+import sim
 import sockets { FakeSignals }
 import system { Disks, FakeDisk, FakeEnv, FakeLog }
 import tasks
@@ -190,6 +191,95 @@ test "the game outlives a failed build, and can be tuned once the edit is undone
 
   expect history() == "make() ./game(jump 4;jump 7;) make()"
   expect Log.lines.has("the build failed with exit code 2")
+}
+
+type Few = Int where 0 <= it <= 2
+type Edit = logic(Few) | jump(Few) | comment
+type Pause = no_time | instant | moment | second | whole_build
+data Action { change: Edit, way: Way, pause: Pause }
+type Actions = List<Action> where it.size <= 6
+
+table length_of(pause: Pause) -> Duration {
+  :no_time     => 0s
+  :instant     => 3ms
+  :moment      => 50ms
+  :second      => 1s
+  :whole_build => 5m
+}
+
+data Designer {
+  logic: Few = 0,
+  jump: Few = 0,
+  comments: Size = 0,
+  logic_seen: List<Set<Few>> = [],  // for each command, what player.c had while it was running
+}
+
+fn Designer.text(self) -> Text { "// …\n".repeat(@comments) + player("{@jump}", "y{@logic}") }
+
+fn Designer.look(edit self) { @logic_seen.grow_to(Exec.calls.size, Set.of([@logic])) }
+
+fn Designer.act(edit self, action: Action) {
+  @look()
+  match action.change {
+    :logic(logic) => @logic = logic
+    :jump(jump) => @jump = jump
+    :comment => @comments += 1
+  }
+
+  if is_building() { @logic_seen[@logic_seen.size - 1].add(@logic) }
+  write(@text(), action.way)
+  if action.pause is not :no_time { wait(length_of(action.pause)) }
+}
+
+fn commands_run() -> List<Text> { Exec.calls.map(call => call[2]) }
+
+fn is_building() -> Bool {
+  last = Log.lines.last_where(line => line == "building" or line.starts_with("the build "))
+  last == "building"
+}
+
+// Takes the actions from a second into the first build, and lets the watcher settle.
+fn Designer.work(edit self, actions: [Action]) {
+  Fs.files["src/player.c"] = @text().into_bytes()
+  code = tasks.cancel_when_with(
+    edit self,
+    () => main(),
+    (edit designer) => {
+      wait(1s)
+      for action in actions { designer.act(action) }
+      wait(10m)
+      designer.look()
+    },
+  )
+  expect code == 0
+}
+
+test "however the saves fall, the game ends up with what's in the file" (actions: Actions) {
+  var designer = Designer {}
+  simulate(only: [], () => designer.work(actions))
+
+  commands = commands_run()
+  for at, command in commands {
+    if command == "./game" {
+      expect commands[at - 1] == "make" and designer.logic_seen[at - 1].size == 1
+    }
+  }
+
+  game = commands.find_last_where(command => command == "./game") else panic("no game started")
+  expect designer.logic_seen[game - 1].keys() == [designer.logic]
+  expect Exec.stdin_of(game).ends_with("jump {designer.jump}\n\n")
+}
+
+test "tuning and comments never cause a build, if each save can be read" (actions: Actions) {
+  var readable = actions.filter(action => action.change is not :logic(_))
+  for edit action in readable {
+    if action.pause is :no_time | :instant { action.pause = :moment }
+  }
+
+  var designer = Designer {}
+  designer.work(readable)
+  expect commands_run() == ["make", "./game"]
+  expect Exec.stdin_of(1).ends_with("jump {designer.jump}\n\n")
 }
 
 test "a save whose events were lost is found" {
