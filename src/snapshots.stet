@@ -1,4 +1,6 @@
 // The whole project at one moment, as the code that needs a build and the settings that don't.
+part proofs/snapshots
+
 import ./sources { Digest, Mark, Source }
 
 // A value that's sent to a name would reach every mark of that name. So marks that share a name
@@ -18,22 +20,45 @@ spec fn agrees(settings: Map<Text, Setting>, file: Str, mark: Mark) -> Bool {
   setting.file == file and setting.value == mark.value
 }
 
+spec fn is_written(files: Map<Text, Source>, name: Str, setting: Setting) -> Bool {
+  files.get(setting.file) is some(source) and any mark in source.marks { mark.name == name }
+}
+
+// No other mark has the name of the one at `at` in `file`. The game looks every mark up by its
+// name, so that includes those that hold something untunable.
+pub spec fn is_alone(files: Map<Text, Source>, name: Str, file: Str, at: Int) -> Bool {
+  every other, source in files {
+    not source.untunable.has(name) and every i in 0..source.marks.size {
+      source.marks[i].name != name or (other == file and i == at)
+    }
+  }
+}
+
 pub fn Snapshot.of(files: Map<Text, Source>) -> Snapshot {
   // A setting stands for one mark, and there's no other that its value could reach.
   claim every file, source in files {
     every mark in source.marks { agrees(result.settings, file, mark) }
   }
 
-  // The game looks a mark up by its name, even if what it holds can't be tuned.
+  claim every name, setting in result.settings { is_written(files, name, setting) }
+
+  // A mark is a setting just when its name is its own.
+  claim every file, source in files {
+    every at in 0..source.marks.size {
+      result.settings.has(source.marks[at].name) == is_alone(files, source.marks[at].name, file, at)
+    }
+  }
+
   claim every _, source in files {
     every name in source.untunable { not result.settings.has(name) }
   }
 
-  // Nothing is overlooked: a mark that isn't a setting is part of the code.
+  // The code has each file's digest and the marks that aren't settings, and nothing else.
+  claim every file, _ in result.code { files.has(file) }
   claim every file, source in files {
     result.code.get(file) is some(code)
       and code.digest == source.digest
-      and every mark in source.marks { result.settings.has(mark.name) or code.clashing.has(mark) }
+      and code.clashing == source.marks.filter(mark => not result.settings.has(mark.name))
   }
 
   settings = settings_in(files)
@@ -43,13 +68,47 @@ pub fn Snapshot.of(files: Map<Text, Source>) -> Snapshot {
       _rest.has(done)
         or (by_file.get(done) is some(code)
           and code.digest == its.digest
-          and every mark in its.marks { settings.has(mark.name) or code.clashing.has(mark) })
+          and code.clashing == its.marks.filter(mark => not settings.has(mark.name)))
     }
 
     by_file[file] = code_of(source, settings)
   }
 
   Snapshot { code: by_file, settings }
+}
+
+// The two differ at most in the numbers of marks whose names are their own.
+pub spec fn is_only_tuned(before: Map<Text, Source>, after: Map<Text, Source>) -> Bool {
+  (every file, _ in after { before.has(file) }) and every file, was in before {
+    after.get(file) is some(now)
+      and now.digest == was.digest
+      and now.untunable == was.untunable
+      and now.marks.size == was.marks.size
+      and every at in 0..was.marks.size {
+        now.marks[at].name == was.marks[at].name
+          and (now.marks[at] == was.marks[at] or is_alone(before, was.marks[at].name, file, at))
+      }
+  }
+}
+
+pub proof fn tuning_keeps_the_code(before: Map<Text, Source>, after: Map<Text, Source>) {
+  require is_only_tuned(before, after)
+  claim if Snapshot.of(before) returns first and Snapshot.of(after) returns second {
+    first.code == second.code
+  }
+
+  if Snapshot.of(before) returns first and Snapshot.of(after) returns second {
+    prove every file, was in before { first.code.get(file) == second.code.get(file) } by {
+      now = after[file]
+      prove every at in 0..was.marks.size {
+        first.settings.has(was.marks[at].name) == second.settings.has(now.marks[at].name)
+      } by {
+        tuning_keeps_names_apart(before, after, was.marks[at].name, file, at)
+      }
+
+      same_clashes(was.marks, now.marks, first.settings, second.settings)
+    }
+  }
 }
 
 // Returns whether the code would stay the same if the file were to hold `source`.
@@ -66,26 +125,28 @@ fn settings_in(files: Map<Text, Source>) -> Map<Text, Setting> {
     every mark in source.marks { agrees(result, file, mark) }
   }
 
-  var settings = Map<Text, Setting>(), seen = Set<Text>()
+  claim every name, setting in result { is_written(files, name, setting) }
+
+  claim every file, source in files {
+    every at in 0..source.marks.size {
+      result.has(source.marks[at].name) == is_alone(files, source.marks[at].name, file, at)
+    }
+  }
+
+  claim every _, source in files {
+    every name in source.untunable { not result.has(name) }
+  }
+
+  var settings = Map<Text, Setting>(), seen = untunable_names(files)
   spec var finished = List<Text>()
   for file, source in files {
-    invariant every other, _ in files { _rest.has(other) or finished.has(other) }
-    invariant every other, its in files {
-      if finished.has(other) {
-        every done in its.marks { seen.has(done.name) and agrees(settings, other, done) }
-      }
-    }
+    invariant every other, _ in files { _rest.has(other) != finished.has(other) }
+    invariant is_settled(files, settings, seen, finished, "", 0)
+    invariant every name, setting in settings { is_written(files, name, setting) }
 
     for at, mark in source.marks {
-      invariant every other, its in files {
-        if finished.has(other) {
-          every done in its.marks { seen.has(done.name) and agrees(settings, other, done) }
-        }
-      }
-
-      invariant every done in source.marks[..at] {
-        seen.has(done.name) and agrees(settings, file, done)
-      }
+      invariant is_settled(files, settings, seen, finished, file, at)
+      invariant every name, setting in settings { is_written(files, name, setting) }
 
       if seen.add(mark.name) {
         settings[mark.name] = Setting { file, value: mark.value }
@@ -97,11 +158,21 @@ fn settings_in(files: Map<Text, Source>) -> Map<Text, Setting> {
     spec finished = finished + [file]
   }
 
-  for _, source in files {
-    for name in source.untunable { _ = settings.swap_remove(name) }
+  settings
+}
+
+fn untunable_names(files: Map<Text, Source>) -> Set<Text> {
+  claim every _, source in files {
+    every name in source.untunable { result.has(name) }
   }
 
-  settings
+  claim every name in result {
+    any _, source in files { source.untunable.has(name) }
+  }
+
+  var names = Set<Text>()
+  for _, source in files { names.add_all(source.untunable) }
+  names
 }
 
 // Returns the files that were added or removed, or whose code differs.
