@@ -1,5 +1,7 @@
 // Decides when to build, when to restart the game and which values to send. The watcher reports
 // what has happened, and then asks what to do.
+part proofs/session
+
 import ./snapshots { Code, Snapshot }
 
 pub type Build =
@@ -35,6 +37,12 @@ pub type Session {
 
 pub fn Session.new(take sources: Snapshot) -> Session { Session { sources } }
 
+spec fn Session.is_building(self) -> Bool { @build is :running | :outdated }
+
+spec fn Session.has_current_game(self) -> Bool {
+  @game is :running(live) and live.code == @sources.code
+}
+
 pub fn Session.observe(edit self, take sources: Snapshot) {
   claim identical(@sources, old sources)
 
@@ -43,6 +51,16 @@ pub fn Session.observe(edit self, take sources: Snapshot) {
     @build == old @build
   } else {
     @build is :needed | :outdated
+  }
+
+  // A build that's under way isn't forgotten, so no second one is started beside it.
+  claim @is_building() == (old self).is_building()
+
+  // A save never touches a running game, and anything new opens one that was closed.
+  claim if old @game is :closed and old sources != old @sources {
+    @game is :wanted
+  } else {
+    identical(@game, old @game)
   }
 
   // An outdated build stays so even if the edit is undone, since the compiler may have seen it.
@@ -62,6 +80,8 @@ pub fn Session.observe(edit self, take sources: Snapshot) {
 
 // Records that the compiler may have read code that the files no longer have.
 pub fn Session.outdate_build(edit self) {
+  claim @build is not :running and @is_building() == (old self).is_building()
+
   if @build is :running { @build = :outdated }
 }
 
@@ -80,6 +100,23 @@ pub fn Session.next_step(self) -> Step? {
   claim if result is some(:start_game | :stop_game) {
     @build is :succeeded and @build_code == @sources.code
   }
+
+  // A game that's missing or out of date gets a build, and then takes the old one's place.
+  claim if @game is :wanted | :running(_) and not @has_current_game() {
+    match @build {
+      :needed => result == :start_build
+      :succeeded => result == if @game is :wanted { Step.start_game } else { Step.stop_game }
+      else => true
+    }
+  }
+
+  // A build is only stopped if it's outdated, and there are never two builds or two games.
+  claim (result == :stop_build) == (@build is :outdated)
+  claim if result == :start_build { @build is :needed }
+  claim if result == :start_game { @game is :wanted }
+
+  // A game that was closed stays closed.
+  claim if @game is :closed { result is none or result == :stop_build }
 
   wants_new_game = match @game {
     :running(live) => live.code != @sources.code
@@ -101,6 +138,9 @@ pub fn Session.begin(edit self, step: Step) {
     @game is :running(live) and live.code == @build_code and live.values.is_empty()
   }
 
+  claim (@build is :running) == (step is :start_build or old @build is :running)
+  claim if step is not :start_build { @build == old @build }
+
   match step {
     :start_build => {
       @build_code = @sources.code
@@ -118,6 +158,11 @@ pub fn Session.begin(edit self, step: Step) {
 // nothing about the code.
 pub fn Session.build_ended(edit self, has_succeeded: Bool, was_disturbed: Bool) {
   claim (@build is :succeeded) == (has_succeeded and old @build is :running)
+  claim not @is_building()
+
+  // The code is only blamed for a failure that no save can explain, or that keeps coming back.
+  claim (@build is :failed)
+    == (not has_succeeded and old @build is :running and (not was_disturbed or old @retries >= 3))
 
   if @build is not :running {
     @build = :needed
@@ -132,6 +177,8 @@ pub fn Session.build_ended(edit self, has_succeeded: Bool, was_disturbed: Bool) 
 }
 
 pub fn Session.game_ended(edit self) {
+  claim if (old self).has_current_game() { @game is :closed } else { @game is :wanted }
+
   // Quitting a game that's about to be replaced doesn't call off its replacement.
   was_current = @game is :running(live) and live.code == @sources.code
   @game = if was_current { :closed } else { :wanted }

@@ -1,0 +1,74 @@
+// The session's rules that take several calls. Nothing calls these functions: each plays the
+// watcher, from any state, and its claim says how that ends.
+part of session
+
+// Takes a step and sends what's unsent, as the watcher's loop does.
+fn Session.take_turn(edit self) {
+  if @next_step() is some(step) { @begin(step) }
+  @sent(@unsent())
+}
+
+// The game is running, and the last value that it was sent for each setting is the one in the
+// files.
+spec fn Session.has_every_value(self) -> Bool {
+  @game is :running(live)
+    and every name, setting in @sources.settings { live.values.get(name) == setting.value }
+}
+
+// A save that keeps the code, as tuning is proved to, reaches the game with no build or restart.
+pub fn tuning_needs_no_build(take session: Session, take latest: Snapshot) -> ProofOnly<Bool> {
+  claim result
+
+  spec applies = session.has_current_game()
+    and session.build is not :outdated
+    and latest.code == session.sources.code
+  session.observe(latest)
+  prove if applies { session.has_current_game() }
+  step = session.next_step()
+  session.sent(session.unsent())
+  proof_only(not applies or (step is none and session.has_every_value()))
+}
+
+// Once the saves stop, a game runs with the current code and every value. That's unless it has been
+// closed, or this code has failed to build.
+pub fn a_current_game_runs(take session: Session) -> ProofOnly<Bool> {
+  claim result
+
+  if session.game is :closed or session.build is :failed { return proof_only(true) }
+
+  // A command that's running or being stopped ends, and each build that's left alone succeeds.
+  if session.game is :stopping { session.game_ended() }
+  if session.build is :outdated { session.build_ended(false, was_disturbed: false) }
+  session.take_turn()
+  if session.build is :running { session.build_ended(true, was_disturbed: false) }
+  session.take_turn()
+  if session.game is :stopping { session.game_ended() }
+  session.take_turn()
+  proof_only(session.has_current_game() and session.has_every_value())
+}
+
+// However often the build has failed, it's tried again if the save of a number may have broken it.
+pub fn tuning_is_not_blamed(take session: Session, take latest: Snapshot) -> Bool {
+  claim result
+
+  if session.build is not :running or latest.settings == session.sources.settings { return true }
+  session.observe(latest)
+  session.build_ended(false, was_disturbed: true)
+  session.build is :needed
+}
+
+// No game comes of a build that may have read other code, whatever is saved and however it ends.
+pub fn an_outdated_build_never_counts(
+  take session: Session,
+  take latest: Snapshot,
+  has_succeeded: Bool,
+  was_disturbed: Bool,
+) -> Bool {
+  claim result
+
+  if session.build is not :running { return true }
+  session.outdate_build()
+  session.observe(latest)
+  session.build_ended(has_succeeded, was_disturbed)
+  session.build is :needed
+}
