@@ -22,6 +22,19 @@ pub fn Overlap.new() -> Overlap { Overlap {} }
 
 // `built` has the code that's being built.
 pub fn Overlap.note(edit self, path: Str, kind: ChangeKind, built: Snapshot) {
+  claim @suspects.has_all(old @suspects) and @disturbed.has_all(old @disturbed)
+
+  // A finished save of one of the build's files waits to be checked, and is suspect if it replaces
+  // one that's still waiting.
+  claim if built.code.has(path)
+      and (kind is :moved_here or (kind is :closed_after_write and (old @writing).has(path))) {
+    @unread.has(path) and (@suspects.has(path) or not (old @unread).has(path))
+  }
+
+  claim if built.code.has(path) and kind is :created | :written {
+    @writing.has(path) and @disturbed.has(path)
+  }
+
   if kind is :events_lost { return @suspects.extend(built.code.keys()) }
 
   // Editors make temporary files, but a build might pick up one that's named like a source.
@@ -50,6 +63,15 @@ fn Overlap.note_save(edit self, file: Str) {
 // Checks a file in `unread`, once the events so far have been noted and it has been read again.
 // There's no reading if it was missing, or changed as it was read.
 pub fn Overlap.check(edit self, file: Str, reading: Reading?, built: Snapshot) {
+  claim @suspects.has_all(old @suspects)
+
+  // A save is only let through if it was read, and had the code that's being built.
+  claim @suspects.has(file)
+    or (reading is some(found)
+      and built.code.get(file) is some(code)
+      and code.digest == found.source.digest
+      and code.clashing == found.source.marks.filter(mark => not built.settings.has(mark.name)))
+
   @unread.swap_remove(file)
   some(found) = reading else {
     @suspects.add(file)
