@@ -4,7 +4,7 @@ import exec { FakeExec, FakeStreams, Script, Scripts }
 import net
 import sim
 import sockets { FakeSignals }
-import system { Disks, FakeDisk, FakeEnv, FakeLog }
+import system { Disk, Disks, FakeDisk, FakeEnv, FakeLog }
 import tasks
 import unix { FakeWatch }
 
@@ -53,9 +53,29 @@ fn write(text: Str, way: Way) {
     file = io.open_to_write("src/player.c")
     file.resize(0)
     file.add(text)
+    close(file)
   } catch e {
     panic("the save failed: {e}")
   }
+}
+
+// Just dropping a fake file doesn't wake the watcher.
+fn close(take file: io.File) { _ = Disk.close(file.into_handle()) }
+
+// Writes player.c, and only closes it after `meanwhile`.
+fn holding_open(text: Str, meanwhile: fn()) {
+  {
+    file = io.open_to_write("src/player.c")
+    file.write_at(0, text)
+    meanwhile()
+    close(file)
+  } catch e {
+    panic("the save failed: {e}")
+  }
+}
+
+fn stat_of_player() -> io.Stat? {
+  io.stat("src/player.c") catch e { panic("{e}") }
 }
 
 // Runs `edits` once the first game has started.
@@ -292,8 +312,73 @@ test "a save whose events were lost is found" {
   expect history() == "make() ./game(jump 4;jump 8;)"
 }
 
+test "a save that's never closed counts after five seconds" {
+  while_playing(() => holding_open(player("8"), () => {
+    wait(4.5s)
+    expect history() == "make() ./game(jump 4;)"
+    wait(1s)
+    expect history() == "make() ./game(jump 4;jump 8;)"
+  }))
+}
+
+test "no game is started while a save is under way" {
+  Exec.register_once("sh", Script { steps: [:sleep(1h)], ignores_signals: true }, ["./game"])
+  while_playing(() => {
+    save(player("4", "z"))
+    wait(2m)  // The build has ended, and the old game is killed about 2 s from now.
+    holding_open(player("4", "w"), () => wait(4s))
+    wait_for_build()
+  })
+
+  expect commands_run() == ["make", "./game", "make", "make", "./game"]
+}
+
+test "a build's end gives a save that's under way its full time again" {
+  while_playing(() => {
+    save(player("4", "z"))
+    wait(115s)  // The build ends in about 4 s.
+    holding_open(player("5", "z"), () => {
+      wait(7s)
+      expect is_building()
+    })
+
+    wait(1s)
+  })
+
+  expect history() == "make() ./game(jump 4;) make() ./game(jump 5;)"
+}
+
+test "tuning during a build that succeeds leaves the file's time alone" {
+  while_playing(() => {
+    save(player("4", "z"))
+    write(player("5", "z"), :in_place)
+    saved = stat_of_player()
+    wait_for_build()
+    expect stat_of_player() == saved
+  })
+}
+
+test "a game that quits is started again by the next tuning" {
+  Exec.register_once("sh", Script { steps: [:read_until("\n\n")] }, ["./game"])
+  while_playing(() => {
+    save(player("4") + "// again?")
+    expect commands_run() == ["make", "./game"]
+    save(player("5"))
+  })
+
+  expect history() == "make() ./game(jump 4;) ./game(jump 5;)"
+}
+
+test "a mark that can't be tuned gets a warning" {
+  while_playing(() => save(`TUNE_INT("jump", 2 * 3)`, "b.c"))
+  expect Log.lines.filter(line => line.starts_with("warning")) == [
+    `warning: b.c: "jump" isn't tunable: TUNE_INT needs a whole number that fits an int`,
+    "warning: player.c: jump isn't tunable: another mark has that name",
+  ]
+}
+
 test "a signal stops whichever command is running" {
-  Signals.after(each(1m, 5m), :int)
+  Signals.after(each(1m, 5m), each(:int, :term, :hup))
   _ = main()
   expect Exec.signals.has(:term)
 }

@@ -20,6 +20,10 @@ test "a mark in a comment or a string isn't one" {
   expect c(text).marks.is_empty() and c(text).warnings.is_empty()
 }
 
+test "a mark needs its own punctuation" {
+  expect c(each(`TUNE_INT("a" + 1)`, `f(TUNE_INT, "a", 1)`, `TUNE_INT("a", 1, 2)`)).marks.is_empty()
+}
+
 test "a marked number and its sign aren't code" {
   expect c(`TUNE_FLOAT("a", 4.5f)`).digest
     == c("TUNE_FLOAT(\"a\", {each("5", "-1e3", "+.1")})").digest

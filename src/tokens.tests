@@ -86,6 +86,7 @@ test "a header's name is one token wherever it can be written" {
 test "a raw string only ends at its own tag" {
   raw = "R\"x(a )\" // b \\\n c)x\""
   expect texts("{raw};") == [raw, ";"]
+  expect texts("{raw}\\\nsv") == ["{raw}sv"]
 }
 
 test "a backslash joins two lines anywhere" {
@@ -99,6 +100,7 @@ test "spacing counts where the preprocessor gives it a meaning" {
   expect not is_same("a\n#b", "a #b")
   expect not is_same("#define F(x) x", each("#define F (x) x", "#define F/**/(x) x"))
   expect is_same("#define F(x) g(x)", "#define F\\\n( x ) \\\n  g (x)")
+  expect is_same("#if defined(x)\nint define F(x)", "#if defined (x)\nint define F (x)")
 }
 
 test "what isn't closed still makes a token" {

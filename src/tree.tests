@@ -1,4 +1,5 @@
 import system { Disks, FakeDisk, FakeLog }
+import tasks
 
 with Fs, Disk, Disks, FileInfo, FileControl = FakeDisk.new(), Log = FakeLog.new()
 
@@ -53,6 +54,27 @@ test "a file that can't be read counts as changed" {
   file_details.chmod("src/a.c", 0)
   tree.refresh(Set.of(["a.c"]))
   expect tree.files["a.c"].digest != before and Log.lines.size == 1
+}
+
+test "an empty file that can no longer be read has changed" {
+  write("a.txt")
+  var tree = loaded()
+  before = tree.files["a.txt"].digest
+  file_details.chmod("src/a.txt", 0)
+  tree.refresh(Set.of(["a.txt"]))
+  expect tree.files["a.txt"].digest != before
+}
+
+test "a file only gets a new time if it isn't newer already" {
+  write("a.c")
+  tree = loaded()
+  before = tree.stat("a.c")?.modified else panic("the file is there")
+  _ = tasks.sleep(1h)
+  tree.make_newer_than("a.c", before.moment() - 1ms)
+  expect tree.stat("a.c")?.modified == before
+
+  tree.make_newer_than("a.c", before.moment())
+  expect tree.stat("a.c") is some(after) and after.modified.moment() >= before.moment() + 1h
 }
 
 test "a missing top folder is a failure" { expect loaded() fails io.Error { reason: :missing, .. } }
