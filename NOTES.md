@@ -12,7 +12,8 @@
 - **What if a save during a build can't be checked?** The next save may replace it before the watcher
   has read it, typically within a millisecond, or the system may lose events. Either it was tuning
   (rules 1 and 2) or it was code (rule 4), and there's no telling. The build starts over, since a
-  needless build does less harm than a wrong game.
+  needless build does less harm than a wrong game. One such case can't be noticed: if two files are
+  renamed onto a source from another folder before the watcher wakes, Linux reports just one.
 - **What if a build reads a half-saved file, and succeeds?** Most editors empty a file and then write
   it, and the watcher can't see when the compiler reads. Distrusting every such build would make
   tuning during a build start it over (rule 2), so a success is trusted. Should the compiler hit that

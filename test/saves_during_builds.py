@@ -16,7 +16,6 @@ def run(first_read):
     os.chdir(tempfile.mkdtemp(dir=TOP))
     Path("src").mkdir()
     Path("src/game.c").write_text(CODE + "\n")
-    Path("original").write_text(CODE + "\n")
     build = f"""
     if test ! -e object -o src/game.c -nt object; then
       trap '' TERM
@@ -36,12 +35,15 @@ for pause in ["true", "sleep 0.03"] * 3:
     assert run(f"{edit}; echo '{CODE}' > src/game.c") == [CODE, "jump 4"], log()
     assert builds() == 2
 
-rename = "echo edited > edited; mv edited src/game.c; read code < src/game.c; mv original src/game.c"
+rename = (
+    f"echo edited > src/.a; echo '{CODE}' > src/.b;"
+    "mv src/.a src/game.c; read code < src/game.c; mv src/.b src/game.c"
+)
 assert run(rename) == [CODE, "jump 4"], log()
 assert builds() == 2
 
-# Only the number is saved, but the file is empty or missing when it's read. The object is then empty
-# and newer than its source, so the second build would skip it, were its time not mended.
+# Only the number is saved, but the file is empty or missing when it's read. The object is then
+# empty and newer than its source, so the second build would skip it, were its time not mended.
 TUNED = CODE.replace("4", "5")
 for save in [
     f"{{ read code < src/game.c; echo '{TUNED}'; }} > src/game.c",
