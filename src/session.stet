@@ -80,7 +80,8 @@ pub fn Session.observe(edit self, take sources: Snapshot) {
 
 // Records that the compiler may have read code that the files no longer have.
 pub fn Session.outdate_build(edit self) {
-  claim @build is not :running and @is_building() == (old self).is_building()
+  claim if old @build is :running { @build is :outdated } else { @build == old @build }
+  claim identical(@game, old @game)
 
   if @build is :running { @build = :outdated }
 }
@@ -138,8 +139,8 @@ pub fn Session.begin(edit self, step: Step) {
     @game is :running(live) and live.code == @build_code and live.values.is_empty()
   }
 
-  claim (@build is :running) == (step is :start_build or old @build is :running)
-  claim if step is not :start_build { @build == old @build }
+  claim if step is :start_build { @build is :running } else { @build == old @build }
+  claim if step is :start_build | :stop_build { identical(@game, old @game) }
 
   match step {
     :start_build => {
@@ -158,7 +159,7 @@ pub fn Session.begin(edit self, step: Step) {
 // nothing about the code.
 pub fn Session.build_ended(edit self, has_succeeded: Bool, was_disturbed: Bool) {
   claim (@build is :succeeded) == (has_succeeded and old @build is :running)
-  claim not @is_building()
+  claim not @is_building() and identical(@game, old @game)
 
   // The code is only blamed for a failure that no save can explain, or that keeps coming back.
   claim (@build is :failed)
@@ -178,6 +179,7 @@ pub fn Session.build_ended(edit self, has_succeeded: Bool, was_disturbed: Bool) 
 
 pub fn Session.game_ended(edit self) {
   claim if (old self).has_current_game() { @game is :closed } else { @game is :wanted }
+  claim @build == old @build
 
   // Quitting a game that's about to be replaced doesn't call off its replacement.
   was_current = @game is :running(live) and live.code == @sources.code
@@ -215,6 +217,7 @@ pub fn Session.unsent(self) -> Map<Text, Text> {
 }
 
 pub fn Session.sent(edit self, values: Map<Text, Text>) {
+  claim @build == old @build
   claim if old @game is :running(before) {
     @game is :running(after) and identical(after.code, before.code) and every name: Text {
       after.values.get(name) == (values.get(name) else before.values.get(name))
