@@ -37,22 +37,42 @@ The pipe is the game's standard input, and `RETUNE_FD=0` tells the game so. Each
 or just the empty line if there are none. To watch that, pass `--game cat`.
 
 ## What's proved
-These hold of the decisions in src/session.stet and src/snapshots.stet, given what was read from the
-files:
-- A game that has the current code isn't rebuilt or restarted. One that lacks it is, unless the build
-  of that very code has failed.
-- A game is only started after a successful build of the current code. A build doesn't count if a
-  change of code was seen while it ran, even one that was undone.
+These hold of the decisions in src/snapshots.stet, src/session.stet and src/overlap.stet. The proofs
+begin after a file has been split into its marks and a digest of its code, and end with the step to
+take and the values to send.
+- Changing only the numbers of marks that have their own names never changes the code. A game that
+  has the current code gets the new values, and isn't rebuilt or restarted.
+- The code is each file's name and digest, and every mark whose name is shared.
+- A game that lacks the current code is rebuilt and replaced. Once the saves stop, if the commands
+  end and the build succeeds, a game runs with that code and has been sent every value. The
+  exceptions are a game that was closed, and code whose build has already failed.
+- A game is only started after a successful build of the current code. A build doesn't count if the
+  session was told of other code while it ran, even code that was undone.
+- When a save during a build is checked, it only passes if it was read and had the build's code.
+- A build that fails after a save has disturbed it is tried again: always if a number changed while
+  it ran, and otherwise up to three times.
 - A value is only sent under its own mark's name, and only if its file still has the game's code.
-  No mark in another file, or with another value, has that name.
+  No other mark that was found has that name, even one that can't be tuned.
 - From such a file, every setting is sent whose value isn't the last that this game was sent. That
   covers undoing, and tuning during a build.
-- A mark that isn't a setting counts as code.
 
 The compiler also checks that retune itself never writes to a file. It only sets files' metadata.
 
 ## What's only tested
-Splitting files into tokens, and so telling comments, numbers and code apart; the numbers' values,
-against a real compiler's; that every mark with a name of its own is a setting; and all the work
-with files, processes and the pipe, including client/. The scripts in test/ tune a real C program,
-and watch a million lines. NOTES.md has the finer rules.
+- Splitting files into tokens and finding the marks. So it's only tested that comments and spacing
+  leave the digest alone, and that any other edit changes it. Symbols are compared with the C++
+  standard's list, and the numbers' values with a real compiler's.
+- The loop in src/watcher.stet, which tells the session what happened and carries out its steps. That
+  includes noticing each save during a build, and one that was replaced before it could be read.
+  Generated saves are run against the whole program, on a fake disk.
+- All the work with files, their times, processes and the pipe, including client/. The scripts in
+  test/ tune a real C program, make saves meet a build's reads, and watch a million lines.
+
+It's checked at run time that a build or a game is never started while another is running.
+
+## What isn't caught
+- A build that reads a file in the middle of a save, and succeeds anyway, is trusted.
+- A mark isn't found if a macro makes its name, or if its file's extension isn't one of C's or C++'s.
+  If it shares its name with a mark that is found, it gets that one's value.
+
+NOTES.md has the reasons for the first, and the finer rules.
