@@ -36,15 +36,32 @@ pub fn a_current_game_runs(take session: Session) -> ProofOnly<Bool> {
 
   if session.game is :closed or session.build is :failed { return proof_only(true) }
 
-  // A command that's running or being stopped ends, and each build that's left alone succeeds.
-  if session.game is :stopping { session.game_ended() }
-  if session.build is :outdated { session.build_ended(false, was_disturbed: false) }
-  session.take_turn()
-  if session.build is :running { session.build_ended(true, was_disturbed: false) }
-  session.take_turn()
-  if session.game is :stopping { session.game_ended() }
+  session.let_build_end()
+  session.let_old_game_end()
   session.take_turn()
   proof_only(session.has_current_game() and session.has_every_value())
+}
+
+// The code has been built, if it had to be.
+spec fn Session.is_built(self) -> Bool {
+  @game is not :closed and (@build is :succeeded or (@build is :needed and @has_current_game()))
+}
+
+// A command that's being stopped ends, and a build that's left alone succeeds.
+fn Session.let_build_end(edit self) {
+  claim if old @game is not :closed and old @build is not :failed { @is_built() }
+
+  if @game is :stopping { @game_ended() }
+  if @build is :outdated { @build_ended(false, was_disturbed: false) }
+  @take_turn()
+  if @build is :running { @build_ended(true, was_disturbed: false) }
+}
+
+fn Session.let_old_game_end(edit self) {
+  claim if (old self).is_built() { @is_built() and (@game is :wanted or @has_current_game()) }
+
+  @take_turn()
+  if @game is :stopping { @game_ended() }
 }
 
 // However often the build has failed, it's tried again if the save of a number may have broken it.
