@@ -213,6 +213,25 @@ test "the game outlives a failed build, and can be tuned once the edit is undone
   expect Log.lines.has("the build failed with exit code 2")
 }
 
+test "mending the spacing, comment or number that broke a build gets it tried again" {
+  (mended, jump) = each(
+    ("  " + player("1'0", "z"), 10),
+    ("// fall through\n" + player("1'0", "z"), 10),
+    (player("12", "z"), 12),
+  )
+  way = each(Way.all)
+  delay = each(5s, 1m)  // while the build is still running, or after it
+  while_playing(() => {
+    Exec.register_once("sh", Script { steps: [:sleep(10s)], code: 2 }, ["make"])
+    save(player("1'0", "z"))
+    wait(delay)
+    write(mended, way)
+    wait_for_build()
+  })
+
+  expect history() == "make() ./game(jump 4;) make() make() ./game(jump {jump};)"
+}
+
 type Few = Int where 0 <= it <= 2
 type Edit = logic(Few) | jump(Few) | comment
 type Pause = no_time | instant | moment | second | whole_build
