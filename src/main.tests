@@ -251,6 +251,7 @@ data Designer {
   jump: Few = 0,
   comments: Size = 0,
   logic_seen: List<Set<Few>> = [],  // for each command, what player.c had while it was running
+  commands_before_last_save: Size = 0,
 }
 
 fn Designer.text(self) -> Text { "// …\n".repeat(@comments) + player("{@jump}", "y{@logic}") }
@@ -266,6 +267,7 @@ fn Designer.act(edit self, action: Action) {
   }
 
   if is_building() { @logic_seen[@logic_seen.size - 1].add(@logic) }
+  @commands_before_last_save = Exec.calls.size
   write(@text(), action.way)
   if action.pause is not :no_time { wait(length_of(action.pause)) }
 }
@@ -307,6 +309,27 @@ test "however the saves fall, the game ends up with what's in the file" (actions
   game = commands.find_last_where(command => command == "./game") else panic("no game started")
   expect designer.logic_seen[game - 1].keys() == [designer.logic]
   expect Exec.stdin_of(game).ends_with("jump {designer.jump}\n\n")
+}
+
+// A compiler can refuse any byte, so a failure says nothing about what was saved after it began.
+test "the game only lacks the code if a build of the last save failed" (
+  actions: Actions,
+  failures: [Bool; 3],
+) {
+  for has_failed in failures {
+    script = Script { steps: [:sleep(2m)], code: if has_failed { 2 } else { 0 } }
+    Exec.register_once("sh", script, ["make"])
+  }
+
+  var designer = Designer {}
+  designer.work(actions)
+
+  commands = commands_run()
+  game = commands.find_last_where(command => command == "./game")
+  if game is none or game is some(at) and designer.logic_seen[at - 1].keys() != [designer.logic] {
+    expect commands.last() == "make" and commands.size > designer.commands_before_last_save
+    expect Log.lines.last() == "the build failed with exit code 2"
+  }
 }
 
 test "tuning and comments never cause a build, if each save can be read" (actions: Actions) {
