@@ -9,6 +9,11 @@
   a successful rebuild restarts the game without asking.
 - **What about spacing that a program can see?** `__LINE__` and a macro's `#argument` depend on
   spacing. The spec says that spacing never causes a rebuild, so they lag until the next one.
+- **May a comment get a failed build tried again?** A compiler can refuse spacing, a comment or a
+  number, as with `-Werror=misleading-indentation`. So any save of a file whose code the game lacks
+  tries again, since that code still needs its build. Saves of other files don't, or tuning would
+  rebuild for as long as the code is broken. If the fault was in one of those, mend it, and then save
+  the file with the new code again.
 - **What if a save during a build can't be checked?** The next save may replace it before the watcher
   has read it, typically within a millisecond, or the system may lose events. Either it was tuning
   (rules 1 and 2) or it was code (rule 4), and there's no telling. The build starts over, since a
@@ -22,7 +27,8 @@
   error messages would then have to name the copy.
 
 ## Rules that must always hold
-1. Changing comments or spacing never causes a rebuild, and never sends a value.
+1. Changing comments or spacing never causes a rebuild, and never sends a value. Code that failed to
+   build may be tried again, though.
 2. Changing only tunable numbers sends their new values, with no rebuild.
 3. A value only ever goes to the setting that it was written for.
 4. Any other change causes a rebuild, and a game is never started from a build that failed or whose
@@ -49,9 +55,11 @@
 - During a build, and after a failed one, the old game keeps running. Files whose code it still has
   can be tuned as usual.
 - A change of code stops a running build. Another starts, unless the code is back to the game's.
-- A failed build is tried again if a file was half written or missing at some moment while it ran,
-  as in any save that isn't a rename. With no change of code or a number, that happens three times at
-  most. Otherwise it isn't tried again until the code changes, or the watcher is restarted.
+- A failed build is tried again when the code changes, or when a file whose code the game lacks is
+  saved, even unchanged. With no game running, that's any file.
+- It's tried again at once if such a file was saved while it ran, or if any file was half written or
+  missing at some moment, as in any save that isn't a rename. With no change of code or a number,
+  that happens three times in a row at most.
 - A game that has quit starts again at the next change of a number or of code.
 - When a build is needed, a file that has new code, or that the last build may have misread, gets the
   current time unless it's newer than that build's end. That keeps make from skipping it. An editor

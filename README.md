@@ -8,6 +8,8 @@ starts it, and compares each file that you save with the version that the game w
 | comments or spacing | does nothing |
 | anything else | rebuilds, restarts the game, and replays the tuning that you did meanwhile |
 
+If a build fails, the old game keeps running. Any save of a file that has new code tries again.
+
 ## Try it
     stet build -o tmp/retune
     tmp/retune demo --build 'cc demo/jump.c client/tune.c -o tmp/jump' --game tmp/jump

@@ -11,11 +11,14 @@ pub type Burst {
   began: MonotonicTime,
   latest: MonotonicTime,
   pub readonly open_files: Set<Text> = Set(),  // those that are still being written
+  pub readonly saved: Set<Text> = Set(),
 }
 
 pub fn Burst.new(now: MonotonicTime) -> Burst { Burst { began: now, latest: now } }
 
 pub fn Burst.note(edit self, path: Str, kind: ChangeKind, is_folder: Bool) {
+  if kind is :closed_after_write | :moved_here { @saved.add(path) }
+
   match kind {
     :created | :written => if not is_folder { @open_files.add(path) }
     :closed_after_write | :moved_here | :moved_away | :removed => { @open_files.swap_remove(path) }

@@ -179,14 +179,14 @@ test "a build that fails is tried again if it may have read a half-saved file" {
   way = each(Way.all)
   while_playing(() => {
     Exec.register_once("sh", Script { steps: [:sleep(10s)], code: 2 }, ["make"])
-    save(player("4", "z"))
-    write(player("6", "z"), way)
+    save("new code", "enemy.c")
+    write(player("6"), way)
     wait_for_build()
   })
 
-  // A rename replaces the file all at once, so there the failure must be the code's.
+  // A rename replaces the file all at once, and the game has its code, so the failure is enemy.c's.
   retry = if way is :by_rename { "" } else { " make() ./game(jump 6;)" }
-  expect history() == "make() ./game(jump 4;) make(){retry}"
+  expect history() == "make() ./game(jump 4;jump 6;) make(){retry}"
 }
 
 test "with no build running, an edit that's undone at once does nothing" {
@@ -203,14 +203,26 @@ test "with no build running, an edit that's undone at once does nothing" {
 
 test "the game outlives a failed build, and can be tuned once the edit is undone" {
   while_playing(() => {
-    Exec.register_once("sh", Script { code: 2 }, ["make"])
+    Exec.register("sh", Script { code: 2 }, ["make"])
     save(player("5", "oops"))
     save(player("6", "oops"))
     save(player("7"))
   })
 
-  expect history() == "make() ./game(jump 4;jump 7;) make()"
+  expect history() == "make() ./game(jump 4;jump 7;) make() make()"
   expect Log.lines.has("the build failed with exit code 2")
+}
+
+test "after a failed build, tuning and comments in a file whose code the game has don't rebuild" {
+  way = each(Way.all)
+  while_playing(() => {
+    Exec.register_once("sh", Script { code: 2 }, ["make"])
+    save("oops", "enemy.c")
+    write(player("5") + "// higher", way)
+    wait_for_build()
+  })
+
+  expect history() == "make() ./game(jump 4;jump 5;) make()"
 }
 
 test "mending the spacing, comment or number that broke a build gets it tried again" {

@@ -20,6 +20,9 @@ pub type Overlap {
 
 pub fn Overlap.new() -> Overlap { Overlap {} }
 
+// Returns the files whose saves have been read.
+pub fn Overlap.saved(self) -> List<Text> { @last_readings.keys() }
+
 // `built` has the code that's being built.
 pub fn Overlap.note(edit self, path: Str, kind: ChangeKind, built: Snapshot) {
   claim @suspects.has_all(old @suspects) and @disturbed.has_all(old @disturbed)

@@ -31,7 +31,7 @@ pub type Session {
   pub readonly build: Build = :needed,
   build_code: Map<Text, Code> = Map(),  // the code when the last build started
   game: Game = :wanted,
-  retries: Size = 0,  // since code or a number last changed
+  retries: Size = 0,  // since code or a number last changed, or a save revived a failed build
 }
   claim if @build is :running | :succeeded | :failed { @build_code == @sources.code }
 
@@ -76,6 +76,32 @@ pub fn Session.observe(edit self, take sources: Snapshot) {
   }
 
   @sources = sources
+}
+
+// Returns whether this is one of the project's files, and no running game has its code.
+pub fn Session.awaits_build(self, file: Str) -> Bool {
+  @sources.code.has(file)
+    and not (@game is :running(live) and live.code.get(file) == @sources.code.get(file))
+}
+
+// A compiler can refuse spacing, a comment or a number, so a save may mend a failed build without
+// changing the code.
+pub fn Session.note_save(edit self, file: Str) {
+  claim if old @build is :failed and @awaits_build(file) {
+    @build is :needed and @retries == 0
+  } else {
+    @build == old @build and @retries == old @retries
+  }
+
+  // A file whose code the game has can be tuned and commented with no build, even after a failure.
+  claim if @game is :running(live) and live.code.get(file) == @sources.code.get(file) {
+    @build == old @build
+  }
+
+  if @build is :failed and @awaits_build(file) {
+    @build = :needed
+    @retries = 0
+  }
 }
 
 // Records that the compiler may have read code that the files no longer have.
@@ -155,8 +181,8 @@ pub fn Session.begin(edit self, step: Step) {
   }
 }
 
-// A build was disturbed if it may have read a file in the middle of a save. Its failure then says
-// nothing about the code.
+// A build was disturbed if it may have read a file in the middle of a save, or before the save that
+// mended it. Its failure then says nothing about what the files hold now.
 pub fn Session.build_ended(edit self, has_succeeded: Bool, was_disturbed: Bool) {
   claim (@build is :succeeded) == (has_succeeded and old @build is :running)
   claim not @is_building() and identical(@game, old @game)

@@ -126,6 +126,7 @@ fn Watcher.end_burst(edit self) {
   ended = @burst.take() else panic("there's a burst to end")
   @tree.refresh(ended.open_files)
   @observe(Snapshot.of(@tree.files))
+  for file in ended.saved { @session.note_save(file) }
 
   if @session.build is :running and @overlap?.suspects.keys().min() is some(file) {
     Log.line("code may have changed in {file} while it was being built")
@@ -141,10 +142,11 @@ fn Watcher.end_build(edit self, status: exec.ExitStatus) {
   saves = @overlap.take() else panic("a build that ends has started")
   @edited.add_all(saves.suspects.union(saves.disturbed))
   was_current = @session.build is :running
-  disturbed = saves.disturbed.keys().min()
+  mended = saves.saved().filter(file => @session.awaits_build(file))
+  disturbed = (saves.disturbed.keys() + mended).min()
   @session.build_ended(status is :exited(0), was_disturbed: disturbed is not none)
   if was_current and @session.build is :needed and disturbed is some(file) {
-    Log.line("trying again, since {file} may have been read while it was being saved")
+    Log.line("trying again, since {file} was saved during the build")
   }
 }
 
