@@ -356,6 +356,29 @@ test "tuning and comments never cause a build, if each save can be read" (action
   expect Exec.stdin_of(1).ends_with("jump {designer.jump}\n\n")
 }
 
+// Empties a file, and takes this long to write it again.
+fn write_slowly(file: Str, text: Str, time: Duration) {
+  {
+    opened = io.open_to_write("src/{file}")
+    opened.resize(0)
+    wait(time)
+    opened.add(text)
+    close(opened)
+  } catch e {
+    panic("the save failed: {e}")
+  }
+}
+
+test "a formatter that works for more than five seconds causes no build" {
+  for n in 0..100 { Fs.files["src/{n}.c"] = copy "int a=1;".bytes }
+  while_playing(() => {
+    for n in 0..100 { write_slowly("{n}.c", "int a = 1;", 70ms) }
+    wait_for_build()
+  })
+
+  expect history() == "make() ./game(jump 4;)"
+}
+
 test "a save whose events were lost is found" {
   while_playing(() => {
     Fs.files["src/player.c"] = player("8").into_bytes()
