@@ -379,6 +379,53 @@ test "a formatter that works for more than five seconds causes no build" {
   expect history() == "make() ./game(jump 4;)"
 }
 
+// The moments between a save's steps are too short to count as quiet.
+type Millis = Int where 20 <= it <= 90
+data SlowSave { file: Few, way: Way, step: Millis, pause: Millis }
+
+fn SlowSave.make(self, jump: Int) {
+  file = "{@file}.c"
+  text = "f(TUNE_INT(\"n{@file}\", {jump})); // {jump}"
+  step = Duration.from_ms(@step)
+  match @way {
+    :in_place => write_slowly(file, text, step)
+    :by_rename => {
+      write_slowly("sedAbC", text, step)
+      wait(step)
+      rename("sedAbC", file)
+    }
+    :with_backup => {
+      rename(file, "{file}~")
+      wait(step)
+      write_slowly(file, text, step)
+    }
+  }
+
+  wait(Duration.from_ms(@pause))
+}
+
+fn rename(from: Str, to: Str) {
+  io.rename("src/{from}", "src/{to}") catch e { panic("the save failed: {e}") }
+}
+
+test "tuning and comments never cause a build, however long they go on" (
+  saves: [SlowSave; 3],
+  is_during_build: Bool,
+) {
+  for n in 0..3 {
+    Fs.files["src/{n}.c"] = "f(TUNE_INT(\"n{n}\", 0));".into_bytes()
+  }
+
+  while_playing(() => {
+    if is_during_build { save(player("4", "z")) }
+    for jump in 0..150 { saves[jump % 3].make(jump) }
+    wait_for_build()
+  })
+
+  expect commands_run().count(command => command == "make") == if is_during_build { 2 } else { 1 }
+  expect Exec.stdin_of(Exec.calls.size - 1).contains("n{saves[2].file} 149\n")
+}
+
 test "a save whose events were lost is found" {
   while_playing(() => {
     Fs.files["src/player.c"] = player("8").into_bytes()
