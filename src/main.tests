@@ -426,6 +426,26 @@ test "tuning and comments never cause a build, however long they go on" (
   expect Exec.stdin_of(Exec.calls.size - 1).contains("n{saves[2].file} 149\n")
 }
 
+test "a file that never stops changing doesn't hold up the tuning of another" {
+  while_playing(() => {
+    write(player("5"), :in_place)
+    for n in 0..100 {
+      write_slowly("game.log", "frame {n}", 0s)
+      wait(50ms)
+    }
+
+    expect Exec.stdin_of(1).ends_with("jump 5\n\n")
+  })
+}
+
+test "an endless run of new files gets one warning" {
+  while_playing(() => {
+    for n in 0..300 { write_slowly("frame{n}.png", "", 50ms) }
+  })
+
+  expect Log.lines.count(line => line.starts_with("warning: waiting for files such as frame")) == 1
+}
+
 test "a save whose events were lost is found" {
   while_playing(() => {
     Fs.files["src/player.c"] = player("8").into_bytes()

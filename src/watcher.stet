@@ -75,18 +75,38 @@ fn skips(files: Tree, path: [u8], is_folder: Bool) -> Bool {
 // Files are read at once, but the session only sees them when the burst ends. By then a read that
 // caught a later save halfway has been put right.
 fn Watcher.read_changes(edit self, changes: [unix.Change]) {
-  var current = @burst.take() else Burst.new(Clock.monotonic()), paths = Set<Text>()
+  arrival = Clock.monotonic()
+  var current = @burst.take() else Burst.new(arrival)
+  var paths = Set<Text>(), folders = Set<Text>()
   for change in changes {
     if change.kind is :watch_ended { fail io.error(@tree.top, :missing) }
     path = if change.kind is :events_lost { "" } else { system.decode_file_name(change.name) }
-    current.note(path, change.kind, change.is_folder)
+    current.note(path, change.kind, change.is_folder, arrival)
     if edit @overlap is some(saves) { saves.note(path, change.kind, @session.sources) }
+    if change.is_folder or path == "" { folders.add(path) }
     paths.add(path)
   }
 
-  @reread(paths.difference(current.open_files))
-  current.prolong(Clock.monotonic())
+  paths.retain(path => not current.open_files.has(path))
+  @reread(paths)
+
+  now = Clock.monotonic()
+  for path in paths {
+    current.note_reading(path, folders.has(path) or @is_altered(path), now)
+  }
+
+  if current.prolong(now) and changes.last() is some(last) {
+    name = system.decode_file_name(last.name)
+    Log.line("warning: waiting for files such as {name} to stop changing")
+  }
+
   @burst = current
+}
+
+// Returns whether the file was added, removed or given other code since the session last saw it.
+fn Watcher.is_altered(self, file: Str) -> Bool {
+  source = @tree.files.get(file) else return @session.sources.code.has(file)
+  not @session.sources.has_code(file, source)
 }
 
 // Reads these paths, and checks the saves that a build may have met.
@@ -124,7 +144,7 @@ fn Watcher.collect_exits(edit self) {
 
 fn Watcher.end_burst(edit self) {
   ended = @burst.take() else panic("there's a burst to end")
-  @tree.refresh(ended.open_files)
+  @tree.refresh(Set.of(ended.open_files.keys()))
   @observe(Snapshot.of(@tree.files))
   for file in ended.saved { @session.note_save(file) }
 
