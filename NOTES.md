@@ -5,6 +5,10 @@
   is compared byte for byte, so a new comment in a Makefile or a shader does cause a rebuild.
 - **How is a number marked?** By name, as in `TUNE_FLOAT("player.jump", 4.5)`. Unlike a line number,
   a name doesn't move when a comment is added.
+- **May a game wrap the marks in its own macros?** Taken to be no. After
+  `#define KNOB(n, v) TUNE_INT(n, v)`, which gets a warning, editing `KNOB("speed", 2)` rebuilds. But
+  if a plain mark is named "speed" too, both get its value, against rule 3. The same goes for a mark
+  in a file that isn't watched. Finding these would mean running the game's own preprocessor.
 - **Who starts the game?** The watcher does, since it has to know what the game was built from. So
   a successful rebuild restarts the game without asking.
 - **What about spacing that a program can see?** `__LINE__` and a macro's `#argument` depend on
@@ -40,12 +44,13 @@
 ## Other rules
 - A tunable number is one literal, with an optional sign, that fits its mark's `int` or `float`.
   Hexadecimal floats, long doubles and negated unsigned numbers aren't tunable.
-- A mark's name is a string of ASCII letters, digits and `_ . / : -`.
+- A mark's name is one plain string, and not a macro, of ASCII letters, digits and `_ . / : -`.
 - A mark that breaks either rule, or shares its name with another (even under `#if 0`), gets a
   warning, and editing its number causes a rebuild. The other mark needn't be tunable.
 - Spacing that changes the tokens is code: `a + ++b` and `a++ + b`, `> >` and `>>`, the end of a `#`
   line, and a space before a macro's parameters.
-- A file is C or C++ by its extension. They're listed in src/sources.stet.
+- A file is C or C++ by its extension. They're listed in src/sources.stet, as are some that may be,
+  such as .inc and .cu. Those are compared byte for byte, and their marks count as untunable.
 - Adding, removing or renaming a file is a change of code, and so is a file's becoming unreadable.
 - A save counts once its file is closed and the folder has been quiet for 100 ms. An edit that's
   undone within that time does nothing, unless a build is running.

@@ -74,7 +74,8 @@ It's checked at run time that a build or a game is never started while another i
 
 ## What isn't caught
 - A build that reads a file in the middle of a save, and succeeds anyway, is trusted.
-- A mark isn't found if a macro makes its name, or if its file's extension isn't one of C's or C++'s.
-  If it shares its name with a mark that is found, it gets that one's value.
+- A mark isn't found if a macro of your own stands for it, as `KNOB("speed", 2)` might, or if its file
+  isn't watched or has an unknown extension. If it shares its name with a mark that is found, it gets
+  that one's value.
 
 NOTES.md has the reasons for the first, and the finer rules.

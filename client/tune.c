@@ -114,6 +114,13 @@ void tune_poll(void) {
   pthread_mutex_unlock(&lock);
 }
 
+const char *tune_plain_name(const char *spelling, const char *name) {
+  size_t size = strlen(name);
+  bool is_plain =
+      strlen(spelling) == size + 2 && spelling[0] == '"' && memcmp(spelling + 1, name, size) == 0;
+  return is_plain ? name : "";
+}
+
 int tune_int(const char *name, int compiled) {
   pthread_mutex_lock(&lock);
   start_once();

@@ -10,8 +10,8 @@
 
 #else
 
-#define TUNE_INT(name, number) tune_int(name, (int)(number))
-#define TUNE_FLOAT(name, number) tune_float(name, (float)(number))
+#define TUNE_INT(name, number) tune_int(tune_plain_name(#name, name), (int)(number))
+#define TUNE_FLOAT(name, number) tune_float(tune_plain_name(#name, name), (float)(number))
 
 #ifdef __cplusplus
 extern "C" {
@@ -23,6 +23,10 @@ void tune_poll(void);
 /* These return the last value that was applied for the name, or else the compiled one. */
 int tune_int(const char *name, int compiled);
 float tune_float(const char *name, float compiled);
+
+/* Returns the name if it's spelled as one plain string, and otherwise one that has no value. retune
+   can't read any other name, so a value that's sent to it was written for another mark. */
+const char *tune_plain_name(const char *spelling, const char *name);
 
 #ifdef __cplusplus
 }

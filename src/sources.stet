@@ -20,16 +20,28 @@ const c_extensions: List<Text> = [
   "ixx",
 ]
 
-pub fn is_c(file: Str) -> Bool {
+// These often hold C, or something close to it, but they may be in another language.
+const c_like_extensions: List<Text> = ["inc", "def", "tcc", "txx", "cu", "cuh", "m", "mm"]
+
+fn has_extension(file: Str, extensions: [Text]) -> Bool {
   (_, extension) = file.cut_last('.')
-  extension is some(letters) and c_extensions.has(letters.lower_ascii())
+  extension is some(letters) and extensions.has(letters.lower_ascii())
 }
+
+pub fn is_c(file: Str) -> Bool { has_extension(file, c_extensions) }
 
 pub fn parse(file: Str, contents: [u8]) -> Source {
   if is_c(file) { return parse_c(contents) }
 
   // In an unknown language, any byte might matter.
-  opaque("file", contents)
+  whole = opaque("file", contents)
+  if not has_extension(file, c_like_extensions) { return whole }
+
+  // Its marks can't be tuned, but the game would still look them up by their names.
+  found = parse_c(contents)
+  names = found.untunable.union(Set.of(found.marks.map(mark => mark.name)))
+  reasons = found.marks.map(mark => "\"{mark.name}\" isn't tunable: this isn't a C or C++ file")
+  Source { ..whole, untunable: names, warnings: found.warnings + reasons }
 }
 
 // Stands for something that has no marks. The label keeps different kinds of thing apart.
@@ -59,6 +71,8 @@ fn parse_c(contents: [u8]) -> Source {
         untunable.add(name)
         warnings.push("\"{name}\" isn't tunable: {kind.marker} needs {kind.description}")
       }
+    } else if call_at(all, at) is some(start) {
+      warnings.push_unique("{start} …) isn't tunable: its name has to be one plain string")
     }
 
     add_token(edit code, all[at])
@@ -81,9 +95,21 @@ const opening_size = 4
 fn opening_of(rest: [Token]) -> (NumberType, Text)? {
   [marker, open, name, comma, ..] = rest else return none
   if open.text != "(" or comma.text != "," { return none }
-  kind = try NumberType.all.first_where(each => marker.text == each.marker.bytes)
+  kind = try type_marked_by(marker)
   unquoted = try (try name.text.strip_prefix("\"")).strip_suffix("\"")
   (kind, unquoted.utf8_lossy())
+}
+
+// Returns how it begins if a marker is used at `at`, rather than defined or just named.
+fn call_at(all: [Token], at: Int) -> Text? {
+  [marker, open, first, ..] = all[at..] else return none
+  if open.text != "(" or all.get(at - 1) is some(before) and before.text == "define" { return none }
+  kind = try type_marked_by(marker)
+  "{kind.marker}({first.text.utf8_lossy()}"
+}
+
+fn type_marked_by(marker: Token) -> NumberType? {
+  NumberType.all.first_where(each => marker.text == each.marker.bytes)
 }
 
 // Returns the value and how many tokens it takes, if the tokens begin like `-4.5)`.

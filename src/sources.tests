@@ -45,6 +45,19 @@ test "a name can't break the pipe's lines" {
   expect source.marks.is_empty() and source.warnings.size == 1
 }
 
+test "a macro that passes a name on to a mark gets one warning" {
+  source = c("#define KNOB(n) TUNE_INT(n, 1) + TUNE_INT(n, 2)")
+  expect source.warnings == ["TUNE_INT(n …) isn't tunable: its name has to be one plain string"]
+}
+
+test "a file that may be C is compared byte for byte, but its marks' names are taken" {
+  text = `TUNE_INT("a", 1) TUNE_INT("b", 2 * 3)`
+  source = parse("table.inc", text)
+  expect source.marks.is_empty() and source.untunable == Set.of(["a", "b"])
+  expect source.digest != parse("table.inc", "{text} ").digest
+  expect parse(each("README.md", "game.c.orig"), text).untunable.is_empty()
+}
+
 test "a file that's cut off anywhere in a mark has no mark" {
   text = `TUNE_INT("a", -12)`
   expect c(text[..each(0..text.size)]).marks.is_empty()
