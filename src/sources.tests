@@ -20,6 +20,12 @@ test "a mark in a comment or a string isn't one" {
   expect c(text).marks.is_empty() and c(text).warnings.is_empty()
 }
 
+test "a macro named R before a string doesn't hide the rest of a C file" {
+  text = `puts(R"error: " W); f(TUNE_INT("a", 1));`
+  expect marks_in(text) == "a=1"
+  expect c(text).digest == c("{text} // red").digest
+}
+
 test "a mark needs its own punctuation" {
   expect c(each(`TUNE_INT("a" + 1)`, `f(TUNE_INT, "a", 1)`, `TUNE_INT("a", 1, 2)`)).marks.is_empty()
 }
