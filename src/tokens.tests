@@ -89,6 +89,17 @@ test "a raw string only ends at its own tag" {
   expect texts("{raw}\\\nsv") == ["{raw}sv"]
 }
 
+// This is the C++ standard's [lex.string]. Anything else is C, where R is just a name.
+test "a string is only raw if a tag of up to 16 allowed characters and a ( follow the quote" {
+  prefix = each("R", "u8R")
+  odd = each("", "x", "_+#", " ", "\t", ")", `\\`, "é")
+  tag = odd + "t".repeat(each(0, 13, 16, 17))
+  literal = "\"{tag}(a){tag}\""
+  is_raw = odd is "" | "x" | "_+#" and tag.size <= 16
+  expect texts(prefix + literal) == if is_raw { [prefix + literal] } else { ["{prefix}", literal] }
+  expect texts("{prefix}\"{tag}\"\nf(a)") == [prefix, "\"{tag}\"", "f", "(", "a", ")"]
+}
+
 test "a backslash joins two lines anywhere" {
   expect is_same("jump += 1", "\\\nju\\\nmp +\\ \r\n= 1")
   expect shown("a // comment \\\n b\n c") == "a c"
