@@ -117,7 +117,7 @@ fn Lexer.read_number(edit self) {
 fn Lexer.read_word(edit self) {
   @keep_word()
   some(quote) = @peek() else return @finish(:word)
-  if quote == '"' and is_one_of(@partial, ["R", "LR", "uR", "UR", "u8R"]) {
+  if quote == '"' and is_one_of(@partial, ["R", "LR", "uR", "UR", "u8R"]) and @is_at_raw_tag() {
     @read_raw_string()
   } else if quote is '"' | '\'' and is_one_of(@partial, ["L", "u", "U", "u8"]) {
     @read_quoted(quote)
@@ -139,6 +139,15 @@ fn Lexer.read_quoted(edit self, closer: u8) {
 
   @keep_word()  // A suffix is part of the literal, as in "a"sv.
   @finish(:quoted)
+}
+
+const tag_bytes = ascii_set_where(c => c is '!'..='~' and c is not '(' | ')' | '\\')
+const max_tag_size = 16
+
+// C has no raw strings, so R"error" may be a macro and an ordinary string.
+fn Lexer.is_at_raw_tag(self) -> Bool {
+  after_quote = @text[@at + 1..].first_items(max_tag_size + 1)
+  after_quote.get(after_quote.skip(0, tag_bytes)) == '('
 }
 
 // Reads R"tag(…)tag" from its first quote. Splices and escapes mean nothing inside it.
