@@ -52,7 +52,9 @@ take and the values to send.
   session was told of other code while it ran, even code that was undone.
 - When a save during a build is checked, it only passes if it was read and had the build's code.
 - A build that fails after a save has disturbed it is tried again: always if a number changed while
-  it ran, and otherwise up to three times.
+  it ran, and otherwise up to three times in a row.
+- After a failed build, saving a file whose code the game lacks tries again. Saving another with its
+  code unchanged doesn't.
 - A value is only sent under its own mark's name, and only if its file still has the game's code.
   No other mark that was found has that name, even one that can't be tuned.
 - From such a file, every setting is sent whose value isn't the last that this game was sent. That

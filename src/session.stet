@@ -35,7 +35,12 @@ pub type Session {
 }
   claim if @build is :running | :succeeded | :failed { @build_code == @sources.code }
 
-pub fn Session.new(take sources: Snapshot) -> Session { Session { sources } }
+pub fn Session.new(take sources: Snapshot) -> Session {
+  // Whatever is on the disk already, the first game waits for a build.
+  claim result.build is :needed and result.game is :wanted
+
+  Session { sources }
+}
 
 spec fn Session.is_building(self) -> Bool { @build is :running | :outdated }
 
@@ -66,6 +71,9 @@ pub fn Session.observe(edit self, take sources: Snapshot) {
   // An outdated build stays so even if the edit is undone, since the compiler may have seen it.
   claim if old @build is :outdated { @build is :outdated }
 
+  // Only something new to build gives back the retries.
+  claim @retries == if old sources == old @sources { old @retries } else { 0 }
+
   if sources.code != @sources.code {
     @build = if @build is :running | :outdated { :outdated } else { :needed }
   }
@@ -87,15 +95,15 @@ pub fn Session.awaits_build(self, file: Str) -> Bool {
 // A compiler can refuse spacing, a comment or a number, so a save may mend a failed build without
 // changing the code.
 pub fn Session.note_save(edit self, file: Str) {
-  claim if old @build is :failed and @awaits_build(file) {
-    @build is :needed and @retries == 0
-  } else {
-    @build == old @build and @retries == old @retries
-  }
+  claim if old @build is not :failed { @build == old @build and @retries == old @retries }
 
-  // A file whose code the game has can be tuned and commented with no build, even after a failure.
-  claim if @game is :running(live) and live.code.get(file) == @sources.code.get(file) {
-    @build == old @build
+  // A failure only stands if the game has the file's code, so that it can still be tuned in peace.
+  claim if old @build is :failed and @sources.code.get(file) is some(code) {
+    if @game is :running(live) and live.code.get(file) == code {
+      @build is :failed
+    } else {
+      @build is :needed and @retries == 0
+    }
   }
 
   if @build is :failed and @awaits_build(file) {
@@ -167,6 +175,7 @@ pub fn Session.begin(edit self, step: Step) {
 
   claim if step is :start_build { @build is :running } else { @build == old @build }
   claim if step is :start_build | :stop_build { identical(@game, old @game) }
+  claim @retries == old @retries
 
   match step {
     :start_build => {
@@ -190,6 +199,9 @@ pub fn Session.build_ended(edit self, has_succeeded: Bool, was_disturbed: Bool) 
   // The code is only blamed for a failure that no save can explain, or that keeps coming back.
   claim (@build is :failed)
     == (not has_succeeded and old @build is :running and (not was_disturbed or old @retries >= 3))
+
+  // Each retry is counted, so they do come to an end.
+  claim @retries == old @retries + if old @build is :running and @build is :needed { 1 } else { 0 }
 
   if @build is not :running {
     @build = :needed
