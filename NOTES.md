@@ -29,6 +29,14 @@
   instant and the program link without the missing code, the game lacks it until the next build.
   Saving by rename rules that out. So would building from a copy, but the build's command and its
   error messages would then have to name the copy.
+- **Should links be followed?** They aren't, and each gets a warning. So an edit to a target outside
+  the folder isn't seen. Pointing a link elsewhere does rebuild, but make goes by the target's time,
+  so it may skip the change, and the new game then has the old code (rule 4). Following links would
+  mean watching and touching files outside the folder.
+- **Should a build that writes watched files be given up on?** The watcher can't tell its writes from
+  a save, so it starts over forever, naming the file each time. That's so even if the file comes out
+  the same, when it's written in several steps. `--ignore` cures it. A limit would end the loop, but
+  could also give up on someone who's really editing.
 
 ## Rules that must always hold
 1. Changing comments or spacing never causes a rebuild, and never sends a value. Code that failed to
@@ -48,7 +56,8 @@
 - A mark that breaks either rule, or shares its name with another (even under `#if 0`), gets a
   warning, and editing its number causes a rebuild. The other mark needn't be tunable.
 - Spacing that changes the tokens is code: `a + ++b` and `a++ + b`, `> >` and `>>`, the end of a `#`
-  line, and a space before a macro's parameters.
+  line, and a space before a macro's parameters. The tokens are C++'s even in a C file, so that
+  includes `"%"PRIu64` and `"%" PRIu64`.
 - A file is C or C++ by its extension. They're listed in src/sources.stet, as are some that may be,
   such as .inc and .cu. Those are compared byte for byte, and their marks count as untunable.
 - Adding, removing or renaming a file is a change of code, and so is a file's becoming unreadable.

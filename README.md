@@ -67,7 +67,8 @@ The compiler also checks that retune itself never writes to a file. It only sets
   leave the digest alone, and that any other edit changes it. Symbols are compared with the C++
   standard's list, and the numbers' values with a real compiler's.
 - The loop in src/watcher.stet, which tells the session what happened and carries out its steps. That
-  includes noticing each save during a build, and one that was replaced before it could be read.
+  includes waiting for a save to finish, noticing each save during a build and one that was replaced
+  before it could be read, and letting tuning through without starting the build over.
   Generated saves are run against the whole program, on a fake disk.
 - All the work with files, their times, processes and the pipe, including client/. The scripts in
   test/ tune a real C program, make saves meet a build's reads, and watch a million lines.
@@ -76,8 +77,11 @@ It's checked at run time that a build or a game is never started while another i
 
 ## What isn't caught
 - A build that reads a file in the middle of a save, and succeeds anyway, is trusted.
-- A mark isn't found if a macro of your own stands for it, as `KNOB("speed", 2)` might, or if its file
-  isn't watched or has an unknown extension. If it shares its name with a mark that is found, it gets
-  that one's value.
+- A mark isn't found if a macro of your own stands for it, as `KNOB("speed", 2)` might, or if its
+  file isn't watched or has an unknown extension. If it shares its name with a mark that is found,
+  it gets that one's value.
+- An edit during a build is missed if it's made and undone by two renames from another folder, both
+  before retune wakes.
+- If you point a link at an older file, make may skip it, and the game restarts with the old code.
 
-NOTES.md has the reasons for the first, and the finer rules.
+NOTES.md has the reasons, and the finer rules.
