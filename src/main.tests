@@ -118,6 +118,12 @@ test "a header can be tuned, and spacing in it only rebuilds if it changes the m
   expect history() == "make() ./game(dash 1\njump 4;dash 2;) make()"
 }
 
+test "a space before an escape in a name rebuilds" {
+  Fs.files["src/menu.c"] = copy `int caf\u00e9;`.bytes
+  while_playing(() => save(`int caf \u00e9;`, "menu.c"))
+  expect history() == "make() ./game(jump 4;) make()"
+}
+
 test "a game with nothing to tune is sent an empty batch, so that it doesn't wait forever" {
   Fs.files["src/player.c"] = copy "y += 4;".bytes
   while_playing(() => save("y += 4; // higher?"))
