@@ -39,6 +39,33 @@ test "every character that can be in a name is part of it" {
   expect texts("a_1$é Z9") == ["a_1$é", "Z9"]
 }
 
+// The ways to write a name's character, from the C++ standard's [lex.name] and [lex.charset].
+const name_characters: List<Text> = [
+  "x",
+  "_",
+  "é",
+  `\u00e9`,
+  `\u00C9`,
+  `\U000000e9`,
+  `\u{e9}`,
+  `\N{LATIN SMALL LETTER E WITH ACUTE}`,
+]
+
+test "however a name's characters are written, only a space parts them" {
+  start = each("", "caf", "1", `"a"`, `R"(a)"`)  // A number or a string can end in a name too.
+  first = name_characters[each(0..name_characters.size)]
+  for second in name_characters {
+    expect texts("{start}{first}{second}1") == ["{start}{first}{second}1"]
+    expect texts("{start}{first} {second}1") == ["{start}{first}", "{second}1"]
+    expect texts(start + first + second.replace(`\`, "\\\\\n")) == [start + first + second]
+  }
+}
+
+test "a backslash that begins no whole escape isn't part of a name" {
+  rest = each("n", "u00e", "u00eg", "U00e9", `u{}`, `u{e9`, `u{g}`, `N{}`, `N{A`, "N\{A\n}")
+  expect texts("a\\{rest}")[..2] == ["a", `\`]
+}
+
 test "a number includes its exponent, separators and suffix, but not its sign" {
   expect shown("-1.5e-3f+.5-1'000u") == "- 1.5e-3f + .5 - 1'000u"
   expect shown("1E+3-0x1P-3+0x1p+3-1f+3") == "1E+3 - 0x1P-3 + 0x1p+3 - 1f + 3"
