@@ -69,7 +69,7 @@ fn Lexer.read_next(edit self, first: u8) {
     @is_after_space = true
   } else if first.is_digit() or (first == '.' and @peek(1) is some('0'..='9')) {
     @read_number()
-  } else if is_word_byte(first) {
+  } else if is_word_byte(first) or @escape_size() is not none {
     @read_word()
   } else if first is '"' | '\'' {
     @read_quoted(first)
@@ -106,8 +106,8 @@ fn Lexer.read_number(edit self) {
   while @peek() is some(byte) {
     is_exponent_sign = byte is '+' | '-' and @partial.last() is some('e' | 'E' | 'p' | 'P')
     is_separator = byte == '\'' and @peek(1) is some(next) and is_word_byte(next)
-    if not (is_word_byte(byte) or byte == '.' or is_exponent_sign or is_separator) { break }
-    @keep(1)
+    is_plain = is_word_byte(byte) or byte == '.' or is_exponent_sign or is_separator
+    @keep(if is_plain { 1 } else { @escape_size() else break })
   }
 
   @finish(:number)
@@ -195,10 +195,12 @@ fn Lexer.expects_header(self) -> Bool {
   }
 }
 
-fn Lexer.peek(self, ahead: Int = 0) -> u8? {
+fn Lexer.peek(self, ahead: Int = 0) -> u8? { @text.get(@position(ahead)) }
+
+fn Lexer.position(self, ahead: Int) -> Int {
   var at = @at
   for _ in 0..ahead { at = skip_splices(@text, at + 1) }
-  @text.get(at)
+  at
 }
 
 fn Lexer.is_at(self, expected: Str) -> Bool {
@@ -222,7 +224,42 @@ fn Lexer.keep(edit self, count: Int) {
 }
 
 fn Lexer.keep_word(edit self) {
-  while @peek() is some(byte) and is_word_byte(byte) { @keep(1) }
+  while @peek() is some(byte) {
+    @keep(if is_word_byte(byte) { 1 } else { @escape_size() else break })
+  }
+}
+
+const hex_digits = ascii_set_where(c => c is '0'..='9' | 'a'..='f' | 'A'..='F')
+const unicode_name_bytes = ascii_set_where(c => c is 'A'..='Z' | '0'..='9' | ' ' | '-')
+
+// A name's character can be written as \u00e9, \U000000e9, \u{e9} or \N{ITS NAME}. Returns the size
+// of such an escape, if one is next.
+fn Lexer.escape_size(self) -> Int? {
+  if @peek() != '\\' { return none }
+  (letter, is_braced) = (try @peek(1), @peek(2) == '{')
+  if is_braced and letter is 'u' | 'N' {
+    size = @run_size(3, if letter == 'u' { hex_digits } else { unicode_name_bytes })
+    return if size > 0 and @peek(3 + size) == '}' { size + 4 } else { none }
+  }
+
+  digits = match letter {
+    'u' => 4
+    'U' => 8
+    else => return none
+  }
+
+  if @run_size(2, hex_digits) >= digits { digits + 2 } else { none }
+}
+
+// Counts the bytes in a row that are in the set, starting this far ahead.
+fn Lexer.run_size(self, ahead: Int, set: AsciiSet) -> Int {
+  var at = @position(ahead), size = 0
+  while @text.get(at) is some(byte) and set.has(byte) {
+    at = skip_splices(@text, at + 1)
+    size += 1
+  }
+
+  size
 }
 
 fn Lexer.finish(edit self, kind: Kind) {
