@@ -124,6 +124,17 @@ test "a space before an escape in a name rebuilds" {
   expect history() == "make() ./game(jump 4;) make()"
 }
 
+test "a number with a misplaced ' isn't sent, but warns and rebuilds" {
+  literal = each("9'U", "0x'1")
+  while_playing(() => {
+    save(player("1'000"))
+    save(player(literal))
+  })
+
+  expect history() == "make() ./game(jump 4;jump 1000;) make()"
+  expect Log.lines.any(line => line.starts_with(`warning: player.c: "jump" isn't tunable`))
+}
+
 test "a game with nothing to tune is sent an empty batch, so that it doesn't wait forever" {
   Fs.files["src/player.c"] = copy "y += 4;".bytes
   while_playing(() => save("y += 4; // higher?"))
