@@ -51,7 +51,8 @@
 
 ## Other rules
 - A tunable number is one literal, with an optional sign, that fits its mark's `int` or `float`.
-  Hexadecimal floats, long doubles and negated unsigned numbers aren't tunable.
+  Hexadecimal floats, long doubles and negated unsigned numbers aren't tunable. Nor is a literal that
+  no compiler accepts, such as `9'U`, whose `'` isn't between two digits.
 - A mark's name is one plain string, and not a macro, of ASCII letters, digits and `_ . / : -`.
 - A mark that breaks either rule, or shares its name with another (even under `#if 0`), gets a
   warning, and editing its number causes a rebuild. The other mark needn't be tunable.

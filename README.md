@@ -65,7 +65,7 @@ The compiler also checks that retune itself never writes to a file. It only sets
 ## What's only tested
 - Splitting files into tokens and finding the marks. So it's only tested that comments and spacing
   leave the digest alone, and that any other edit changes it. Symbols are compared with the C++
-  standard's list, and the numbers' values with a real compiler's.
+  standard's list, and the numbers' spellings and values with a real compiler's.
 - The loop in src/watcher.stet, which tells the session what happened and carries out its steps. That
   includes waiting for a save to finish, noticing each save during a build and one that was replaced
   before it could be read, and letting tuning through without starting the build over.

@@ -8,11 +8,24 @@ pub table NumberType | marker: Str  | description: Str {
 
 // Returns none unless the literal is valid and the type can hold it.
 pub fn NumberType.value_of(self, literal: [u8], is_negative: Bool) -> Text? {
+  if not is_well_spelled(literal) { return none }
   plain = (try literal.utf8()).lower_ascii().replace("'", "")
   match self {
     :int => "{try i32.of(try parse_integer(plain, is_negative))}"
     :float => float_text(try parse_float(plain, is_negative))
   }
+}
+
+// Checks what's lost when a literal is put in lower case and its separators are dropped. A
+// separator has to stand between two digits, and the letters of `ll` have to match.
+fn is_well_spelled(literal: [u8]) -> Bool {
+  radix = if literal is ['0', 'x' | 'X', ..] { 16 } else { 10 }
+  for at, byte in literal {
+    if byte != '\'' { continue }
+    if [at - 1, at + 1].any(side => literal.get(side)?.to_digit(radix) is none) { return false }
+  }
+
+  not (literal.has('l') and literal.has('L'))
 }
 
 // Interpolation alone would drop the sign of a negative zero.
