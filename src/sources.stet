@@ -30,12 +30,14 @@ fn has_extension(file: Str, extensions: [Text]) -> Bool {
 
 pub fn is_c(file: Str) -> Bool { has_extension(file, c_extensions) }
 
+pub fn is_searched(file: Str) -> Bool { is_c(file) or has_extension(file, c_like_extensions) }
+
 pub fn parse(file: Str, contents: [u8]) -> Source {
   if is_c(file) { return parse_c(contents) }
 
   // In an unknown language, any byte might matter.
   whole = opaque("file", contents)
-  if not has_extension(file, c_like_extensions) { return whole }
+  if not is_searched(file) { return whole }
 
   // Its marks can't be tuned, but the game would still look them up by their names.
   found = parse_c(contents)
@@ -45,10 +47,14 @@ pub fn parse(file: Str, contents: [u8]) -> Source {
 }
 
 // Stands for something that has no marks. The label keeps different kinds of thing apart.
-pub fn opaque(label: Str, contents: [u8]) -> Source {
+pub fn opaque(label: Str, contents: [u8]) -> Source { opaque_with(label, add => add(contents)) }
+
+// The same, for contents that `feed` passes on a piece at a time.
+pub fn opaque_with<E>(label: Str, feed: fn(fn([u8])) fails E) -> Source {
   var hash = sha256.Sha256.new()
   hash.add("{label}\n")
-  Source { digest: hash.digest_with(contents) }
+  feed(piece => hash.add(piece))
+  Source { digest: hash.digest() }
 }
 
 fn parse_c(contents: [u8]) -> Source {

@@ -60,7 +60,7 @@ fn Tree.read_entry(edit self, folder: io.Folder, path: Str) fails io.Error {
       @load(folder, if path == "" { name } else { "{path}/{name}" })
     }
     :file => {
-      source = sources.parse(path, folder.read(path))
+      source = read_source(folder, path)
       for warning in source.warnings {
         Log.line("warning: {path}: {system.unquoted_line(warning)}")
       }
@@ -73,6 +73,17 @@ fn Tree.read_entry(edit self, folder: io.Folder, path: Str) fails io.Error {
     }
     :pipe | :socket | :char_device | :block_device | :unknown => {}
   }
+}
+
+// An asset can be huge, so a file is only held in memory if it has to be searched for marks.
+fn read_source(folder: io.Folder, path: Str) -> Source {
+  if sources.is_searched(path) { return sources.parse(path, folder.read(path)) }
+
+  file = folder.open(path)
+  sources.opaque_with("file", add => {
+    // A save has cut the file short, and it's read again when that save ends.
+    file.read_with(piece => add(piece)) catch io.Error { reason: :busy, .. } {}
+  })
 }
 
 // Returns none if the file is missing or out of reach.

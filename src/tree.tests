@@ -40,6 +40,12 @@ test "a folder takes its files with it when it's moved" {
   expect tree.names() == "aim.c brain/b.c brain/deep/a.c"
 }
 
+test "an asset's digest covers all of its pieces" {
+  text = "0123456789".repeat(each(0, 1, 30_000))
+  write("art.pak", text)
+  expect loaded().files["art.pak"] == sources.opaque("file", text)
+}
+
 test "a link is known by its target" {
   write("a.c", `TUNE_INT("n", 1)`)
   file_details.make_symlink("a.c", "src/link.c")
