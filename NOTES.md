@@ -5,10 +5,6 @@
   is compared byte for byte, so a new comment in a Makefile or a shader does cause a rebuild.
 - **How is a number marked?** By name, as in `TUNE_FLOAT("player.jump", 4.5)`. Unlike a line number,
   a name doesn't move when a comment is added.
-- **May a game wrap the marks in its own macros?** Taken to be no. After
-  `#define KNOB(n, v) TUNE_INT(n, v)`, which gets a warning, editing `KNOB("speed", 2)` rebuilds. But
-  if a plain mark is named "speed" too, both get its value, against rule 3. The same goes for a mark
-  in a file that isn't watched. Finding these would mean running the game's own preprocessor.
 - **Who starts the game?** The watcher does, since it has to know what the game was built from. So
   a successful rebuild restarts the game without asking.
 - **What about spacing that a program can see?** `__LINE__` and a macro's `#argument` depend on
@@ -56,6 +52,10 @@
 - A mark's name is one plain string, and not a macro, of ASCII letters, digits and `_ . / : -`.
 - A mark that breaks either rule, or shares its name with another (even under `#if 0`), gets a
   warning, and editing its number causes a rebuild. The other mark needn't be tunable.
+- While any `#define` uses a marker without a plain name, as `#define KNOB(n, v) TUNE_INT(n, v)` and
+  `#define KNOB TUNE_INT` do, a name is also shared if the same string stands anywhere else. Both
+  are looked for in the files that are searched for marks, and not in comments. `KNOB("speed", 2)`
+  itself is code.
 - Spacing that changes the tokens is code: `a + ++b` and `a++ + b`, `> >` and `>>`, the end of a `#`
   line, and a space before a macro's parameters. The tokens are C++'s even in a C file, so that
   includes `"%"PRIu64` and `"%" PRIu64`.

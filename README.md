@@ -56,14 +56,16 @@ take and the values to send.
 - After a failed build, saving a file whose code the game lacks tries again. Saving another with its
   code unchanged doesn't.
 - A value is only sent under its own mark's name, and only if its file still has the game's code.
-  No other mark that was found has that name, even one that can't be tuned.
+  No other mark that was found has that name, even one that can't be tuned. If a macro that wraps a
+  mark was found, nor has any other string that was found.
 - From such a file, every setting is sent whose value isn't the last that this game was sent. That
   covers undoing, and tuning during a build.
 
 The compiler also checks that retune itself never writes to a file. It only sets files' metadata.
 
 ## What's only tested
-- Splitting files into tokens and finding the marks. So it's only tested that comments and spacing
+- Splitting files into tokens, and finding the marks, the strings and the macros that wrap marks.
+  So it's only tested that comments and spacing
   leave the digest alone, and that any other edit changes it. Symbols are compared with the C++
   standard's list, and the numbers' spellings and values with a real compiler's.
 - The loop in src/watcher.stet, which tells the session what happened and carries out its steps. That
@@ -77,9 +79,11 @@ It's checked at run time that a build or a game is never started while another i
 
 ## What isn't caught
 - A build that reads a file in the middle of a save, and succeeds anyway, is trusted.
-- A mark isn't found if a macro of your own stands for it, as `KNOB("speed", 2)` might, or if its
-  file isn't watched or has an unknown extension. If it shares its name with a mark that is found,
-  it gets that one's value.
+- A mark that isn't found gets the value of one that is, if they have the same name. That happens if:
+  - the mark, a macro that wraps it, or the string that's handed to that macro is in a file that
+    isn't watched or has an unknown extension
+  - the macro makes the name, as `TUNE_INT(#n, v)` does, or the marker, as `TUNE_##type` does
+  - no `#define` has the marker, since it's passed in, as in `ALL_KNOBS(TUNE_INT)`
 - An edit during a build is missed if it's made and undone by two renames from another folder, both
   before retune wakes.
 - If you point a link at an older file, make may skip it, and the game restarts with the old code.

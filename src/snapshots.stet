@@ -24,11 +24,17 @@ spec fn is_written(files: Map<Text, Source>, name: Str, setting: Setting) -> Boo
   files.get(setting.file) is some(source) and any mark in source.marks { mark.name == name }
 }
 
+// A mark in `source` that can't be tuned has this name, or a macro may make one of such a string.
+spec fn takes_name(files: Map<Text, Source>, source: Source, name: Str) -> Bool {
+  source.untunable.has(name)
+    or (source.strings.has(name) and any _, other in files { other.has_wrapper })
+}
+
 // No other mark has the name of the one at `at` in `file`. The game looks every mark up by its
 // name, so that includes those that hold something untunable.
 pub spec fn is_alone(files: Map<Text, Source>, name: Str, file: Str, at: Int) -> Bool {
   every other, source in files {
-    not source.untunable.has(name) and every i in 0..source.marks.size {
+    not takes_name(files, source, name) and every i in 0..source.marks.size {
       source.marks[i].name != name or (other == file and i == at)
     }
   }
@@ -83,6 +89,8 @@ pub spec fn is_only_tuned(before: Map<Text, Source>, after: Map<Text, Source>) -
     after.get(file) is some(now)
       and now.digest == was.digest
       and now.untunable == was.untunable
+      and now.strings == was.strings
+      and now.has_wrapper == was.has_wrapper
       and now.marks.size == was.marks.size
       and every at in 0..was.marks.size {
         now.marks[at].name == was.marks[at].name
@@ -137,7 +145,7 @@ fn settings_in(files: Map<Text, Source>) -> Map<Text, Setting> {
     every name in source.untunable { not result.has(name) }
   }
 
-  var settings = Map<Text, Setting>(), seen = untunable_names(files)
+  var settings = Map<Text, Setting>(), seen = taken_names(files)
   spec var finished = List<Text>()
   for file, source in files {
     invariant every other, _ in files { _rest.has(other) != finished.has(other) }
@@ -161,17 +169,28 @@ fn settings_in(files: Map<Text, Source>) -> Map<Text, Setting> {
   settings
 }
 
-fn untunable_names(files: Map<Text, Source>) -> Set<Text> {
+pub fn has_wrapper(files: Map<Text, Source>) -> Bool {
+  files.any((_, source) => source.has_wrapper)
+}
+
+fn taken_names(files: Map<Text, Source>) -> Set<Text> {
   claim every _, source in files {
-    every name in source.untunable { result.has(name) }
+    every name: Text {
+      if takes_name(files, source, name) { result.has(name) }
+    }
   }
 
   claim every name in result {
-    any _, source in files { source.untunable.has(name) }
+    any _, source in files { takes_name(files, source, name) }
   }
 
+  is_wrapped = has_wrapper(files)
   var names = Set<Text>()
-  for _, source in files { names.add_all(source.untunable) }
+  for _, source in files {
+    names.add_all(source.untunable)
+    if is_wrapped { names.add_all(source.strings) }
+  }
+
   names
 }
 

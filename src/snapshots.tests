@@ -31,6 +31,35 @@ test "a value can't reach a mark of the same name that holds more than a number"
   expect snapshot([("a.c", "{first} {second}"[..])]).settings.is_empty()
 }
 
+const knob = "#define KNOB(n, v) TUNE_INT(n, v)\n"
+
+test "with a macro that wraps a mark, a name is shared if its string stands anywhere else" {
+  marks = `TUNE_INT("a", 1) TUNE_INT("b", 2) `
+  header = (each("knob.h", "knob.inc"), knob)
+  other = each(`puts("a");`, `#define NAME "a"`, `#include "a"`)
+  expect snapshot([header, ("a.c", marks), (each("b.c", "b.inc"), other)]).settings.keys() == ["b"]
+  expect snapshot([header, ("a.c", "{marks}\n{other}"[..])]).settings.keys() == ["b"]
+}
+
+test "a comment, another string or a file that isn't searched doesn't share a name" {
+  other = each(("b.c", `// "a"`), ("b.c", `f("a ", "A", 'a', a, "\"a")`), ("notes.txt", `"a"`))
+  expect snapshot([("knob.h", knob), ("a.c", `TUNE_INT("a", 1)`), other]).settings.keys() == ["a"]
+}
+
+test "without such a macro, a string doesn't share a name" {
+  text = each(
+    "",
+    "#define TUNE_INT(name, number) (number)",
+    `#define DASH(v) TUNE_INT("dash", v)`,
+    "#define EMPTY\nTUNE_INT(n, 1)",
+    "#if defined(TUNE_INT)",
+    "// #define KNOB TUNE_INT",
+    "#define KNOB MY_TUNE_INT /* TUNE_INT */ \"TUNE_INT\"",
+  )
+  expect snapshot([("knob.h", text), ("a.c", `TUNE_INT("a", 1) puts("a")`)]).settings.keys()
+    == ["a"]
+}
+
 test "added, edited and removed files have changed" {
   before = snapshot([("edited.c", "a"), ("removed.c", ""), ("same.c", "a")])
   after = snapshot([("same.c", " a"), ("edited.c", "b"), ("added.c", "")])

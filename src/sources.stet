@@ -12,6 +12,8 @@ pub data Source {
   digest: Digest,  // This covers every token but the marked numbers and their signs.
   marks: List<Mark> = [],
   untunable: Set<Text> = Set(),  // the names of marks that hold something else, such as 2 * 3
+  strings: Set<Text> = Set(),    // those that could be a name, apart from the names of `marks`
+  has_wrapper: Bool = false,     // a #define that uses a marker without a plain name
   warnings: List<Text> = [],
 }
 
@@ -43,7 +45,13 @@ pub fn parse(file: Str, contents: [u8]) -> Source {
   found = parse_c(contents)
   names = found.untunable.union(Set.of(found.marks.map(mark => mark.name)))
   reasons = found.marks.map(mark => "\"{mark.name}\" isn't tunable: this isn't a C or C++ file")
-  Source { ..whole, untunable: names, warnings: found.warnings + reasons }
+  Source {
+    ..found,
+    digest: whole.digest,
+    marks: [],
+    untunable: names,
+    warnings: found.warnings + reasons,
+  }
 }
 
 // Stands for something that has no marks. The label keeps different kinds of thing apart.
@@ -60,7 +68,7 @@ pub fn opaque_with<E>(label: Str, feed: fn(fn([u8])) fails E) -> Source {
 fn parse_c(contents: [u8]) -> Source {
   all = tokens.split(contents)
   var code = List<u8>(), marks = List<Mark>(), untunable = Set<Text>()
-  var warnings = List<Text>(), at = 0
+  var strings = Set<Text>(), warnings = List<Text>(), at = 0
   while at < all.size {
     if opening_of(all[at..]) is some((kind, name)) {
       if not is_valid_name(name) {
@@ -81,11 +89,35 @@ fn parse_c(contents: [u8]) -> Source {
       warnings.push_unique("{start} …) isn't tunable: its name has to be one plain string")
     }
 
+    if unquoted(all[at]) is some(text) and is_valid_name(text) { strings.add(text) }
     add_token(edit code, all[at])
     at += 1
   }
 
-  Source { digest: sha256.sha256(code), marks, untunable, warnings }
+  Source {
+    digest: sha256.sha256(code),
+    marks,
+    untunable,
+    strings,
+    has_wrapper: has_wrapper(all),
+    warnings,
+  }
+}
+
+// Such a macro may make a mark of any string, as `#define KNOB TUNE_INT` does.
+fn has_wrapper(all: [Token]) -> Bool {
+  var body_start: Int? = none  // where the open #define goes on after its macro's name
+  for at, token in all {
+    if token.kind is :directive_start and all.get(at + 1) is some(next) and next.text == "define" {
+      body_start = at + 3
+    } else if token.kind is :directive_end {
+      body_start = none
+    } else if body_start is some(start) and at >= start {
+      if type_marked_by(token) is not none and opening_of(all[at..]) is none { return true }
+    }
+  }
+
+  false
 }
 
 // The size goes in too, so that different lists of tokens can't give the same bytes.
@@ -101,9 +133,12 @@ const opening_size = 4
 fn opening_of(rest: [Token]) -> (NumberType, Text)? {
   [marker, open, name, comma, ..] = rest else return none
   if open.text != "(" or comma.text != "," { return none }
-  kind = try type_marked_by(marker)
-  unquoted = try (try name.text.strip_prefix("\"")).strip_suffix("\"")
-  (kind, unquoted.utf8_lossy())
+  (try type_marked_by(marker), try unquoted(name))
+}
+
+// Returns what's in a string that has no prefix or suffix.
+fn unquoted(token: Token) -> Text? {
+  (try (try token.text.strip_prefix("\"")).strip_suffix("\"")).utf8_lossy()
 }
 
 // Returns how it begins if a marker is used at `at`, rather than defined or just named.

@@ -193,10 +193,16 @@ fn Watcher.observe(edit self, take latest: Snapshot) {
     }
   }
 
+  reason: LogLine = if snapshots.has_wrapper(@tree.files) {
+    "another mark has that name, or a macro may make one of the same string"
+  } else {
+    "another mark has that name"
+  }
+
   for file in changed {
     code = latest.code.get(file) else continue
     for name in Set.of(code.clashing.map(mark => mark.name)) {
-      Log.line("warning: {file}: {name} isn't tunable: another mark has that name")
+      Log.line("warning: {file}: {name} isn't tunable: {reason}")
     }
   }
 

@@ -11,7 +11,9 @@ spec fn is_settled(
   count: Int,
 ) -> Bool {
   every file, source in files {
-    (every name in source.untunable { seen.has(name) and not settings.has(name) })
+    (every name: Text {
+      if takes_name(files, source, name) { seen.has(name) and not settings.has(name) }
+    })
       and every at in 0..source.marks.size {
         name = source.marks[at].name
         if finished.has(file) or (file == current and at < count) {
