@@ -421,9 +421,7 @@ fn SlowSave.make(self, jump: Int) {
   wait(Duration.from_ms(@pause))
 }
 
-fn rename(from: Str, to: Str) {
-  io.rename("src/{from}", "src/{to}") catch e { panic("the save failed: {e}") }
-}
+fn rename(from: Str, to: Str) { move("src/{from}", "src/{to}") }
 
 test "tuning and comments never cause a build, however long they go on" (
   saves: [SlowSave; 3],
@@ -441,6 +439,28 @@ test "tuning and comments never cause a build, however long they go on" (
 
   expect commands_run().count(command => command == "make") == if is_during_build { 2 } else { 1 }
   expect Exec.stdin_of(Exec.calls.size - 1).contains("n{saves[2].file} 149\n")
+}
+
+fn move(from: Path, to: Path) {
+  io.rename(from, to) catch e { panic("the move failed: {e}") }
+}
+
+test "a folder that's moved out and straight back causes no build, even as a long burst ends" {
+  Fs.files["src/ai/b.c"] = copy "think();".bytes
+  while_playing(() => {
+    start = Clock.monotonic()
+    for jump in 0..350 {
+      wait(start + 20ms * jump - Clock.monotonic())
+      if jump == 248 { move("src/ai", "ai") }  // at 4.96 s
+      if jump == 252 { move("ai", "src/ai") }  // at 5.04 s
+      write(player("{jump}"), :by_rename)
+    }
+
+    wait_for_build()
+  })
+
+  expect commands_run() == ["make", "./game"]
+  expect Exec.stdin_of(1).ends_with("jump 349\n\n")
 }
 
 test "a file that never stops changing doesn't hold up the tuning of another" {
