@@ -475,6 +475,16 @@ test "a file that never stops changing doesn't hold up the tuning of another" {
   })
 }
 
+test "tuning gets through while frames are being recorded" {
+  while_playing(() => {
+    for n in 0..600 {
+      if n == 20 { write(player("5"), :in_place) }
+      if n == 210 { expect Exec.stdin_of(1).ends_with("jump 5\n\n") }
+      write_slowly("frame{n}.png", "", 50ms)
+    }
+  })
+}
+
 test "an endless run of new files gets one warning" {
   while_playing(() => {
     for n in 0..300 { write_slowly("frame{n}.png", "", 50ms) }
