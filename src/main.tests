@@ -485,6 +485,73 @@ test "tuning gets through while frames are being recorded" {
   })
 }
 
+// Ways to keep the folder from ever being quiet. The formatter always has some file half written.
+type Bustle = new_files | new_folders | removals | one_log | formatter
+
+fn fill_folder() {
+  for n in 0..600 { Fs.files["src/old/{n}.c"] = copy "int a=1;".bytes }
+}
+
+// Goes on for about 30 s, in a folder that has been filled.
+fn Bustle.keep_up(self) {
+  {
+    var last: io.File? = none
+    for n in 0..600 {
+      match self {
+        :new_files => write_slowly("frame{n}.png", "", 0s)
+        :new_folders => io.make_folders("src/take{n}")
+        :removals => io.remove("src/old/{n}.c")
+        :one_log => write_slowly("game.log", "frame {n}", 0s)
+        :formatter => {
+          file = io.open_to_write("src/old/{n}.c")
+          file.resize(0)
+          if replace(edit last, file) is some(done) { finish_formatting(done) }
+        }
+      }
+
+      wait(50ms)
+    }
+
+    if take last is some(done) { finish_formatting(done) }
+  } catch e {
+    panic("the change failed: {e}")
+  }
+}
+
+fn finish_formatting(take file: io.File) {
+  file.add("int a = 1;")
+  close(file)
+}
+
+type Tenths = Int where 0 <= it <= 150
+
+test "a finished save counts within ten seconds, however busy the folder is" (
+  delay: Tenths,
+  way: Way,
+  build_time: Tenths,
+) {
+  set_time_limit(120s)
+  (bustle, is_code) = (each(Bustle.all), each(false, true))
+  fill_folder()
+  while_playing(() => {
+    Exec.register("sh", Script { steps: [:sleep(100ms * build_time)] }, ["make"])
+    tasks.all(
+      () => bustle.keep_up(),
+      () => {
+        wait(100ms * delay)
+        write(player("5").repeat(if is_code { 2 } else { 1 }), way)
+        wait(10s)
+        if is_code {
+          expect Log.lines.has("warning: player.c: jump isn't tunable: another mark has that name")
+          expect commands_run().size > 2
+        } else {
+          expect history().contains("jump 5;")
+        }
+      },
+    )
+  })
+}
+
 test "an endless run of new files gets one warning" {
   while_playing(() => {
     for n in 0..300 { write_slowly("frame{n}.png", "", 50ms) }
