@@ -64,8 +64,9 @@
 - Adding, removing or renaming a file is a change of code, and so is a file's becoming unreadable.
 - A save counts once its file is closed and the folder has been quiet for 100 ms. An edit that's
   undone within that time does nothing, unless a build is running.
-- If the folder is never quiet, saves count after 5 s, once every file that's open or has other code
-  has been so for 5 s. An endless run of new files therefore holds everything up, with a warning.
+- However busy the folder is, a finished save counts within 10 s, and typically 6. A file that's
+  open, missing or has other code may be in the middle of a save, so it's left as it was until it
+  has been so for 5 s. If that's true of one file after another for 10 s, there's a warning.
 - During a build, every save is checked. Other code in it stops the build, even if it's undone at
   once, and so does a C or C++ file that's added and removed again.
 - The watcher always builds once when it starts.

@@ -1,6 +1,7 @@
 // One save is several file events, and between them the file may be empty or missing. Acting on
 // that would cause a needless rebuild, so the watcher waits for the burst of events to end.
 import unix { ChangeKind }
+import ./sources { Source }
 
 const quiet_time = 100ms
 
@@ -8,16 +9,32 @@ const quiet_time = 100ms
 // long, so that a burst is never cut in the middle of a save that has only just begun.
 const longest_wait = 5s
 
+// One file after another can keep a burst going. The saves that have had their time are then
+// released this often, and the rest are held back.
+const release_interval = 1s
+
+// A file that was added, is missing or has other code, and what it held until then.
+pub data Alteration { since: MonotonicTime, before: Source? }
+
 pub type Burst {
   began: MonotonicTime,
+  restarted: MonotonicTime,
   latest: MonotonicTime,
+  next_release: MonotonicTime,
   // These are the files that may be in the middle of a save, each with the time since when.
   pub readonly open_files: Map<Text, MonotonicTime> = Map(),  // still being written
-  altered: Map<Text, MonotonicTime> = Map(),                  // added, missing or with other code
-  pub readonly saved: Set<Text> = Set(),
+  pub readonly altered: Map<Text, Alteration> = Map(),
+  saved: Set<Text> = Set(),
 }
 
-pub fn Burst.new(now: MonotonicTime) -> Burst { Burst { began: now, latest: now } }
+pub fn Burst.new(now: MonotonicTime) -> Burst {
+  Burst {
+    began: now,
+    restarted: now,
+    latest: now,
+    next_release: now + longest_wait + release_interval,
+  }
+}
 
 pub fn Burst.note(edit self, path: Str, kind: ChangeKind, is_folder: Bool, now: MonotonicTime) {
   if kind is :closed_after_write | :moved_here { @saved.add(path) }
@@ -31,12 +48,18 @@ pub fn Burst.note(edit self, path: Str, kind: ChangeKind, is_folder: Bool, now: 
   }
 }
 
-// Records whether a path that has been read again may hold other code than before the burst.
-pub fn Burst.note_reading(edit self, path: Str, is_altered: Bool, now: MonotonicTime) {
+// Records whether a file that has been read again has other code than the session knows of.
+pub fn Burst.note_reading(
+  edit self,
+  path: Str,
+  take before: Source?,
+  is_altered: Bool,
+  now: MonotonicTime,
+) {
   if not is_altered {
     _ = @altered.swap_remove(path)
   } else if not @altered.has(path) {
-    @altered[path] = now
+    @altered[path] = Alteration { since: now, before }
   }
 }
 
@@ -48,17 +71,52 @@ pub fn Burst.prolong(edit self, now: MonotonicTime) -> Bool {
 
 // Makes the burst last for at least another quiet time, however long it has gone on.
 pub fn Burst.restart(edit self, now: MonotonicTime) {
-  @began = now
+  @restarted = now
   @latest = now
 }
 
 pub fn Burst.end(self) -> MonotonicTime {
-  quiet = min(@latest + quiet_time, @limit_for(@altered))
-  if @open_files.is_empty() { quiet } else { max(quiet, @limit_for(@open_files)) }
+  quiet = min(@latest + quiet_time, @limit_for(@altered.map((_, change) => change.since)))
+  if @open_files.is_empty() { quiet } else { max(quiet, @limit_for(@open_files.values())) }
 }
 
-fn Burst.limit_for(self, files: Map<Text, MonotonicTime>) -> MonotonicTime {
-  var newest = @began
-  for _, since in files { newest = max(newest, since) }
+fn Burst.limit_for(self, times: [MonotonicTime]) -> MonotonicTime {
+  var newest = @restarted
+  for since in times { newest = max(newest, since) }
   newest + longest_wait
+}
+
+// Returns when to call `release`.
+pub fn Burst.due(self) -> MonotonicTime { min(@end(), @next_release) }
+
+// Returns whether the saves that were under way at the last restart have had their time.
+pub fn Burst.has_outlasted_restart(self, now: MonotonicTime) -> Bool { now >= @limit_for([]) }
+
+pub data Release {
+  is_last: Bool,        // The burst has ended, and holds nothing back.
+  unclosed: Set<Text>,  // files to read as they are
+  saved: Set<Text>,
+}
+
+pub fn Burst.release(edit self, now: MonotonicTime) -> Release {
+  is_last = now >= @end()
+  unclosed = Set.of(@open_files.filter_map((file, since) => {
+    if is_last or now >= @limit_for([since]) { "{file}" } else { none }
+  }))
+
+  @open_files.retain((file, _) => not unclosed.has(file))
+  @altered.retain((_, change) => not is_last and now < change.since + longest_wait)
+  saved = @saved.filter(file => not @altered.has(file))
+  @saved.retain(file => not saved.has(file))
+  @next_release = now + release_interval
+  Release { is_last, unclosed, saved }
+}
+
+// Returns the files as they were before the changes that are held back.
+pub fn Burst.undo_held(self, take files: Map<Text, Source>) -> Map<Text, Source> {
+  for file, change in @altered {
+    if change.before is some(source) { files[file] = source } else { _ = files.swap_remove(file) }
+  }
+
+  files
 }

@@ -36,7 +36,7 @@ test "a file that's open or has other code gets five seconds of its own, and no 
     if is_open {
       burst.note("a.c", :written, false, now)
     } else {
-      burst.note_reading("a.c", true, now)
+      burst.note_reading("a.c", none, true, now)
     }
 
     _ = burst.prolong(now)
@@ -45,6 +45,6 @@ test "a file that's open or has other code gets five seconds of its own, and no 
   expect burst.end() - start == 9s
 
   burst.note("a.c", :closed_after_write, false, start + 9s)
-  burst.note_reading("a.c", false, start + 9s)
+  burst.note_reading("a.c", none, false, start + 9s)
   expect burst.end() - start == 5s
 }

@@ -552,6 +552,51 @@ test "a finished save counts within ten seconds, however busy the folder is" (
   })
 }
 
+test "a formatter that always has a file half written causes no build" {
+  fill_folder()
+  while_playing(() => {
+    tasks.all(() => Bustle.formatter.keep_up(), () => save(player("5")))
+    wait_for_build()
+  })
+
+  expect history() == "make() ./game(jump 4;jump 5;)"
+}
+
+test "new code reaches the game while a formatter is still at work" {
+  fill_folder()
+  while_playing(() => {
+    Exec.register("sh", Script { steps: [:sleep(2s)] }, ["make"])
+    tasks.all(
+      () => Bustle.formatter.keep_up(),
+      () => {
+        save(player("5", "z"))
+        wait(20s)
+        expect history() == "make() ./game(jump 4;) make() ./game(jump 5;)"
+      },
+    )
+  })
+}
+
+test "a build that starts in a busy folder doesn't count if it met an edit that was held back" {
+  way = each(Way.all)
+  fill_folder()
+  while_playing(() => {
+    tasks.all(
+      () => Bustle.formatter.keep_up(),
+      () => {
+        save("new code", "enemy.c")
+        wait(3s)
+        write(player("4", "oops"), way)
+        while not is_building() { wait(10ms) }
+        write(player("4"), way)
+      },
+    )
+    wait_for_build()
+  })
+
+  expect history() == "make() ./game(jump 4;) make() make() ./game(jump 4;)"
+}
+
 test "an endless run of new files gets one warning" {
   while_playing(() => {
     for n in 0..300 { write_slowly("frame{n}.png", "", 50ms) }

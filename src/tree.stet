@@ -21,14 +21,28 @@ pub fn Tree.new(top: Path, patterns: [Text]) -> Tree {
 
 pub fn Tree.ignores(self, path: Str, is_folder: Bool) -> Bool { @ignored.ignores(path, is_folder) }
 
-// Reads these paths again, with everything below them. "" is the top.
-pub fn Tree.refresh(edit self, paths: Set<Text>) {
+// Reads these paths again, with everything below them. "" is the top. Returns what was held before
+// for each file that was or now is among them.
+pub fn Tree.refresh(edit self, paths: Set<Text>) -> Map<Text, Source?> {
   folder = io.Folder.open_to_read(@top)
-  @files.retain((file, _) => not paths.has(file) and not is_below_any(file, paths))
+  var before = Map<Text, Source?>()
+  for file, source in @files {
+    if is_among(file, paths) { before[file] = source }
+  }
+
+  @files.retain((file, _) => not before.has(file))
   for path in paths {
     if not is_below_any(path, paths) { @load(folder, path) }
   }
+
+  for file, _ in @files {
+    if is_among(file, paths) and not before.has(file) { before[file] = none }
+  }
+
+  before
 }
+
+fn is_among(file: Str, paths: Set<Text>) -> Bool { paths.has(file) or is_below_any(file, paths) }
 
 fn is_below_any(path: Str, folders: Set<Text>) -> Bool {
   var rest = path

@@ -11,6 +11,7 @@ import ./commands { Commands }
 import ./overlap { Overlap, Reading }
 import ./session { Session, Step }
 import ./snapshots { Snapshot }
+import ./sources { Source }
 import ./tree { Tree }
 
 type Watcher {
@@ -43,12 +44,12 @@ fn Watcher.watch(edit self) {
     [],
     (path, is_folder) => skips(@tree, path, is_folder),
   )
-  @tree.refresh(Set.of([""]))
+  _ = @tree.refresh(Set.of([""]))
   @burst = Burst.new(Clock.monotonic())
   Log.line("watching {@tree.top.display()}")
 
   while not tasks.is_canceled() {
-    time_left = if @burst is some(current) { current.end() - Clock.monotonic() } else { forever }
+    time_left = if @burst is some(current) { current.due() - Clock.monotonic() } else { forever }
     changes = tasks.limit_waits(
       time_left,
       () => tasks.cancel_when_with(
@@ -60,8 +61,9 @@ fn Watcher.watch(edit self) {
 
     if changes is some(list) { @read_changes(list) }
     @collect_exits()
-    if @burst is some(current) and Clock.monotonic() >= current.end() { @end_burst() }
-    if @burst is none and not tasks.is_canceled() {
+    is_due = @burst is some(current) and Clock.monotonic() >= current.due()
+    if is_due { @count_saves() }
+    if (is_due or @burst is none) and not tasks.is_canceled() {
       if @session.next_step() is some(step) { @take_step(step) }
       @send_values()
     }
@@ -72,28 +74,25 @@ fn skips(files: Tree, path: [u8], is_folder: Bool) -> Bool {
   files.ignores(system.decode_file_name(path), is_folder)
 }
 
-// Files are read at once, but the session only sees them when the burst ends. By then a read that
-// caught a later save halfway has been put right.
+// Files are read at once, but the session only sees them when the burst releases them. By then a
+// read that caught a later save halfway has been put right.
 fn Watcher.read_changes(edit self, changes: [unix.Change]) {
   arrival = Clock.monotonic()
   var current = @burst.take() else Burst.new(arrival)
-  var paths = Set<Text>(), folders = Set<Text>()
+  var paths = Set<Text>()
   for change in changes {
     if change.kind is :watch_ended { fail io.error(@tree.top, :missing) }
     path = if change.kind is :events_lost { "" } else { system.decode_file_name(change.name) }
     current.note(path, change.kind, change.is_folder, arrival)
     if edit @overlap is some(saves) { saves.note(path, change.kind, @session.sources) }
-    if change.is_folder or path == "" { folders.add(path) }
     paths.add(path)
   }
 
   paths.retain(path => not current.open_files.has(path))
-  @reread(paths)
+  replaced = @reread(paths)
 
   now = Clock.monotonic()
-  for path in paths {
-    current.note_reading(path, folders.has(path) or @is_altered(path), now)
-  }
+  for file, before in replaced { current.note_reading(file, before, @is_altered(file), now) }
 
   if current.prolong(now) and changes.last() is some(last) {
     name = system.decode_file_name(last.name)
@@ -109,14 +108,16 @@ fn Watcher.is_altered(self, file: Str) -> Bool {
   not @session.sources.has_code(file, source)
 }
 
-// Reads these paths, and checks the saves that a build may have met.
-fn Watcher.reread(edit self, paths: Set<Text>) {
+// Refreshes the tree, and checks the saves that a build may have met.
+fn Watcher.reread(edit self, paths: Set<Text>) -> Map<Text, Source?> {
   edit saves = @overlap else return @tree.refresh(paths)
   stats = saves.unread.map(file => ("{file}", @tree.stat(file)))
-  @tree.refresh(paths)
+  replaced = @tree.refresh(paths)
   for (file, before) in stats {
     saves.check(file, steady_reading(@tree, file, before), @session.sources)
   }
+
+  replaced
 }
 
 fn steady_reading(files: Tree, file: Str, before: io.Stat?) -> Reading? {
@@ -142,19 +143,32 @@ fn Watcher.collect_exits(edit self) {
   }
 }
 
-fn Watcher.end_burst(edit self) {
-  ended = @burst.take() else panic("there's a burst to end")
-  @tree.refresh(Set.of(ended.open_files.keys()))
-  @observe(Snapshot.of(@tree.files))
-  for file in ended.saved { @session.note_save(file) }
+// Tells the session of all that the burst no longer holds back.
+fn Watcher.count_saves(edit self) {
+  var current = @burst.take() else panic("only a burst can be due")
+  now = Clock.monotonic()
+  released = current.release(now)
+  _ = @tree.refresh(released.unclosed)
+  @observe(
+    if released.is_last {
+      Snapshot.of(@tree.files)
+    } else {
+      Snapshot.of(current.undo_held(@tree.files))
+    }
+  )
+  for file in released.saved { @session.note_save(file) }
 
   if @session.build is :running and @overlap?.suspects.keys().min() is some(file) {
     Log.line("code may have changed in {file} while it was being built")
     @session.outdate_build()
   }
 
-  if @build_status.take() is some(status) { @end_build(status) }
+  if released.is_last or current.has_outlasted_restart(now) {
+    if @build_status.take() is some(status) { @end_build(status) }
+  }
+
   if @session.build is :needed { @mend_file_times() }
+  if not released.is_last { @burst = current }
 }
 
 fn Watcher.end_build(edit self, status: exec.ExitStatus) {
@@ -214,7 +228,7 @@ fn Watcher.take_step(edit self, step: Step) {
   match step {
     :start_build => {
       Log.line("building")
-      @overlap = Overlap.new()
+      @overlap = @saves_under_way()
       @commands.start(:build)
     }
     :start_game => {
@@ -227,6 +241,22 @@ fn Watcher.take_step(edit self, step: Step) {
     :stop_build => @commands.stop(:build)
     :stop_game => @commands.stop(:game)
   }
+}
+
+// A build that starts during a burst overlaps the saves that are held back.
+fn Watcher.saves_under_way(self) -> Overlap {
+  var saves = Overlap.new()
+  current = @burst else return saves
+  for file, _ in current.altered {
+    saves.note(
+      file,
+      if @tree.files.has(file) { :moved_here } else { :moved_away },
+      @session.sources,
+    )
+  }
+
+  for file, _ in current.open_files { saves.note(file, :written, @session.sources) }
+  saves
 }
 
 const max_values_to_list = 10
