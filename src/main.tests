@@ -605,6 +605,100 @@ test "an endless run of new files gets one warning" {
   expect Log.lines.count(line => line.starts_with("warning: waiting for files such as frame")) == 1
 }
 
+// What happens during a build, and the file that's to blame if that spoils it.
+table Mishap         | file: Str {
+  new_contents       | "log"
+  undone_edit        | "gen/table.h"
+  passing_source     | "conftest.c"
+  shared_name        | "shadow.h"
+  number_and_failure | "version.c"
+}
+
+fn Mishap.happen(self, round: Int) {
+  match self {
+    :new_contents => write_slowly(@file, "{round}", 0s)
+    :undone_edit => for text in ["half", "whole"] { write_slowly(@file, text, 10ms) }
+    :passing_source => {
+      write_slowly(@file, "int a;", 10ms)
+      io.remove("src/{@file}") catch e { panic("{e}") }
+    }
+    // That changes enemy.c's code too, but ignoring enemy.c wouldn't help.
+    :shared_name =>
+      write_slowly(@file, if Fs.files["src/{@file}"].is_empty() { speed } else { "" }, 0s)
+    :number_and_failure => write_slowly(@file, "TUNE_INT(\"version\", {round + 1})", 10ms)
+  }
+}
+
+fn wait_for_line(start: Str, count: Int) {
+  deadline = Clock.monotonic() + 1m
+  while Log.lines.count(line => line.starts_with(start)) < count {
+    expect Clock.monotonic() < deadline
+    wait(10ms)
+  }
+}
+
+const speed = `TUNE_INT("speed", 1)`
+type Round = Int where 0 <= it < 14
+
+test "after five spoiled builds in a row, each waits five seconds and names a file to ignore" (
+  mishaps: [Mishap; 14],
+  unspoiled: [Round; 2],
+  exit_code: Few,
+) {
+  for (file, text) in [
+    ("gen/table.h", "whole"),
+    ("enemy.c", speed),
+    ("shadow.h", ""),
+    ("version.c", `TUNE_INT("version", 0)`),
+  ] {
+    Fs.files["src/{file}"] = copy text.bytes
+  }
+
+  while_playing(() => {
+    for round, mishap in mishaps {
+      code = if unspoiled.has(round) {
+        exit_code
+      } else if mishap is :number_and_failure {
+        1
+      } else {
+        0
+      }
+
+      Exec.register_once("sh", Script { steps: [:sleep(1s)], code }, ["make"])
+    }
+
+    var in_a_row = 0, blamed = List<Text>()
+    for round, mishap in mishaps {
+      start = Clock.monotonic()
+      if in_a_row == 0 { write_slowly("story.txt", "{round}", 0s) }
+      if in_a_row >= 5 {
+        save(player("1{round}"))
+        expect history().contains("jump 1{round};")
+      }
+
+      wait_for_line("building", round + 2)
+      waited = Clock.monotonic() - start
+      if in_a_row >= 5 {
+        expect 4.98s < waited < 5.5s  // The last build's end was seen up to 10 ms late.
+        blamed.push("/{mishaps[round - 1].file}")
+      } else {
+        expect waited < 0.5s
+      }
+
+      expect Log.lines.filter_map(line => line.cut_text("--ignore ").1.map(rest => "{rest}"))
+        == blamed
+      if unspoiled.has(round) {
+        in_a_row = 0
+      } else {
+        mishap.happen(round)
+        in_a_row += 1
+      }
+
+      wait_for_line("the build ", round + 2)
+    }
+  })
+}
+
 test "a save whose events were lost is found" {
   while_playing(() => {
     Fs.files["src/player.c"] = player("8").into_bytes()
