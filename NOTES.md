@@ -29,10 +29,6 @@
   the folder isn't seen. Pointing a link elsewhere does rebuild, but make goes by the target's time,
   so it may skip the change, and the new game then has the old code (rule 4). Following links would
   mean watching and touching files outside the folder.
-- **Should a build that writes watched files be given up on?** The watcher can't tell its writes from
-  a save, so it starts over forever, naming the file each time. That's so even if the file comes out
-  the same, when it's written in several steps. `--ignore` cures it. A limit would end the loop, but
-  could also give up on someone who's really editing.
 
 ## Rules that must always hold
 1. Changing comments or spacing never causes a rebuild, and never sends a value. Code that failed to
@@ -78,6 +74,11 @@
 - It's tried again at once if such a file was saved while it ran, or if any file was half written or
   missing at some moment, as in any save that isn't a rename. With no change of code or a number,
   that happens three times in a row at most.
+- A build's own writes can't be told from saves. Once changes have spoiled five builds in a row, each
+  further one waits 5 s, with a warning that offers `--ignore` for a file that spoiled the last.
+  Tuning goes on meanwhile, and the watcher never gives up.
+- A build is spoiled if a change stops it or voids its result, which includes a failure that's tried
+  again at once. Any other end resets the count, even a failure.
 - A game that has quit starts again at the next change of a number or of code.
 - When a build is needed, a file that has new code, or that the last build may have misread, gets the
   current time unless it's newer than that build's end. That keeps make from skipping it. An editor

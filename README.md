@@ -31,7 +31,8 @@ not in a global's initializer. Ship with `-DTUNE_DISABLED`, which makes the mark
 
 Both commands run in `sh`, in the current folder, and the game's has to stay in the foreground.
 Everything below FOLDER is watched, apart from hidden files and editors' backups. **Ignore whatever
-the build or the game writes there,** or it counts as new code and the build starts over. Patterns
+the build or the game writes there,** or it counts as new code and the build starts over. After five
+in a row, retune waits five seconds before each build, and names a file to ignore. Patterns
 are as in .gitignore: `--ignore '*.o' --ignore /build/`. Links aren't followed.
 
 The pipe is the game's standard input, and `RETUNE_FD=0` tells the game so. Each save is a line of
@@ -45,14 +46,16 @@ take and the values to send.
 - Changing only the numbers of marks that have their own names never changes the code. A game that
   has the current code gets the new values, and isn't rebuilt or restarted.
 - The code is each file's name and digest, and every mark whose name is shared.
-- A game that lacks the current code is rebuilt and replaced. Once the saves stop, if the commands
-  end and the build succeeds, a game runs with that code and has been sent every value. The
+- A game that lacks the current code is rebuilt and replaced. Once the saves stop, if the commands and any
+  pause end and the build succeeds, a game runs with that code and has been sent every value. The
   exceptions are a game that was closed, and code whose build has already failed.
 - A game is only started after a successful build of the current code. A build doesn't count if the
   session was told of other code while it ran, even code that was undone.
 - When a save during a build is checked, it only passes if it was read and had the build's code.
 - A build that fails after a save has disturbed it is tried again: always if a number changed while
   it ran, and otherwise up to three times in a row.
+- After five builds in a row that had to be done again, and only then, each further one waits for a
+  pause. A build whose result stands resets the count, even if it failed.
 - After a failed build, saving a file whose code the game lacks tries again. Saving another with its
   code unchanged doesn't.
 - A value is only sent under its own mark's name, and only if its file still has the game's code.
@@ -70,7 +73,8 @@ The compiler also checks that retune itself never writes to a file. It only sets
   standard's list, and the numbers' spellings and values with a real compiler's.
 - The loop in src/watcher.stet, which tells the session what happened and carries out its steps. That
   includes waiting for a save to finish, noticing each save during a build and one that was replaced
-  before it could be read, and letting tuning through without starting the build over.
+  before it could be read, and letting tuning through without starting the build over. It also
+  includes the ten seconds that a save may take, the pause's length, and the file that's blamed.
   Generated saves are run against the whole program, on a fake disk.
 - All the work with files, their times, processes and the pipe, including client/. The scripts in
   test/ tune a real C program, make saves meet a build's reads, and watch a million lines.

@@ -608,7 +608,7 @@ test "an endless run of new files gets one warning" {
 // What happens during a build, and the file that's to blame if that spoils it.
 table Mishap         | file: Str {
   new_contents       | "log"
-  undone_edit        | "gen/table.h"
+  undone_edit        | "table.h"
   passing_source     | "conftest.c"
   shared_name        | "shadow.h"
   number_and_failure | "version.c"
@@ -646,7 +646,7 @@ test "after five spoiled builds in a row, each waits five seconds and names a fi
   exit_code: Few,
 ) {
   for (file, text) in [
-    ("gen/table.h", "whole"),
+    ("table.h", "whole"),
     ("enemy.c", speed),
     ("shadow.h", ""),
     ("version.c", `TUNE_INT("version", 0)`),
@@ -695,6 +695,7 @@ test "after five spoiled builds in a row, each waits five seconds and names a fi
       }
 
       wait_for_line("the build ", round + 2)
+      if in_a_row == 0 { wait(1s) }  // for the new game to start
     }
   })
 }

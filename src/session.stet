@@ -21,10 +21,16 @@ pub type Game =
 // name.
 pub data Live { code: Map<Text, Code>, values: Map<Text, Text> }
 
-pub type Step = start_build | stop_build | start_game | stop_game
+// The pause before a build, when too many have been spoiled.
+type Pause = not_begun | under_way | over
+
+pub type Step = start_pause | start_build | stop_build | start_game | stop_game
 
 // A build that rewrites a watched file disturbs itself, and mustn't be tried again forever.
 const max_retries = 3
+
+// A build's writes can't be told from saves, so one that spoils itself is only slowed down.
+const max_spoiled = 5
 
 pub type Session {
   pub readonly sources: Snapshot,
@@ -32,12 +38,14 @@ pub type Session {
   build_code: Map<Text, Code> = Map(),  // the code when the last build started
   game: Game = :wanted,
   retries: Size = 0,  // since code or a number last changed, or a save revived a failed build
+  pub readonly spoiled: Size = 0,  // builds in a row whose results couldn't be used
+  pause: Pause = :not_begun,  // since the last build ended
 }
   claim if @build is :running | :succeeded | :failed { @build_code == @sources.code }
 
 pub fn Session.new(take sources: Snapshot) -> Session {
   // Whatever is on the disk already, the first game waits for a build.
-  claim result.build is :needed and result.game is :wanted
+  claim result.build is :needed and result.game is :wanted and result.spoiled == 0
 
   Session { sources }
 }
@@ -47,6 +55,8 @@ spec fn Session.is_building(self) -> Bool { @build is :running | :outdated }
 spec fn Session.has_current_game(self) -> Bool {
   @game is :running(live) and live.code == @sources.code
 }
+
+spec fn Session.must_pause(self) -> Bool { @spoiled >= 5 and @pause is not :over }
 
 pub fn Session.observe(edit self, take sources: Snapshot) {
   claim identical(@sources, old sources)
@@ -126,9 +136,11 @@ pub fn Session.next_step(self) -> Step? {
     result is none or result == :stop_build
   }
 
-  // A game that lacks it is only left alone while it's being rebuilt, or if that has failed.
+  // A game that lacks it is only left alone while it's being rebuilt, during the pause before that,
+  // or if that has failed.
   claim if @game is :running(live) and live.code != @sources.code and result is none {
-    @build is :running | :failed and @build_code == @sources.code
+    (@build is :running | :failed and @build_code == @sources.code)
+      or (@build is :needed and @spoiled >= 5 and @pause is :under_way)
   }
 
   // A game is only started or replaced after a successful build of the current code.
@@ -139,7 +151,8 @@ pub fn Session.next_step(self) -> Step? {
   // A game that's missing or out of date gets a build, and then takes the old one's place.
   claim if @game is :wanted | :running(_) and not @has_current_game() {
     match @build {
-      :needed => result == :start_build
+      :needed if not @must_pause() => result == :start_build
+      :needed => result == :start_pause or (result is none and @pause is :under_way)
       :succeeded => result == if @game is :wanted { Step.start_game } else { Step.stop_game }
       else => true
     }
@@ -149,6 +162,10 @@ pub fn Session.next_step(self) -> Step? {
   claim (result == :stop_build) == (@build is :outdated)
   claim if result == :start_build { @build is :needed }
   claim if result == :start_game { @game is :wanted }
+
+  // After five spoiled builds in a row, and only then, each further one waits for one pause.
+  claim if result == :start_build { not @must_pause() }
+  claim if result == :start_pause { @spoiled >= 5 and @pause is :not_begun }
 
   // A game that was closed stays closed.
   claim if @game is :closed { result is none or result == :stop_build }
@@ -161,7 +178,8 @@ pub fn Session.next_step(self) -> Step? {
 
   match @build {
     :outdated => :stop_build
-    :needed if wants_new_game => :start_build
+    :needed if wants_new_game and (@spoiled < max_spoiled or @pause is :over) => :start_build
+    :needed if wants_new_game and @pause is :not_begun => :start_pause
     :succeeded if wants_new_game => if @game is :wanted { :start_game } else { :stop_game }
     :needed | :succeeded | :running | :failed => none
   }
@@ -174,10 +192,12 @@ pub fn Session.begin(edit self, step: Step) {
   }
 
   claim if step is :start_build { @build is :running } else { @build == old @build }
-  claim if step is :start_build | :stop_build { identical(@game, old @game) }
-  claim @retries == old @retries
+  claim if step is :start_pause | :start_build | :stop_build { identical(@game, old @game) }
+  claim @retries == old @retries and @spoiled == old @spoiled
+  claim @pause == if step is :start_pause { Pause.under_way } else { old @pause }
 
   match step {
+    :start_pause => @pause = :under_way
     :start_build => {
       @build_code = @sources.code
       @build = :running
@@ -189,6 +209,8 @@ pub fn Session.begin(edit self, step: Step) {
     :stop_game => @game = :stopping
   }
 }
+
+pub fn Session.pause_ended(edit self) { @pause = :over }
 
 // A build was disturbed if it may have read a file in the middle of a save, or before the save that
 // mended it. Its failure then says nothing about what the files hold now.
@@ -203,6 +225,10 @@ pub fn Session.build_ended(edit self, has_succeeded: Bool, was_disturbed: Bool) 
   // Each retry is counted, so they do come to an end.
   claim @retries == old @retries + if old @build is :running and @build is :needed { 1 } else { 0 }
 
+  // A build that has to be done again was spoiled. Any other resets the count, even if it failed.
+  claim @spoiled == if @build is :succeeded | :failed { 0 } else { old @spoiled + 1 }
+  claim @pause is :not_begun
+
   if @build is not :running {
     @build = :needed
   } else if has_succeeded {
@@ -213,6 +239,9 @@ pub fn Session.build_ended(edit self, has_succeeded: Bool, was_disturbed: Bool) 
   } else {
     @build = :failed
   }
+
+  @spoiled = if @build is :needed { @spoiled + 1 } else { 0 }
+  @pause = :not_begun
 }
 
 pub fn Session.game_ended(edit self) {

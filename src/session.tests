@@ -93,7 +93,13 @@ test "a build that fails is tried again for as long as tuning disturbs it" {
   expect session.save(Project { logic: 1 }) == "start_build"
   for jump in 0..10 {
     expect session.save(Project { logic: 1, jump }) == ""
-    expect session.end_build(false, was_disturbed: true) == "start_build"
+    if jump < 4 {
+      expect session.end_build(false, was_disturbed: true) == "start_build"
+    } else {
+      expect session.end_build(false, was_disturbed: true) == "start_pause" and session.obey() == ""
+      session.pause_ended()
+      expect session.obey() == "start_build"
+    }
   }
 
   expect session.end_build(true, was_disturbed: true) == "stop_game"
@@ -141,6 +147,7 @@ fn Studio.react(edit self) {
   while @session.next_step() is some(step) {
     @session.begin(step)
     match step {
+      :start_pause => @session.pause_ended()
       :start_build => {
         expect not @is_building
         @is_building = true

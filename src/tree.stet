@@ -2,6 +2,7 @@
 import file_details
 import glob
 import io
+import shlex
 import system
 import ./sources { Source }
 
@@ -20,6 +21,13 @@ pub fn Tree.new(top: Path, patterns: [Text]) -> Tree {
 }
 
 pub fn Tree.ignores(self, path: Str, is_folder: Bool) -> Bool { @ignored.ignores(path, is_folder) }
+
+// Returns the option that ignores just this file, ready to be pasted into a shell.
+pub fn ignore_option(file: Str) -> LogLine {
+  // No pattern can hold a line break, but a wildcard matches one.
+  pattern = glob.escape_gitignore(file) else glob.escape(file).replace("\n", "?").replace("\r", "?")
+  system.unquoted_line("--ignore {shlex.quote("/{pattern}")}")
+}
 
 // Reads these paths again, with everything below them. "" is the top. Returns what was held before
 // for each file that was or now is among them.

@@ -23,6 +23,15 @@ test "hidden files, backups and the given patterns are left out" {
   expect loaded(["*.o", "/out/", "!.config"]).names() == ".config a.c ai/b.c"
 }
 
+test "the option that's offered ignores its file and no other, once a shell has read it" {
+  file = each("log", "out/a b.o", "*", "[a]", "!a", "#a", "it's ", `a\b`, "$a", "a\nb")
+  ["--ignore", pattern] = shlex.split("{ignore_option(file)}") else panic("it's two words")
+  tree = Tree.new("src", [pattern])
+  expect tree.ignores(file, false)
+    and not tree.ignores("ai/{file}", false)
+    and not tree.ignores("a", false)
+}
+
 test "only the given paths are read again" {
   for path in ["a.c", "b.c"] { write(path) }
   var tree = loaded()

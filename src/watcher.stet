@@ -14,6 +14,8 @@ import ./snapshots { Snapshot }
 import ./sources { Source }
 import ./tree { Tree }
 
+const pause_length = 5s
+
 type Watcher {
   tree: Tree,
   commands: Commands,
@@ -24,6 +26,8 @@ type Watcher {
   build_status: exec.ExitStatus? = none,
   last_build_end: Moment? = none,
   edited: Set<Text> = Set(),  // files that the next build mustn't skip
+  spoiler: Text? = none,      // a file that spoiled the last build that was spoiled
+  pause_end: MonotonicTime? = none,
 }
 
 // Runs until the task is canceled, or the folder can't be watched any more.
@@ -49,7 +53,7 @@ fn Watcher.watch(edit self) {
   Log.line("watching {@tree.top.display()}")
 
   while not tasks.is_canceled() {
-    time_left = if @burst is some(current) { current.due() - Clock.monotonic() } else { forever }
+    time_left = min(time_until(@burst?.due()), time_until(@pause_end))
     changes = tasks.limit_waits(
       time_left,
       () => tasks.cancel_when_with(
@@ -61,13 +65,22 @@ fn Watcher.watch(edit self) {
 
     if changes is some(list) { @read_changes(list) }
     @collect_exits()
-    is_due = @burst is some(current) and Clock.monotonic() >= current.due()
+    if time_until(@pause_end) <= 0s {
+      @pause_end = none
+      @session.pause_ended()
+    }
+
+    is_due = time_until(@burst?.due()) <= 0s
     if is_due { @count_saves() }
     if (is_due or @burst is none) and not tasks.is_canceled() {
       if @session.next_step() is some(step) { @take_step(step) }
       @send_values()
     }
   }
+}
+
+fn time_until(time: MonotonicTime?) -> Duration {
+  if time is some(moment) { moment - Clock.monotonic() } else { forever }
 }
 
 fn skips(files: Tree, path: [u8], is_folder: Bool) -> Bool {
@@ -161,6 +174,7 @@ fn Watcher.count_saves(edit self) {
   if @session.build is :running and @overlap?.suspects.keys().min() is some(file) {
     Log.line("code may have changed in {file} while it was being built")
     @session.outdate_build()
+    @spoiler = file
   }
 
   if released.is_last or current.has_outlasted_restart(now) {
@@ -181,6 +195,7 @@ fn Watcher.end_build(edit self, status: exec.ExitStatus) {
   @session.build_ended(status is :exited(0), was_disturbed: disturbed is not none)
   if was_current and @session.build is :needed and disturbed is some(file) {
     Log.line("trying again, since {file} was saved during the build")
+    @spoiler = file
   }
 }
 
@@ -199,6 +214,13 @@ fn Watcher.mend_file_times(edit self) {
 fn Watcher.observe(edit self, take latest: Snapshot) {
   changed = snapshots.changed_files(@session.sources.code, latest.code)
   @edited.extend(changed)
+  if @session.build is :running and changed.first() is some(first) {
+    // A file's code also changes when another takes one of its names, but it isn't to blame.
+    @spoiler = changed.first_where(
+      file => @session.sources.code.get(file)?.digest != latest.code.get(file)?.digest
+    ) else first
+  }
+
   if not @session.sources.code.is_empty() {
     match changed {
       [] => {}
@@ -226,6 +248,13 @@ fn Watcher.observe(edit self, take latest: Snapshot) {
 fn Watcher.take_step(edit self, step: Step) {
   @session.begin(step)
   match step {
+    :start_pause => {
+      file = @spoiler else panic("a spoiled build has a spoiler")
+      advice: LogLine = "if the build or the game writes {file}, add {tree.ignore_option(file)}"
+      count = @session.spoiled
+      Log.line("warning: waiting {pause_length}, since changes spoiled {count} builds: {advice}")
+      @pause_end = Clock.monotonic() + pause_length
+    }
     :start_build => {
       Log.line("building")
       @overlap = @saves_under_way()

@@ -47,12 +47,14 @@ spec fn Session.is_built(self) -> Bool {
   @game is not :closed and (@build is :succeeded or (@build is :needed and @has_current_game()))
 }
 
-// A command that's being stopped ends, and a build that's left alone succeeds.
+// A command that's being stopped ends, as does a pause, and a build that's left alone succeeds.
 fn Session.let_build_end(edit self) {
   claim if old @game is not :closed and old @build is not :failed { @is_built() }
 
   if @game is :stopping { @game_ended() }
   if @build is :outdated { @build_ended(false, was_disturbed: false) }
+  if @next_step() == :start_pause { @begin(:start_pause) }
+  if @pause is :under_way { @pause_ended() }
   @take_turn()
   if @build is :running { @build_ended(true, was_disturbed: false) }
 }
