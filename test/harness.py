@@ -33,9 +33,9 @@ def wait_for_line(line):
 
 
 @contextlib.contextmanager
-def watching(build, game, *options):
+def watching(build, game, *options, folder="src"):
     with open("output", "w") as out, open("log", "w") as errors:
-        command = [os.environ["PROGRAM"], "src", "--build", build, "--game", game, *options]
+        command = [os.environ["PROGRAM"], folder, "--build", build, "--game", game, *options]
         watcher = subprocess.Popen(command, stdout=out, stderr=errors)
     try:
         yield watcher

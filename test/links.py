@@ -1,0 +1,36 @@
+#!/usr/bin/env python3
+"""Checks with a real C game that a link doesn't leave it with old code."""
+import os
+from pathlib import Path
+
+from harness import COMPILE, builds, log, wait_for, wait_for_line, watching
+
+Path("src").mkdir()
+Path("engine").mkdir()
+Path("engine/boss.h").write_text('#define HP TUNE_INT("hp", 5)\n')
+Path("src/a.c").write_text(r"""
+#include <stdio.h>
+#include "tune.h"
+#include "engine/boss.h"
+int main(void) { printf("%d\n", HP); }
+""")
+BUILD = f"{COMPILE} src/a.c -o game"
+os.symlink("../engine", "src/.hidden")
+
+for target in ["../engine", ".hidden"]:
+    os.symlink(target, "src/engine")
+    with watching(BUILD, "./game") as watcher:
+        assert watcher.wait(10) == 1
+        assert "--ignore /engine" in log() and "both ends" in log(), log()
+        assert builds() == 0 and not Path("game").exists()
+    os.remove("src/engine")
+
+os.symlink("../engine", "src/engine")
+with watching(BUILD, "./game", "--ignore", "/engine"):
+    wait_for_line("5")
+
+with watching(BUILD, "./game", "--ignore=/game", "--ignore=/log", "--ignore=/output", folder="."):
+    wait_for(lambda: "the game finished" in log())
+    Path("engine/boss.h").write_text('#define HP TUNE_INT("hp", 6)\n')
+    wait_for_line("6")
+    assert "sent hp = 6" in log() and builds() == 1, log()
