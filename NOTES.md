@@ -25,10 +25,6 @@
   instant and the program link without the missing code, the game lacks it until the next build.
   Saving by rename rules that out. So would building from a copy, but the build's command and its
   error messages would then have to name the copy.
-- **Should links be followed?** They aren't, and each gets a warning. So an edit to a target outside
-  the folder isn't seen. Pointing a link elsewhere does rebuild, but make goes by the target's time,
-  so it may skip the change, and the new game then has the old code (rule 4). Following links would
-  mean watching and touching files outside the folder.
 
 ## Rules that must always hold
 1. Changing comments or spacing never causes a rebuild, and never sends a value. Code that failed to
@@ -58,6 +54,9 @@
 - A file is C or C++ by its extension. They're listed in src/sources.stet, as are some that may be,
   such as .inc and .cu. Those are compared byte for byte, and their marks count as untunable.
 - Adding, removing or renaming a file is a change of code, and so is a file's becoming unreadable.
+- An unignored link that finally leads outside the folder stops the watcher from starting, even if
+  its target is missing. One that appears later gets the same message as a warning. Any other link,
+  even a loop, gets a warning that it isn't followed: its target is watched under its own name.
 - A save counts once its file is closed and the folder has been quiet for 100 ms. An edit that's
   undone within that time does nothing, unless a build is running.
 - However busy the folder is, a finished save counts within 10 s, and typically 6. A file that's
@@ -85,4 +84,5 @@
   may then say that the file changed on disk.
 - If the game stops reading and its pipe fills, it gets the latest values when it reads again.
 - A command is stopped by SIGTERM, and 3 s later by SIGKILL, along with all that it started.
-- The watcher exits with 1 if its folder is missing or is removed, and with 2 for a wrong option.
+- The watcher exits with 1 if its folder is missing, is removed or at first has a link to the
+  outside, and with 2 for a wrong option.

@@ -33,7 +33,8 @@ Both commands run in `sh`, in the current folder, and the game's has to stay in 
 Everything below FOLDER is watched, apart from hidden files and editors' backups. **Ignore whatever
 the build or the game writes there,** or it counts as new code and the build starts over. After five
 in a row, retune waits five seconds before each build, and names a file to ignore. Patterns
-are as in .gitignore: `--ignore '*.o' --ignore /build/`. Links aren't followed.
+are as in .gitignore: `--ignore '*.o' --ignore /build/`.
+retune won't start if a link leads outside FOLDER: watch a folder that holds both ends, or ignore it.
 
 The pipe is the game's standard input, and `RETUNE_FD=0` tells the game so. Each save is a line of
 `NAME VALUE` for each changed number, and then an empty line. A new game is first sent every value,

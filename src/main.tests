@@ -775,6 +775,24 @@ test "a mark that can't be tuned gets a warning" {
   ]
 }
 
+fn link(target: Path, at: Path) {
+  file_details.make_symlink(target, at) catch e { panic("the link failed: {e}") }
+}
+
+test "a link that appears later gets a warning, with advice if it leads outside" {
+  while_playing(() => {
+    link("player.c", "src/link.c")
+    link("../engine", "src/engine")
+    wait_for_build()
+  })
+
+  expect Log.lines.filter(line => line.starts_with("warning")) == [
+    `warning: "engine" is a link that leads outside src: watch a folder that holds both ends,`
+      + " or ignore it with --ignore /engine",
+    "warning: link.c is a link, and links aren't followed",
+  ]
+}
+
 test "a signal stops whichever command is running" {
   Signals.after(each(1m, 5m), each(:int, :term, :hup))
   _ = main()

@@ -4,6 +4,7 @@ import glob
 import io
 import shlex
 import system
+import ./links { Destination }
 import ./sources { Source }
 
 // Hidden files, and the backups that editors leave beside a file.
@@ -12,7 +13,8 @@ const ignored_by_default = ".*\n*~\n\\#*#\n"
 pub type Tree {
   pub readonly top: Path,
   ignored: glob.Gitignore,
-  pub readonly files: Map<Text, Source> = Map(),  // by their paths below the top
+  pub readonly files: Map<Text, Source> = Map(),       // by their paths below the top
+  pub readonly links: Map<Text, Destination> = Map(),  // those of the files that are links
 }
 
 // The patterns are lines of a .gitignore file. The tree is empty until it's refreshed.
@@ -39,6 +41,7 @@ pub fn Tree.refresh(edit self, paths: Set<Text>) -> Map<Text, Source?> {
   }
 
   @files.retain((file, _) => not before.has(file))
+  @links.retain((link, _) => not before.has(link))
   for path in paths {
     if not is_below_any(path, paths) { @load(folder, path) }
   }
@@ -90,8 +93,8 @@ fn Tree.read_entry(edit self, folder: io.Folder, path: Str) fails io.Error {
       @files[path] = source
     }
     :link => {
-      Log.line("warning: {path} is a link, and links aren't followed")
       @files[path] = sources.opaque("link", file_details.link_target_in(folder, path))
+      @links[path] = links.follow(@top, path)
     }
     :pipe | :socket | :char_device | :block_device | :unknown => {}
   }

@@ -59,7 +59,7 @@ test "a link is known by its target" {
   write("a.c", `TUNE_INT("n", 1)`)
   file_details.make_symlink("a.c", "src/link.c")
   expect loaded().files["link.c"] == sources.opaque("link", "a.c")
-  expect Log.lines == ["warning: link.c is a link, and links aren't followed"]
+  expect loaded().links["link.c"] == :inside("a.c")
 }
 
 test "a file that can't be read counts as changed" {

@@ -1,5 +1,6 @@
 // The event loop. It waits for files to change and for commands to end, and does what the session
 // decides.
+import error
 import exec
 import file_watch
 import io
@@ -49,6 +50,7 @@ fn Watcher.watch(edit self) {
     (path, is_folder) => skips(@tree, path, is_folder),
   )
   _ = @tree.refresh(Set.of([""]))
+  @refuse_outside_links()
   @burst = Burst.new(Clock.monotonic())
   Log.line("watching {@tree.top.display()}")
 
@@ -77,6 +79,21 @@ fn Watcher.watch(edit self) {
       @send_values()
     }
   }
+}
+
+// No edit behind such a link would be seen.
+fn Watcher.refuse_outside_links(self) {
+  refused = @tree.links.filter((_, destination) => destination is :outside)
+  for link, _ in refused { Log.line(@describe_outside_link(link)) }
+  if not refused.is_empty() {
+    fail error.other("not starting, since a link leads outside the folder")
+  }
+}
+
+fn Watcher.describe_outside_link(self, link: Str) -> LogLine {
+  advice: LogLine =
+    "watch a folder that holds both ends, or ignore it with {tree.ignore_option(link)}"
+  "{link} is a link that leads outside {@tree.top.display()}: {advice}"
 }
 
 fn time_until(time: MonotonicTime?) -> Duration {
@@ -237,6 +254,12 @@ fn Watcher.observe(edit self, take latest: Snapshot) {
 
   for file in changed {
     code = latest.code.get(file) else continue
+    match @tree.links.get(file) {
+      some(:outside) => Log.line("warning: {@describe_outside_link(file)}")
+      some(_) => Log.line("warning: {file} is a link, and links aren't followed")
+      none => {}
+    }
+
     for name in Set.of(code.clashing.map(mark => mark.name)) {
       Log.line("warning: {file}: {name} isn't tunable: {reason}")
     }
