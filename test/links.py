@@ -1,9 +1,11 @@
 #!/usr/bin/env python3
 """Checks with a real C game that a link doesn't leave it with old code."""
 import os
+import shutil
+import subprocess
 from pathlib import Path
 
-from harness import COMPILE, builds, log, wait_for, wait_for_line, watching
+from harness import COMPILE, builds, log, output, wait_for, wait_for_line, watching
 
 Path("src").mkdir()
 Path("engine").mkdir()
@@ -34,3 +36,18 @@ with watching(BUILD, "./game", "--ignore=/game", "--ignore=/log", "--ignore=/out
     Path("engine/boss.h").write_text('#define HP TUNE_INT("hp", 6)\n')
     wait_for_line("6")
     assert "sent hp = 6" in log() and builds() == 1, log()
+
+# Make goes by the time of a link's target.
+shutil.rmtree("src")
+os.remove("game")
+Path("src").mkdir()
+Path("src/a.c").write_text('#include <stdio.h>\n#include "level.h"\nint main(void) { printf("%d\\n", LEVEL); }\n')
+Path("src/easy.h").write_text("#define LEVEL 1\n")
+Path("src/hard.h").write_text("#define LEVEL 2\n")
+os.symlink("easy.h", "src/level.h")
+Path("Makefile").write_text("game: src/a.c src/level.h\n\tcc src/a.c -o game\n")
+with watching("make -s", "./game"):
+    wait_for_line("1")
+    subprocess.run(["ln", "-sfn", "hard.h", "src/level.h"], check=True)
+    wait_for(lambda: len(output()) == 2)
+    assert output() == ["1", "2"] and builds() == 2, output()
