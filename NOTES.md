@@ -81,7 +81,8 @@
 - A game that has quit starts again at the next change of a number or of code.
 - When a build is needed, a file that has new code, or that the last build may have misread, gets the
   current time unless it's newer than that build's end. That keeps make from skipping it. An editor
-  may then say that the file changed on disk.
+  may then say that the file changed on disk. So do the watched files that a link leads to, if it's
+  new or was pointed elsewhere, even by way of a hidden link.
 - If the game stops reading and its pipe fills, it gets the latest values when it reads again.
 - A command is stopped by SIGTERM, and 3 s later by SIGKILL, along with all that it started.
 - The watcher exits with 1 if its folder is missing, is removed or at first has a link to the

@@ -91,6 +91,8 @@ It's checked at run time that a build or a game is never started while another i
   - no `#define` has the marker, since it's passed in, as in `ALL_KNOBS(TUNE_INT)`
 - An edit during a build is missed if it's made and undone by two renames from another folder, both
   before retune wakes.
-- If you point a link at an older file, make may skip it, and the game restarts with the old code.
+- If a link leads to an ignored file, edits to that file aren't seen, and make may skip it when the
+  link is pointed there. If a link passes through another that's outside FOLDER or in an ignored
+  folder, pointing that one elsewhere isn't seen either.
 
 NOTES.md has the reasons, and the finer rules.

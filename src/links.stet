@@ -8,13 +8,19 @@ pub type Destination =
   | outside
   | nowhere  // The links go round in a loop.
 
+pub data Route {
+  destination: Destination,
+  hops: List<Text>,  // the links below the top that it goes through, its own included
+}
+
 // Linux gives up after this many.
 const max_hops = 40
 
 // `link` is a path below `top`. It may lead out and back in, as one with an absolute target does.
-pub fn follow(top: Path, link: Str) -> Destination {
+pub fn follow(top: Path, link: Str) -> Route {
   top_names = names_in(real_path(top))
-  var place = copy top_names, ahead = names_in(link).reversed(), hops = 0
+  var place = copy top_names, ahead = names_in(link).reversed()
+  var hops = List<Text>(), count = 0
   while ahead.pop() is some(name) {
     if name == ".." {
       _ = place.pop()
@@ -23,13 +29,15 @@ pub fn follow(top: Path, link: Str) -> Destination {
 
     place.push(name)
     target = target_of(place) else continue
-    hops += 1
-    if hops > max_hops { return :nowhere }
+    if path_below(top_names, place) is some(hop) { hops.push(hop) }
+    count += 1
+    if count > max_hops { return Route { destination: :nowhere, hops } }
     place.truncate(if target.starts_with("/") { 0 } else { place.size - 1 })
     ahead.append(names_in(target).reversed())
   }
 
-  if path_below(top_names, place) is some(path) { :inside(path) } else { :outside }
+  path = path_below(top_names, place) else return Route { destination: :outside, hops }
+  Route { destination: :inside(path), hops }
 }
 
 fn real_path(top: Path) -> Text {

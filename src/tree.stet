@@ -4,7 +4,7 @@ import glob
 import io
 import shlex
 import system
-import ./links { Destination }
+import ./links { Destination, Route }
 import ./sources { Source }
 
 // Hidden files, and the backups that editors leave beside a file.
@@ -15,6 +15,8 @@ pub type Tree {
   ignored: glob.Gitignore,
   pub readonly files: Map<Text, Source> = Map(),       // by their paths below the top
   pub readonly links: Map<Text, Destination> = Map(),  // those of the files that are links
+  // Where those links have met a link. One that's gone is kept, since it may be made again.
+  hops: Set<Text> = Set(),
 }
 
 // The patterns are lines of a .gitignore file. The tree is empty until it's refreshed.
@@ -24,6 +26,11 @@ pub fn Tree.new(top: Path, patterns: [Text]) -> Tree {
 
 pub fn Tree.ignores(self, path: Str, is_folder: Bool) -> Bool { @ignored.ignores(path, is_folder) }
 
+// Even an ignored link is watched if it decides where another leads.
+pub fn Tree.skips(self, path: Str, is_folder: Bool) -> Bool {
+  @ignores(path, is_folder) and not @hops.has(path)
+}
+
 // Returns the option that ignores just this file, ready to be pasted into a shell.
 pub fn ignore_option(file: Str) -> LogLine {
   // No pattern can hold a line break, but a wildcard matches one.
@@ -32,8 +39,18 @@ pub fn ignore_option(file: Str) -> LogLine {
 }
 
 // Reads these paths again, with everything below them. "" is the top. Returns what was held before
-// for each file that was or now is among them.
+// for each file that was or now is among them, or that's a link which may lead elsewhere now.
 pub fn Tree.refresh(edit self, paths: Set<Text>) -> Map<Text, Source?> {
+  var before = @read_again(paths)
+  if @hops.any(hop => is_among(hop, paths)) {
+    others = Set.of(@links.keys().filter(link => not before.has(link)))
+    for link, source in @read_again(others) { before[link] = source }
+  }
+
+  before
+}
+
+fn Tree.read_again(edit self, paths: Set<Text>) -> Map<Text, Source?> {
   folder = io.Folder.open_to_read(@top)
   var before = Map<Text, Source?>()
   for file, source in @files {
@@ -93,8 +110,14 @@ fn Tree.read_entry(edit self, folder: io.Folder, path: Str) fails io.Error {
       @files[path] = source
     }
     :link => {
-      @files[path] = sources.opaque("link", file_details.link_target_in(folder, path))
-      @links[path] = links.follow(@top, path)
+      Route { destination, hops } = links.follow(@top, path)
+      target = file_details.link_target_in(folder, path)
+
+      // Which ignored file it ends at is no more code than what's in that file.
+      end = if destination is :inside(file) and @ignores(file, true) { "" } else { "{destination}" }
+      @files[path] = sources.opaque("link", concat([target, "\0", end]))
+      @links[path] = destination
+      @hops.extend(hops)
     }
     :pipe | :socket | :char_device | :block_device | :unknown => {}
   }
@@ -114,6 +137,19 @@ fn read_source(folder: io.Folder, path: Str) -> Source {
 // Returns none if the file is missing or out of reach.
 pub fn Tree.stat(self, file: Str) -> io.Stat? {
   io.Folder.open_to_read(@top).stat(file) catch _ { none }
+}
+
+// Adds the watched files that any links among these lead to, through however many more links.
+pub fn Tree.with_linked_files(self, take files: Set<Text>) -> Set<Text> {
+  loop {
+    ends = Set.of(@links.filter_map((link, destination) => {
+      if files.has(link) and destination is :inside(path) { copy path } else { none }
+    }))
+
+    more = @files.keys().filter(file => is_among(file, ends) and not files.has(file))
+    if more.is_empty() { return files }
+    files.extend(more)
+  }
 }
 
 // Gives a file the current time, unless it's already newer than `time` or isn't there.

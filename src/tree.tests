@@ -55,11 +55,34 @@ test "an asset's digest covers all of its pieces" {
   expect loaded().files["art.pak"] == sources.opaque("file", text)
 }
 
-test "a link is known by its target" {
+fn point(link: Str, target: Path) {
+  io.remove("src/{link}")
+  file_details.make_symlink(target, "src/{link}")
+}
+
+test "a link is known by its target, and not by what that holds" {
   write("a.c", `TUNE_INT("n", 1)`)
-  file_details.make_symlink("a.c", "src/link.c")
-  expect loaded().files["link.c"] == sources.opaque("link", "a.c")
-  expect loaded().links["link.c"] == :inside("a.c")
+  point("link.c", "a.c")
+  before = loaded().files["link.c"]
+  expect before.marks.is_empty() and loaded().links["link.c"] == :inside("a.c")
+
+  write("a.c", "other code")
+  expect loaded().files["link.c"] == before
+  point("link.c", "./a.c")
+  expect loaded().files["link.c"] != before
+}
+
+test "a hidden link on the way changes a link's code, unless it only picks among ignored files" {
+  write("a.c")
+  point("link.c", ".now")
+  point(".now", "a.o")
+  var tree = loaded(["*.o"])
+  before = tree.files["link.c"]
+
+  point(".now", "b.o")
+  expect tree.refresh(Set.of([".now"])).has("link.c") and tree.files["link.c"] == before
+  point(".now", "a.c")
+  expect tree.refresh(Set.of([".now"])).has("link.c") and tree.files["link.c"] != before
 }
 
 test "a file that can't be read counts as changed" {

@@ -101,7 +101,7 @@ fn time_until(time: MonotonicTime?) -> Duration {
 }
 
 fn skips(files: Tree, path: [u8], is_folder: Bool) -> Bool {
-  files.ignores(system.decode_file_name(path), is_folder)
+  files.skips(system.decode_file_name(path), is_folder)
 }
 
 // Files are read at once, but the session only sees them when the burst releases them. By then a
@@ -113,9 +113,10 @@ fn Watcher.read_changes(edit self, changes: [unix.Change]) {
   for change in changes {
     if change.kind is :watch_ended { fail io.error(@tree.top, :missing) }
     path = if change.kind is :events_lost { "" } else { system.decode_file_name(change.name) }
+    paths.add(path)
+    if path != "" and @tree.ignores(path, change.is_folder) { continue }  // A link goes through it.
     current.note(path, change.kind, change.is_folder, arrival)
     if edit @overlap is some(saves) { saves.note(path, change.kind, @session.sources) }
-    paths.add(path)
   }
 
   paths.retain(path => not current.open_files.has(path))
@@ -217,11 +218,12 @@ fn Watcher.end_build(edit self, status: exec.ExitStatus) {
 }
 
 // Make skips a file that's older than its object. New code can be, if it was saved while the old
-// code was being compiled, or was restored from a backup. The rebuild would then leave it out.
+// code was being compiled, or was restored from a backup, or is behind a link that was pointed
+// elsewhere. The rebuild would then leave it out.
 fn Watcher.mend_file_times(edit self) {
   files = replace(edit @edited, Set())
   build_end = @last_build_end else return
-  for file in files {
+  for file in @tree.with_linked_files(files) {
     @tree.make_newer_than(file, build_end) catch e {
       Log.line("warning: the build may skip a file whose time can't be set: {e}")
     }
