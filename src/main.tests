@@ -793,6 +793,14 @@ test "a link that appears later gets a warning, with advice if it leads outside"
   ]
 }
 
+test "a new link doesn't delay tuning" {
+  while_playing(() => {
+    link("player.c", "src/b.txt")
+    save(player("5"))
+    expect Exec.stdin_of(1).ends_with("jump 5\n\n")
+  })
+}
+
 test "a signal stops whichever command is running" {
   Signals.after(each(1m, 5m), each(:int, :term, :hup))
   _ = main()
