@@ -801,6 +801,38 @@ test "a new link doesn't delay tuning" {
   })
 }
 
+type Entry = link | broken_link | hard_link | pipe | folder | empty_file
+
+fn Entry.make(self, at: Path) {
+  match self {
+    :link => link("player.c", at)
+    :broken_link => link("missing.c", at)
+    :hard_link => file_details.make_hard_link("src/art.pak", at)
+    :pipe => file_details.make_pipe(at, 0o600)
+    :folder => io.make_folders(at)
+    :empty_file => close(io.open_to_write(at))
+  }
+}
+
+test "tuning only waits for a file that's being written, whatever else is made" {
+  (entry, is_during_build, is_in_new_folder) =
+    (each(Entry.all), each(false, true), each(false, true))
+  Fs.files["src/art.pak"] = copy "art".bytes
+  while_playing(() => {
+    if is_during_build { save("new code", "enemy.c") }
+    {
+      if is_in_new_folder { io.make_folders("src/ai") }
+      entry.make(if is_in_new_folder { "src/ai/new" } else { "src/new" })
+    } catch e {
+      panic("{e}")
+    }
+
+    write(player("5"), :in_place)
+    wait(200ms)
+    expect Exec.stdin_of(1).ends_with("jump 5\n\n")
+  })
+}
+
 test "a signal stops whichever command is running" {
   Signals.after(each(1m, 5m), each(:int, :term, :hup))
   _ = main()
