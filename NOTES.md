@@ -58,7 +58,8 @@
   its target is missing. One that appears later gets the same message as a warning. Any other link,
   even a loop, gets a warning that it isn't followed: its target is watched under its own name.
 - A save counts once its file is closed and the folder has been quiet for 100 ms. An edit that's
-  undone within that time does nothing, unless a build is running.
+  undone within that time does nothing, unless a build is running. A new link or pipe has nothing to
+  close, so it counts like a file that's renamed into place.
 - However busy the folder is, a finished save counts within 10 s, and typically 6. A file that's
   open, missing or has other code may be in the middle of a save, so it's left as it was until it
   has been so for 5 s. If that's true of one file after another for 10 s, there's a warning.

@@ -139,6 +139,14 @@ pub fn Tree.stat(self, file: Str) -> io.Stat? {
   io.Folder.open_to_read(@top).stat(file) catch _ { none }
 }
 
+// Returns whether this is a link, a pipe or the like, which is made without being opened.
+pub fn Tree.is_made_whole(self, path: Str) -> Bool {
+  found = file_details.metadata_in(io.Folder.open_to_read(@top), path) catch _ { none }
+  found is some(entry)
+    and entry.kind is not :folder
+    and (entry.kind is not :file or entry.links > 1)
+}
+
 // Adds the watched files that any links among these lead to, through however many more links.
 pub fn Tree.with_linked_files(self, take files: Set<Text>) -> Set<Text> {
   loop {

@@ -6,7 +6,7 @@ import file_watch
 import io
 import system
 import tasks
-import unix
+import unix { ChangeKind }
 import ./burst { Burst }
 import ./commands { Commands }
 import ./overlap { Overlap, Reading }
@@ -115,8 +115,12 @@ fn Watcher.read_changes(edit self, changes: [unix.Change]) {
     path = if change.kind is :events_lost { "" } else { system.decode_file_name(change.name) }
     paths.add(path)
     if path != "" and @tree.ignores(path, change.is_folder) { continue }  // A link goes through it.
-    current.note(path, change.kind, change.is_folder, arrival)
-    if edit @overlap is some(saves) { saves.note(path, change.kind, @session.sources) }
+
+    // No close will follow a link's creation, unless it was found in a new folder.
+    is_whole = change.kind is :created and not change.was_listed and @tree.is_made_whole(path)
+    kind = if is_whole { ChangeKind.moved_here } else { change.kind }
+    current.note(path, kind, change.is_folder, arrival)
+    if edit @overlap is some(saves) { saves.note(path, kind, @session.sources) }
   }
 
   paths.retain(path => not current.open_files.has(path))
