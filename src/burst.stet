@@ -20,6 +20,7 @@ pub type Burst {
   began: MonotonicTime,
   restarted: MonotonicTime,
   latest: MonotonicTime,
+  listening_since: MonotonicTime,
   next_release: MonotonicTime,
   // These are the files that may be in the middle of a save, each with the time since when.
   pub readonly open_files: Map<Text, MonotonicTime> = Map(),  // still being written
@@ -32,6 +33,7 @@ pub fn Burst.new(now: MonotonicTime) -> Burst {
     began: now,
     restarted: now,
     latest: now,
+    listening_since: now,
     next_release: now + longest_wait + release_interval,
   }
 }
@@ -76,7 +78,10 @@ pub fn Burst.restart(edit self, now: MonotonicTime) {
 }
 
 pub fn Burst.end(self) -> MonotonicTime {
-  quiet = min(@latest + quiet_time, @limit_for(@altered.map((_, change) => change.since)))
+  quiet = min(
+    max(@latest, @listening_since) + quiet_time,
+    @limit_for(@altered.map((_, change) => change.since)),
+  )
   if @open_files.is_empty() { quiet } else { max(quiet, @limit_for(@open_files.values())) }
 }
 
@@ -108,8 +113,14 @@ pub fn Burst.release(edit self, now: MonotonicTime) -> Release {
   @altered.retain((_, change) => not is_last and now < change.since + longest_wait)
   saved = @saved.filter(file => not @altered.has(file))
   @saved.retain(file => not saved.has(file))
-  @next_release = now + release_interval
   Release { is_last, unclosed, saved }
+}
+
+// Acting on a release takes time in a large project. Events wait meanwhile, so that wasn't quiet,
+// and they need time to be read before the next one.
+pub fn Burst.resume(edit self, now: MonotonicTime) {
+  @listening_since = now
+  @next_release = now + release_interval
 }
 
 // Returns the files as they were before the changes that are held back.

@@ -48,3 +48,16 @@ test "a file that's open or has other code gets five seconds of its own, and no 
   burst.note_reading("a.c", none, false, start + 9s)
   expect burst.end() - start == 5s
 }
+
+test "the time that it takes to act on a release doesn't count as quiet" {
+  start = Clock.monotonic()
+  var burst = Burst.new(start)
+  burst.note_reading("a.c", none, true, start + 6s)
+  _ = burst.prolong(start + 6s)
+  expect burst.due() - start == 6s and not burst.release(start + 6s).is_last
+
+  burst.resume(start + 8s)
+  expect burst.due() - start == 8.1s
+  _ = burst.prolong(start + 9s)
+  expect burst.due() - start == 9s
+}

@@ -77,6 +77,7 @@ fn Watcher.watch(edit self) {
     if (is_due or @burst is none) and not tasks.is_canceled() {
       if @session.next_step() is some(step) { @take_step(step) }
       @send_values()
+      if edit @burst is some(current) { current.resume(Clock.monotonic()) }
     }
   }
 }
