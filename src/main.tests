@@ -700,6 +700,19 @@ test "after five spoiled builds in a row, each waits five seconds and names a fi
   })
 }
 
+test "an asset that's emptied as it's being read is waited for" {
+  Fs.files["src/art.pak"] = copy "art".bytes
+  while_playing(() => {
+    Disk.read_at_yielding.answer_next(:failed(:busy))  // as when the file has become shorter
+    write_slowly("art.pak", "art", 0s)
+    wait(1s)
+    write_slowly("art.pak", "art", 1s)
+    wait_for_build()
+  })
+
+  expect history() == "make() ./game(jump 4;)"
+}
+
 test "a save whose events were lost is found" {
   while_playing(() => {
     Fs.files["src/player.c"] = player("8").into_bytes()

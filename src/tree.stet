@@ -128,11 +128,18 @@ fn read_source(folder: io.Folder, path: Str) -> Source {
   if sources.is_searched(path) { return sources.parse(path, folder.read(path)) }
 
   file = folder.open(path)
-  sources.opaque_with("file", add => {
-    // A save has cut the file short, and it's read again when that save ends.
-    file.read_with(piece => add(piece)) catch io.Error { reason: :busy, .. } {}
-  })
+  sources.opaque_with(
+    "file",
+    add => file.read_with(piece => add(piece)),
+  ) catch io.Error { reason: :busy, .. } {
+    cut_short
+  }
 }
+
+const cut_short = sources.opaque("cut short", [])
+
+// Returns whether the file shrank as it was last read, which shows that a save had begun.
+pub fn Tree.was_cut_short(self, file: Str) -> Bool { @files.get(file) == cut_short }
 
 // Returns none if the file is missing or out of reach.
 pub fn Tree.stat(self, file: Str) -> io.Stat? {

@@ -128,7 +128,12 @@ fn Watcher.read_changes(edit self, changes: [unix.Change]) {
   replaced = @reread(paths)
 
   now = Clock.monotonic()
-  for file, before in replaced { current.note_reading(file, before, @is_altered(file), now) }
+  for file, before in replaced {
+    current.note_reading(file, before, @is_altered(file), now)
+
+    // Linux doesn't report that a file was emptied until it's done, which is slow for a huge one.
+    if @tree.was_cut_short(file) { current.note(file, :written, false, now) }
+  }
 
   if current.prolong(now) and changes.last() is some(last) {
     name = system.decode_file_name(last.name)
