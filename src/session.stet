@@ -58,8 +58,14 @@ spec fn Session.has_current_game(self) -> Bool {
 
 spec fn Session.must_pause(self) -> Bool { @spoiled >= 5 and @pause is not :over }
 
+// Only the end of a build moves the count, so no save can skip a pause or cause one.
+spec fn Session.paces_like(self, other: Session) -> Bool {
+  @spoiled == other.spoiled and @pause == other.pause
+}
+
 pub fn Session.observe(edit self, take sources: Snapshot) {
   claim identical(@sources, old sources)
+  claim @paces_like(old self)
 
   // Tuning never makes a build necessary, or spoils one. Any other change does.
   claim if (old sources).code == (old @sources).code {
@@ -106,6 +112,7 @@ pub fn Session.awaits_build(self, file: Str) -> Bool {
 // changing the code.
 pub fn Session.note_save(edit self, file: Str) {
   claim if old @build is not :failed { @build == old @build and @retries == old @retries }
+  claim @paces_like(old self)
 
   // A failure only stands if the game has the file's code, so that it can still be tuned in peace.
   claim if old @build is :failed and @sources.code.get(file) is some(code) {
@@ -125,6 +132,7 @@ pub fn Session.note_save(edit self, file: Str) {
 // Records that the compiler may have read code that the files no longer have.
 pub fn Session.outdate_build(edit self) {
   claim if old @build is :running { @build is :outdated } else { @build == old @build }
+  claim @paces_like(old self)
   claim identical(@game, old @game)
 
   if @build is :running { @build = :outdated }
@@ -210,7 +218,11 @@ pub fn Session.begin(edit self, step: Step) {
   }
 }
 
-pub fn Session.pause_ended(edit self) { @pause = :over }
+pub fn Session.pause_ended(edit self) {
+  claim identical(self, Session { ..old self, pause: :over })
+
+  @pause = :over
+}
 
 // A build was disturbed if it may have read a file in the middle of a save, or before the save that
 // mended it. Its failure then says nothing about what the files hold now.
@@ -246,6 +258,7 @@ pub fn Session.build_ended(edit self, has_succeeded: Bool, was_disturbed: Bool) 
 
 pub fn Session.game_ended(edit self) {
   claim if (old self).has_current_game() { @game is :closed } else { @game is :wanted }
+  claim @paces_like(old self)
   claim @build == old @build
 
   // Quitting a game that's about to be replaced doesn't call off its replacement.
@@ -284,6 +297,7 @@ pub fn Session.unsent(self) -> Map<Text, Text> {
 }
 
 pub fn Session.sent(edit self, values: Map<Text, Text>) {
+  claim @paces_like(old self)
   claim @build == old @build
   claim if old @game is :running(before) {
     @game is :running(after) and identical(after.code, before.code) and every name: Text {
