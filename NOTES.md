@@ -1,43 +1,29 @@
 # Notes
 
 ## Open questions about the spec
-- **Which language are the sources in?** Taken to be C or C++. Any other file in the watched folder
-  is compared byte for byte, so a new comment in a Makefile or a shader does cause a rebuild.
-- **How is a number marked?** By name, as in `TUNE_FLOAT("player.jump", 4.5)`. Unlike a line number,
-  a name doesn't move when a comment is added.
-- **Who starts the game?** The watcher does, since it has to know what the game was built from. So
-  a successful rebuild restarts the game without asking.
-- **What about spacing that a program can see?** `__LINE__` and a macro's `#argument` depend on
-  spacing. The spec says that spacing never causes a rebuild, so they lag until the next one.
-- **May a comment get a failed build tried again?** A compiler can refuse spacing, a comment or a
-  number, as with `-Werror=misleading-indentation`. So any save of a file whose code the game lacks
-  tries again, since that code still needs its build. Saves of other files don't, or tuning would
-  rebuild for as long as the code is broken. If the fault was in one of those, mend it, and then save
-  the file with the new code again.
-- **What if a save during a build can't be checked?** The next save may replace it before the watcher
-  has read it, typically within a millisecond, or the system may lose events. Either it was tuning
-  (rules 1 and 2) or it was code (rule 4), and there's no telling. The build starts over, since a
-  needless build does less harm than a wrong game. One such case can't be noticed: if two files are
-  renamed onto a source from another folder before the watcher wakes, Linux reports just one.
-- **What if a build reads a half-saved file, and succeeds?** Most editors empty a file and then write
-  it, and the watcher can't see when the compiler reads. Distrusting every such build would make
-  tuning during a build start it over (rule 2), so a success is trusted. Should the compiler hit that
-  instant and the program link without the missing code, the game lacks it until the next build.
-  Saving by rename rules that out. So would building from a copy, but the build's command and its
-  error messages would then have to name the copy.
+None.
 
 ## Rules that must always hold
-1. Changing comments or spacing never causes a rebuild, and never sends a value. Code that failed to
-   build may be tried again, though.
-2. Changing only tunable numbers sends their new values, with no rebuild.
-3. A value only ever goes to the setting that it was written for.
-4. Any other change causes a rebuild, and a game is never started from a build that failed or whose
-   code changed while it ran.
-5. Tuning that's done during a build reaches the new game.
+1. Changing comments or spacing in a C or C++ file never causes a rebuild, and never sends a value.
+   So `__LINE__` and a macro's `#argument` lag until the next build. The exceptions:
+   - Any other file is compared byte for byte, so a comment in a Makefile or a shader does rebuild.
+   - Any save of a file whose code the game lacks gets a failed build tried again.
+   - A build starts over if a save during it can't be checked.
+2. Changing only tunable numbers sends their new values, with no rebuild. Numbers are only tunable
+   in C or C++, and rule 1's last two exceptions apply here too.
+3. A value never reaches a number that it wasn't written for, within README.md's limits.
+4. Any other change causes a rebuild, so once the saves stop, changed code is always built. A game is
+   never started from a build that failed or whose code changed while it ran. The exceptions:
+   - Spacing that only `__LINE__` or `#argument` can see doesn't count as a change.
+   - A build that succeeds is trusted, even if it may have read a half-saved file.
+   - The edits that README.md says aren't seen.
+5. Once the saves stop, the game has every tuned value, including those from during a build.
 6. Undoing an edit sends the original value back.
-7. The watcher never changes what's in a source file.
+7. The watcher never changes what's in a file, or the time of a file outside its folder. A file with
+   a hard link in the folder is inside it.
 
 ## Other rules
+- A number is marked by name, as in `TUNE_FLOAT("player.jump", 4.5)`.
 - A tunable number is one literal, with an optional sign, that fits its mark's `int` or `float`.
   Hexadecimal floats, long doubles and negated unsigned numbers aren't tunable. Nor is a literal that
   no compiler accepts, such as `9'U`, whose `'` isn't between two digits.
@@ -53,6 +39,7 @@
   includes `"%"PRIu64` and `"%" PRIu64`.
 - A file is C or C++ by its extension. They're listed in src/sources.stet, as are some that may be,
   such as .inc and .cu. Those are compared byte for byte, and their marks count as untunable.
+  Both kinds are searched for marks. Memory doesn't grow with the size of any other file.
 - Adding, removing or renaming a file is a change of code, and so is a file's becoming unreadable.
 - An unignored link that finally leads outside the folder stops the watcher from starting, even if
   its target is missing. One that appears later gets the same message as a warning. Any other link,
@@ -65,12 +52,21 @@
   has been so for 5 s. If that's true of one file after another for 10 s, there's a warning.
 - During a build, every save is checked. Other code in it stops the build, even if it's undone at
   once, and so does a C or C++ file that's added and removed again.
-- The watcher always builds once when it starts.
+- A save can't be checked if the next replaces it before it's read, typically within a millisecond,
+  or if the system loses events. The build then starts over, since a needless build does less harm
+  than a wrong game.
+- Most editors empty a file and then write it, and the watcher can't see when the compiler reads. If
+  it reads just then and the build succeeds, the game lacks that code until the next build.
+  Distrusting such builds would make tuning start them over. Saving by rename rules it out.
+- The watcher always builds once when it starts. It also starts the game, so that it knows what that
+  was built from, and a successful rebuild restarts the game without asking.
 - During a build, and after a failed one, the old game keeps running. Files whose code it still has
   can be tuned as usual.
 - A change of code stops a running build. Another starts, unless the code is back to the game's.
 - A failed build is tried again when the code changes, or when a file whose code the game lacks is
-  saved, even unchanged. With no game running, that's any file.
+  saved, even unchanged. With no game running, that's any file. That's because a compiler can refuse
+  spacing, a comment or a number. Saves of other files don't, or tuning would rebuild for as long as
+  the code is broken. If the fault was in one of those, mend it, and save the file with the new code.
 - It's tried again at once if such a file was saved while it ran, or if any file was half written or
   missing at some moment, as in any save that isn't a rename. With no change of code or a number,
   that happens three times in a row at most.
@@ -81,9 +77,9 @@
   again at once. Any other end resets the count, even a failure.
 - A game that has quit starts again at the next change of a number or of code.
 - When a build is needed, a file that has new code, or that the last build may have misread, gets the
-  current time unless it's newer than that build's end. That keeps make from skipping it. An editor
-  may then say that the file changed on disk. So do the watched files that a link leads to, if it's
-  new or was pointed elsewhere, even by way of a hidden link.
+  current time unless it's newer than that build's end. So do the watched files that a link leads to,
+  if it's new or was pointed elsewhere, even by way of a hidden link. That keeps make from skipping
+  them. An editor may then say that a file changed on disk.
 - If the game stops reading and its pipe fills, it gets the latest values when it reads again.
 - A command is stopped by SIGTERM, and 3 s later by SIGKILL, along with all that it started.
 - The watcher exits with 1 if its folder is missing, is removed or at first has a link to the

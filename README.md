@@ -31,9 +31,10 @@ not in a global's initializer. Ship with `-DTUNE_DISABLED`, which makes the mark
 
 Both commands run in `sh`, in the current folder, and the game's has to stay in the foreground.
 Everything below FOLDER is watched, apart from hidden files and editors' backups. **Ignore whatever
-the build or the game writes there,** or it counts as new code and the build starts over. After five
-in a row, retune waits five seconds before each build, and names a file to ignore. Patterns
-are as in .gitignore: `--ignore '*.o' --ignore /build/`.
+the build or the game writes there,** or it counts as new code and the build starts over. Patterns
+are as in .gitignore: `--ignore '*.o' --ignore /build/`. Once five builds in a row have been spoiled,
+retune waits five seconds before each further one, and names a file to ignore.
+
 retune won't start if a link leads outside FOLDER: watch a folder that holds both ends, or ignore it.
 
 The pipe is the game's standard input, and `RETUNE_FD=0` tells the game so. Each save is a line of
@@ -47,9 +48,9 @@ take and the values to send.
 - Changing only the numbers of marks that have their own names never changes the code. A game that
   has the current code gets the new values, and isn't rebuilt or restarted.
 - The code is each file's name and digest, and every mark whose name is shared.
-- A game that lacks the current code is rebuilt and replaced. Once the saves stop, if the commands and any
-  pause end and the build succeeds, a game runs with that code and has been sent every value. The
-  exceptions are a game that was closed, and code whose build has already failed.
+- A game that lacks the current code is rebuilt and replaced. Once the saves stop, if the commands
+  and any pause end and the build succeeds, a game runs with that code and has been sent every value.
+  The exceptions are a game that was closed, and code whose build has already failed.
 - A game is only started after a successful build of the current code. A build doesn't count if the
   session was told of other code while it ran, even code that was undone.
 - When a save during a build is checked, it only passes if it was read and had the build's code.
@@ -61,24 +62,26 @@ take and the values to send.
   code unchanged doesn't.
 - A value is only sent under its own mark's name, and only if its file still has the game's code.
   No other mark that was found has that name, even one that can't be tuned. If a macro that wraps a
-  mark was found, nor has any other string that was found.
+  mark was found, the name isn't among the other strings that were found, either.
 - From such a file, every setting is sent whose value isn't the last that this game was sent. That
   covers undoing, and tuning during a build.
 
 The compiler also checks that retune itself never writes to a file. It only sets files' metadata.
+Its limits in package.stet keep that inside FOLDER, and are checked at run time.
 
 ## What's only tested
 - Splitting files into tokens, and finding the marks, the strings and the macros that wrap marks.
-  So it's only tested that comments and spacing
-  leave the digest alone, and that any other edit changes it. Symbols are compared with the C++
-  standard's list, and the numbers' spellings and values with a real compiler's.
+  So it's only tested that comments and spacing leave the digest alone, and that any other edit
+  changes it. Symbols are compared with the C++ standard's list, and the numbers' spellings and
+  values with a real compiler's.
 - The loop in src/watcher.stet, which tells the session what happened and carries out its steps. That
   includes waiting for a save to finish, noticing each save during a build and one that was replaced
   before it could be read, and letting tuning through without starting the build over. It also
   includes the ten seconds that a save may take, the pause's length, and the file that's blamed.
   Generated saves are run against the whole program, on a fake disk.
-- All the work with files, their times, processes and the pipe, including client/. The scripts in
-  test/ tune a real C program, make saves meet a build's reads, and watch a million lines.
+- All the work with files, links, their times, processes and the pipe, including client/. The scripts
+  in test/ tune a real C program, make saves meet a build's reads, compare where links lead with
+  Linux, and watch a million lines and a 1 GB asset.
 
 It's checked at run time that a build or a game is never started while another is running.
 
@@ -94,5 +97,8 @@ It's checked at run time that a build or a game is never started while another i
 - If a link leads to an ignored file, edits to that file aren't seen, and make may skip it when the
   link is pointed there. If a link passes through another that's outside FOLDER or in an ignored
   folder, pointing that one elsewhere isn't seen either.
+- A save can take over ten seconds to count if just reading the folder takes seconds. That's so with
+  an asset of many gigabytes that keeps changing, or a flood of hundreds of thousands of new files.
+- A file that's searched for marks, even a generated .inc, is held in memory while it's read.
 
 NOTES.md has the reasons, and the finer rules.
