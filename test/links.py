@@ -7,6 +7,10 @@ from pathlib import Path
 
 from harness import COMPILE, builds, log, output, wait_for, wait_for_line, watching
 
+# The compiler's temporary files may go in the first folder, so that one mustn't be watched.
+Path("project").mkdir()
+os.chdir("project")
+
 Path("src").mkdir()
 Path("engine").mkdir()
 Path("engine/boss.h").write_text('#define HP TUNE_INT("hp", 5)\n')
