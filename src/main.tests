@@ -526,13 +526,14 @@ fn finish_formatting(take file: io.File) {
 type Tenths = Int where 0 <= it <= 150
 
 test "a finished save counts within ten seconds, however busy the folder is" (
+  bustle: Bustle,
+  is_code: Bool,
   delay: Tenths,
   way: Way,
   build_time: Tenths,
 ) {
   set_time_limit(120s)
-  (bustle, is_code) = (each(Bustle.all), each(false, true))
-  fill_folder()
+  if bustle is :removals | :formatter { fill_folder() }
   while_playing(() => {
     Exec.register("sh", Script { steps: [:sleep(100ms * build_time)] }, ["make"])
     tasks.all(
