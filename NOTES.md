@@ -1,7 +1,11 @@
 # Notes
 
 ## Open questions about the spec
-None.
+- What does `status` call a build that's being stopped? For now it's `running`, until it has ended.
+- In `waiting: N values`, is N all that wait? For now it counts the lines that it stands for: the
+  numbers that have just begun to wait or changed.
+- Does a `cancel` that's typed right behind a `restart` come too late? For now it doesn't, if it was
+  read before the game was told to stop, since losing the game does more harm.
 
 ## Rules that must always hold
 1. Changing comments or spacing in a C or C++ file never causes a rebuild, and never sends a value.
@@ -17,10 +21,15 @@ None.
    - Spacing that only `__LINE__` or `#argument` can see doesn't count as a change.
    - A build that succeeds is trusted, even if it may have read a half-saved file.
    - The edits that README.md says aren't seen.
-5. Once the saves stop, the game has every tuned value, including those from during a build.
+5. Once the saves stop, the game has every tuned value, including those from during a build. A held
+   game gets every value that's tuned in a file whose code it has, and no other.
 6. Undoing an edit sends the original value back.
 7. The watcher never changes what's in a file, or the time of a file outside its folder. A file with
    a hard link in the folder is inside it.
+8. With `--hold`, the watcher never stops a game while it's watching, except once for each restart
+   that was asked for and not canceled.
+9. Whatever is typed, a game only starts from a successful build of the current code, and is first
+   sent every tuned value. Nothing that's typed reaches the game or the build.
 
 ## Other rules
 - A number is marked by name, as in `TUNE_FLOAT("player.jump", 4.5)`.
@@ -59,10 +68,11 @@ None.
   it reads just then and the build succeeds, the game lacks that code until the next build.
   Distrusting such builds would make tuning start them over. Saving by rename rules it out.
 - The watcher always builds once when it starts. It also starts the game, so that it knows what that
-  was built from, and a successful rebuild restarts the game without asking.
+  was built from. Without `--hold`, a successful rebuild restarts the game without asking.
 - During a build, and after a failed one, the old game keeps running. Files whose code it still has
   can be tuned as usual.
-- A change of code stops a running build. Another starts, unless the code is back to the game's.
+- A change of code stops a running build. Another starts, unless the code is back to the game's and
+  no restart has been asked for.
 - A failed build is tried again when the code changes, or when a file whose code the game lacks is
   saved, even unchanged. With no game running, that's any file. That's because a compiler can refuse
   spacing, a comment or a number. Saves of other files don't, or tuning would rebuild for as long as
@@ -75,7 +85,24 @@ None.
   Tuning goes on meanwhile, and the watcher never gives up.
 - A build is spoiled if a change stops it or voids its result, which includes a failure that's tried
   again at once. Any other end resets the count, even a failure.
-- A game that has quit starts again at the next change of a number or of code.
+- A game that has quit starts again at the next change of a number or of code, or on `restart`. If it
+  lacked the current code, as a held game does, its replacement starts as soon as that's built.
+- A number is waiting if a game is running, lacks the code of its file, and wasn't last sent that
+  value, so a new mark waits too. It's logged once when it begins to wait or its value changes, with
+  or without `--hold`. The lines are sorted by name, and more than ten at once become a count.
+- With `--hold`, a build that succeeds leaves a game with other code running, and logs
+  `ready: type restart` once, unless a restart has been asked for and isn't canceled in time.
+- Commands act in order, each after the saves that finished before it. So one takes a tenth of a
+  second or two, or in a busy folder about as long as a save. Without `--hold`, no input is read.
+- `restart` needs a build unless the last one succeeded and no code has changed since, even code that
+  was undone. It tries a failed build again, and waits out the pause after spoiled ones.
+- A request stands until a game starts, it's canceled, or a build fails and isn't tried again at
+  once. Asking again meanwhile adds nothing. Once the old game has been told to stop, it can't be
+  canceled, even if the new one then has to wait for another build.
+- `cancel` leaves a running build alone, and a game that had quit stays closed.
+- No game is started or stopped while a `restart` or `cancel` that has been read is waiting its turn.
+- Tabs and a carriage return count as spaces around a command. When the input ends, a last
+  unfinished line counts, and holding goes on. So it does if the input can't be read, with a warning.
 - When a build is needed, a file that has new code, or that the last build may have misread, gets the
   current time unless it's newer than that build's end. So do the watched files that a link leads to,
   if it's new or was pointed elsewhere, even by way of a hidden link. That keeps make from skipping
