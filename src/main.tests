@@ -857,3 +857,80 @@ test "a missing folder is reported" {
   Fs.files.clear()
   expect main() == 1 and history() == ""
 }
+
+fn save_a(function: Str, number: Int) { save("{function}(TUNE_INT(\"a\", {number}));", "a.c") }
+fn save_b(number: Int) { save("g(TUNE_INT(\"b\", {number}));", "b.c") }
+
+fn use_two_files() {
+  Fs.files.clear()
+  Fs.files["src/a.c"] = copy `f(TUNE_INT("a", 1));`.bytes
+  Fs.files["src/b.c"] = copy `g(TUNE_INT("b", 1));`.bytes
+}
+
+// Returns what's logged while `action` runs.
+fn logged(action: fn()) -> List<Text> {
+  start = Log.lines.size
+  action()
+  copy Log.lines[start..]
+}
+
+fn waiting_lines() -> List<Text> { Log.lines.filter(line => line.starts_with("waiting")) }
+
+test "a value that waits for a build is logged when it begins to wait" {
+  use_two_files()
+  while_playing(() => {
+    save_a("h", 1)
+    expect logged(() => save_a("h", 5)) == ["waiting: a = 5 in a.c"]
+    expect logged(() => save_a("h", 1)) == []
+    expect logged(() => save_a("h", 6)) == ["waiting: a = 6 in a.c"]
+    expect logged(() => save_b(1)) == []
+    wait_for_build()
+  })
+
+  expect history() == "make() ./game(a 1\nb 1;) make() ./game(a 6\nb 1;)"
+}
+
+test "a value is logged again if it changes or waits anew, but not if its file is renamed" {
+  use_two_files()
+  while_playing(() => {
+    for number in [5, 6, 1, 6] { save_a("h", number) }
+    rename("a.c", "c.c")
+    wait(1s)
+  })
+
+  expect waiting_lines() == [5, 6, 6].map(number => "waiting: a = {number} in a.c")
+}
+
+test "nothing waits while no game is running" {
+  Exec.register("sh", Script { code: 2 }, ["make"])
+  while_playing(() => save(player("5", "z")))
+  expect waiting_lines() == []
+}
+
+test "a waiting value is written as it's sent, whatever its name and file" {
+  name = "long.".repeat(20)
+  while_playing(() => {
+    save("TUNE_FLOAT(\"{name}\", 1e30f)", "my file.c")
+    wait_for_build()
+  })
+
+  expect waiting_lines() == ["waiting: {name} = 1e+30 in my file.c"]
+  expect history().contains("{name} 1e+30")
+}
+
+// Marks named n00, n01 and so on, last first.
+fn many_marks(count: Int) -> Text {
+  List.filled_by(count, n => "TUNE_INT(\"n{n.zero_pad(2)}\", {n})").reversed().join(" ")
+}
+
+fn lines_for_marks(count: Int) -> List<Text> {
+  List.filled_by(count, n => "waiting: n{n.zero_pad(2)} = {n} in c.c")
+}
+
+test "waiting values are sorted by name, and more than ten at once are only counted" {
+  while_playing(() => {
+    for count in [10, 21, 22] { save(many_marks(count), "c.c") }
+  })
+
+  expect waiting_lines() == lines_for_marks(10) + ["waiting: 11 values", "waiting: n21 = 21 in c.c"]
+}

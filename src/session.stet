@@ -2,7 +2,7 @@
 // what has happened, and then asks what to do.
 part proofs/session
 
-import ./snapshots { Code, Snapshot }
+import ./snapshots { Code, Setting, Snapshot }
 
 pub type Build =
   | needed  // Nothing on the disk is known to be built from the current code.
@@ -308,4 +308,33 @@ pub fn Session.sent(edit self, values: Map<Text, Text>) {
   if edit @game is :running(live) {
     for name, value in values { live.values[name] = value }
   }
+}
+
+// Returns the settings whose values have to wait for a game with new code, by name.
+pub fn Session.waiting(self) -> Map<Text, Setting> {
+  claim every name, setting in result {
+    @game is :running(live)
+      and @sources.settings.get(name) == setting
+      and live.code.get(setting.file) != @sources.code.get(setting.file)
+      and live.values.get(name) != setting.value
+  }
+
+  claim if @game is :running(live) {
+    every name, setting in @sources.settings {
+      if live.code.get(setting.file) != @sources.code.get(setting.file) {
+        result.has(name) or live.values.get(name) == setting.value
+      }
+    }
+  }
+
+  var settings = Map<Text, Setting>()
+  :running(live) = @game else return settings
+  if live.code == @sources.code { return settings }
+
+  for name, setting in @sources.settings {
+    lacks_code = live.code.get(setting.file) != @sources.code.get(setting.file)
+    if lacks_code and live.values.get(name) != setting.value { settings[name] = setting }
+  }
+
+  settings
 }

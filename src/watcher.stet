@@ -11,7 +11,7 @@ import ./burst { Burst }
 import ./commands { Commands }
 import ./overlap { Overlap, Reading }
 import ./session { Session, Step }
-import ./snapshots { Snapshot }
+import ./snapshots { Setting, Snapshot }
 import ./sources { Source }
 import ./tree { Tree }
 
@@ -29,6 +29,7 @@ type Watcher {
   edited: Set<Text> = Set(),  // files that the next build mustn't skip
   spoiler: Text? = none,      // a file that spoiled the last build that was spoiled
   pause_end: MonotonicTime? = none,
+  waiting: Map<Text, Setting> = Map(),  // as last reported for this game
 }
 
 // Runs until the task is canceled, or the folder can't be watched any more.
@@ -198,6 +199,7 @@ fn Watcher.count_saves(edit self) {
     }
   )
   for file in released.saved { @session.note_save(file) }
+  @report_waiting()
 
   if @session.build is :running and @overlap?.suspects.keys().min() is some(file) {
     Log.line("code may have changed in {file} while it was being built")
@@ -298,6 +300,7 @@ fn Watcher.take_step(edit self, step: Step) {
     :start_game => {
       Log.line("starting the game")
       @commands.start(:game)
+      @waiting.clear()
 
       // The game waits for its first batch, even if it has nothing to tune.
       if @session.unsent().is_empty() { _ = @commands.send(Map()) }
@@ -332,4 +335,17 @@ fn Watcher.send_values(edit self) {
   @session.sent(values)
   if values.size > max_values_to_list { return Log.line("sent {values.size} values") }
   for name, value in values { Log.line("sent {name} = {value}") }
+}
+
+// Only a save can make a number begin to wait.
+fn Watcher.report_waiting(edit self) {
+  before = replace(edit @waiting, @session.waiting())
+  names = @waiting.keys().filter(name => before.get(name)?.value != @waiting[name].value)
+  if names.size > max_values_to_list { return Log.line("waiting: {names.size} values") }
+  for name in names.sorted() { log_waiting(name, @waiting[name]) }
+}
+
+// The log would put a value such as 1e+30 in quotes, and it has to read as it's sent.
+fn log_waiting(name: Str, setting: Setting) {
+  Log.line(system.unquoted_line("waiting: {name} = {setting.value} in {setting.file}"))
 }
