@@ -21,6 +21,7 @@ data Options {
   build: cli.Setting,  // the shell command that builds the game
   game: cli.Setting,   // the shell command that runs it
   ignore: List<Text>,  // files not to watch, such as the build's output, written as in .gitignore
+  hold: Bool,          // keep the game running after a rebuild, until you type restart
 }
 
 Options is cli.Cli {
@@ -32,7 +33,11 @@ Options is cli.Cli {
 
 fn watch(options: Options) -> u8 {
   files = Tree.new(options.folder.path(), options.ignore)
-  watcher.run(files, Commands.new(options.build.text(), options.game.text())) catch e {
+  watcher.run(
+    files,
+    Commands.new(options.build.text(), options.game.text()),
+    options.hold,
+  ) catch e {
     return io.report(1, "retune: {e}")
   }
 

@@ -934,3 +934,44 @@ test "waiting values are sorted by name, and more than ten at once are only coun
 
   expect waiting_lines() == lines_for_marks(10) + ["waiting: 11 values", "waiting: n21 = 21 in c.c"]
 }
+
+fn while_holding(edits: concurrent fn()) {
+  use_two_files()
+  Env.arguments.push("--hold")
+  while_playing(edits)
+}
+
+fn offers() -> Int { Log.lines.count(line => line == "ready: type restart") }
+
+test "a held game runs on, and is only tuned in the files whose code it has" {
+  while_holding(() => {
+    save_a("h", 1)
+    expect logged(wait_for_build) == ["the build finished", "ready: type restart"]
+    expect logged(() => save_b(2)) == ["sent b = 2"]
+    expect logged(() => save_a("h", 5)) == ["waiting: a = 5 in a.c"]
+    expect logged(() => save(`h(TUNE_INT("a", 5)); // higher`, "a.c")) == []
+    save_a("k", 5)
+    expect logged(wait_for_build) == ["the build finished", "ready: type restart"]
+  })
+
+  expect history() == "make() ./game(a 1\nb 1;b 2;) make() make()"
+}
+
+// The next game that starts will quit when it's sent `b 9`.
+fn let_game_quit() {
+  Exec.register_once("sh", Script { steps: [:read_until("b 9\n\n")] }, ["./game"])
+}
+
+test "quitting a held game brings up its replacement, during the build or after it" {
+  is_built = each(false, true)
+  let_game_quit()
+  while_holding(() => {
+    save_a("h", 5)
+    if is_built { wait_for_build() }
+    save_b(9)
+    if not is_built { wait_for_build() }
+  })
+
+  expect history() == "make() ./game(a 1\nb 1;b 9;) make() ./game(a 5\nb 9;)"
+  expect offers() == if is_built { 1 } else { 0 }
+}

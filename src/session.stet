@@ -24,7 +24,7 @@ pub data Live { code: Map<Text, Code>, values: Map<Text, Text> }
 // The pause before a build, when too many have been spoiled.
 type Pause = not_begun | under_way | over
 
-pub type Step = start_pause | start_build | stop_build | start_game | stop_game
+pub type Step = start_pause | start_build | stop_build | start_game | stop_game | offer_restart
 
 // A build that rewrites a watched file disturbs itself, and mustn't be tried again forever.
 const max_retries = 3
@@ -40,20 +40,27 @@ pub type Session {
   retries: Size = 0,  // since code or a number last changed, or a save revived a failed build
   pub readonly spoiled: Size = 0,  // builds in a row whose results couldn't be used
   pause: Pause = :not_begun,  // since the last build ended
+  holds: Bool,  // A game with other code is left running.
+  has_offered: Bool = false,  // a restart, since the last build started
 }
   claim if @build is :running | :succeeded | :failed { @build_code == @sources.code }
 
-pub fn Session.new(take sources: Snapshot) -> Session {
+pub fn Session.new(take sources: Snapshot, holds: Bool = false) -> Session {
   // Whatever is on the disk already, the first game waits for a build.
   claim result.build is :needed and result.game is :wanted and result.spoiled == 0
+  claim result.holds == holds
 
-  Session { sources }
+  Session { sources, holds }
 }
 
 spec fn Session.is_building(self) -> Bool { @build is :running | :outdated }
 
 spec fn Session.has_current_game(self) -> Bool {
   @game is :running(live) and live.code == @sources.code
+}
+
+spec fn Session.has_old_game(self) -> Bool {
+  @game is :running(live) and live.code != @sources.code
 }
 
 spec fn Session.must_pause(self) -> Bool { @spoiled >= 5 and @pause is not :over }
@@ -145,23 +152,31 @@ pub fn Session.next_step(self) -> Step? {
   }
 
   // A game that lacks it is only left alone while it's being rebuilt, during the pause before that,
-  // or if that has failed.
+  // if that has failed, or if it's held and a restart has been offered.
   claim if @game is :running(live) and live.code != @sources.code and result is none {
     (@build is :running | :failed and @build_code == @sources.code)
       or (@build is :needed and @spoiled >= 5 and @pause is :under_way)
+      or (@build is :succeeded and @holds and @has_offered)
   }
+
+  // A held game is never stopped. A restart is offered instead, once for each build.
+  claim if @holds { result != :stop_game }
+  claim (result == :offer_restart)
+    == (@holds and @has_old_game() and @build is :succeeded and not @has_offered)
 
   // A game is only started or replaced after a successful build of the current code.
   claim if result is some(:start_game | :stop_game) {
     @build is :succeeded and @build_code == @sources.code
   }
 
-  // A game that's missing or out of date gets a build, and then takes the old one's place.
+  // A game that's missing or out of date gets a build, and then takes the old one's place, unless
+  // that's held.
   claim if @game is :wanted | :running(_) and not @has_current_game() {
     match @build {
       :needed if not @must_pause() => result == :start_build
       :needed => result == :start_pause or (result is none and @pause is :under_way)
-      :succeeded => result == if @game is :wanted { Step.start_game } else { Step.stop_game }
+      :succeeded if @game is :wanted => result == :start_game
+      :succeeded => @holds or result == :stop_game
       else => true
     }
   }
@@ -188,7 +203,9 @@ pub fn Session.next_step(self) -> Step? {
     :outdated => :stop_build
     :needed if wants_new_game and (@spoiled < max_spoiled or @pause is :over) => :start_build
     :needed if wants_new_game and @pause is :not_begun => :start_pause
-    :succeeded if wants_new_game => if @game is :wanted { :start_game } else { :stop_game }
+    :succeeded if @game is :wanted => :start_game
+    :succeeded if wants_new_game and not @holds => :stop_game
+    :succeeded if wants_new_game and not @has_offered => :offer_restart
     :needed | :succeeded | :running | :failed => none
   }
 }
@@ -200,7 +217,8 @@ pub fn Session.begin(edit self, step: Step) {
   }
 
   claim if step is :start_build { @build is :running } else { @build == old @build }
-  claim if step is :start_pause | :start_build | :stop_build { identical(@game, old @game) }
+  claim if step is not :start_game | :stop_game { identical(@game, old @game) }
+  claim @has_offered == (step is :offer_restart or (old @has_offered and step is not :start_build))
   claim @retries == old @retries and @spoiled == old @spoiled
   claim @pause == if step is :start_pause { Pause.under_way } else { old @pause }
 
@@ -209,12 +227,14 @@ pub fn Session.begin(edit self, step: Step) {
     :start_build => {
       @build_code = @sources.code
       @build = :running
+      @has_offered = false
     }
     :stop_build => {}
     // There's no telling whether the compiler read a file before or after it was tuned, so none of
     // a new game's values is known, and all of them are sent.
     :start_game => @game = :running(Live { code: @build_code, values: Map() })
     :stop_game => @game = :stopping
+    :offer_restart => @has_offered = true
   }
 }
 

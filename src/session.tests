@@ -160,6 +160,7 @@ fn Studio.react(edit self) {
         @game = @program
       }
       :stop_game => @happen(:quit)
+      :offer_restart => panic("this game isn't held")
     }
   }
 

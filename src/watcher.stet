@@ -20,7 +20,7 @@ const pause_length = 5s
 type Watcher {
   tree: Tree,
   commands: Commands,
-  session: Session = Session.new(Snapshot.of(Map())),
+  session: Session,
   burst: Burst? = none,
   overlap: Overlap? = none,  // from a build's start until the session is told of its end
   // How the build ended. The session isn't told until the saves from before then have been read.
@@ -33,8 +33,13 @@ type Watcher {
 }
 
 // Runs until the task is canceled, or the folder can't be watched any more.
-pub fn run(take files: Tree, take runner: Commands) {
-  var watcher = Watcher { tree: files, commands: runner }
+pub fn run(take files: Tree, take runner: Commands, holds: Bool) {
+  var watcher = Watcher {
+    tree: files,
+    commands: runner,
+    session: Session.new(Snapshot.of(Map()), holds),
+  }
+
   watcher.watch() catch e {
     watcher.commands.stop_all()
     if not tasks.is_canceled() { fail e }
@@ -307,6 +312,7 @@ fn Watcher.take_step(edit self, step: Step) {
     }
     :stop_build => @commands.stop(:build)
     :stop_game => @commands.stop(:game)
+    :offer_restart => Log.line("ready: type restart")
   }
 }
 

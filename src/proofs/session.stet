@@ -30,11 +30,12 @@ pub fn tuning_needs_no_build(take session: Session, take latest: Snapshot) -> Pr
 }
 
 // Once the saves stop, a game runs with the current code and every value. That's unless it has been
-// closed, or this code has failed to build.
+// closed, this code has failed to build, or an old game is held.
 pub fn a_current_game_runs(take session: Session) -> ProofOnly<Bool> {
   claim result
 
   if session.game is :closed or session.build is :failed { return proof_only(true) }
+  if session.holds and session.game is :running(_) { return proof_only(true) }
 
   session.let_build_end()
   session.let_old_game_end()
@@ -60,7 +61,9 @@ fn Session.let_build_end(edit self) {
 }
 
 fn Session.let_old_game_end(edit self) {
-  claim if (old self).is_built() { @is_built() and (@game is :wanted or @has_current_game()) }
+  claim if (old self).is_built() and not (old @holds and old @game is :running(_)) {
+    @is_built() and (@game is :wanted or @has_current_game())
+  }
 
   @take_turn()
   if @game is :stopping { @game_ended() }
