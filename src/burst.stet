@@ -101,6 +101,7 @@ pub data Release {
   is_last: Bool,        // The burst has ended, and holds nothing back.
   unclosed: Set<Text>,  // files to read as they are
   saved: Set<Text>,
+  complete_until: MonotonicTime,  // No save that had finished by then is unread or held back.
 }
 
 pub fn Burst.release(edit self, now: MonotonicTime) -> Release {
@@ -113,7 +114,8 @@ pub fn Burst.release(edit self, now: MonotonicTime) -> Release {
   @altered.retain((_, change) => not is_last and now < change.since + longest_wait)
   saved = @saved.filter(file => not @altered.has(file))
   @saved.retain(file => not saved.has(file))
-  Release { is_last, unclosed, saved }
+  complete_until = now - quiet_time - if is_last { 0s } else { longest_wait }
+  Release { is_last, unclosed, saved, complete_until }
 }
 
 // Acting on a release takes time in a large project. Events wait meanwhile, so that wasn't quiet,

@@ -23,6 +23,43 @@ fn programs() -> FakeExec {
   fake
 }
 
+// FakeStdin can't be typed at while it's being read.
+shared port Keyboard = Keys { press, end_input, take_typed }
+type Keys { typed: List<u8> = [], has_ended: Bool = false }
+type Typist {}
+const key_pressed = tasks.Notify.new()
+
+fn Keys.press(edit self, keys: Str) {
+  @typed.extend(keys)
+  key_pressed.wake_all()
+}
+
+fn Keys.end_input(edit self) {
+  @has_ended = true
+  key_pressed.wake_all()
+}
+
+fn Keys.take_typed(edit self, max_bytes: Int) -> Stdin.read? {
+  if @typed.is_empty() {
+    return if @has_ended { :closed } else { none }
+  }
+
+  rest = @typed.split_off(min(max_bytes, @typed.size))
+  :ok(replace(edit @typed, rest))
+}
+
+Typist is Stdin {
+  fn read(self, max_bytes: Int) -> Stdin.read {
+    :ok(result) =
+      key_pressed.wait_for_item(() => Keyboard.take_typed(max_bytes)) else return :canceled
+    result
+  }
+
+  fn read_into(self, edit _into: [u8]) -> Stdin.read_into { panic("not used") }
+  fn open_file(self) -> Stdin.open_file { :stream }
+  fn stat_file(self) -> Stdin.stat_file { :stream }
+}
+
 with Env = FakeEnv {
   vars: Map(),
   arguments: ["src", "--build", "make", "--game", "./game", "--ignore", "*.o"],
@@ -33,6 +70,8 @@ with Env = FakeEnv {
   Net = FakeStreams.new(),
   Signals = FakeSignals.new(),
   Random = FakeRandom.new(),
+  Keyboard = Keys {},
+  Stdin = Typist {},
   Log = FakeLog.new()
 
 fn wait(time: Duration) { _ = tasks.sleep(time) }
@@ -974,4 +1013,105 @@ test "quitting a held game brings up its replacement, during the build or after 
 
   expect history() == "make() ./game(a 1\nb 1;b 9;) make() ./game(a 5\nb 9;)"
   expect offers() == if is_built { 1 } else { 0 }
+}
+
+// Types a line, and returns what's logged in the next second.
+fn enter(line: Str) -> List<Text> {
+  logged(() => {
+    Keyboard.press("{line}\n")
+    wait(1s)
+  })
+}
+
+test "spaces and empty lines are ignored, and holding goes on when the input ends" {
+  while_holding(() => {
+    expect enter("  status  ") == ["status: game current, build ready"]
+    expect enter("") == []
+    expect enter("restrat") == ["commands: restart, cancel, status"]
+    expect logged(() => {
+      Keyboard.press("status")
+      Keyboard.end_input()
+      wait(1s)
+    }) == ["status: game current, build ready"]
+
+    reads = Stdin.read.calls.size
+    save_a("f", 2)
+    save_a("h", 2)
+    wait_for_build()
+    expect Stdin.read.calls.size == reads
+  })
+
+  expect history() == "make() ./game(a 1\nb 1;a 2;) make()" and offers() == 1
+}
+
+test "an input that can't be read gets one warning, and holding goes on" {
+  Stdin.read.answer_next(:failed(:denied))
+  while_holding(() => {
+    save_a("h", 1)
+    wait_for_build()
+  })
+
+  expect Log.lines.count(line => line.starts_with("warning: taking no more commands")) == 1
+  expect Stdin.read.calls.size == 1 and offers() == 1
+}
+
+test "the status follows the game and the build, and lists every waiting value" {
+  while_holding(() => {
+    save(many_marks(12), "c.c")
+    expect enter("status") == ["status: game old, build running"] + lines_for_marks(12)
+    wait_for_build()
+    expect enter("status") == ["status: game old, build ready"] + lines_for_marks(12)
+    Exec.register_once("sh", Script { code: 2 }, ["make"])
+    save("oops", "c.c")
+    expect enter("status") == ["status: game old, build failed"]
+    rename("c.c", ".c.c")
+    expect enter("status") == ["code changed in c.c", "status: game current, build needed"]
+  })
+}
+
+test "a command comes after a save that was finished just before it" {
+  way = each(Way.all)
+  Env.arguments.push("--hold")
+  while_playing(() => {
+    write(player("5", "z"), way)
+    expect enter("status").last_items(2)
+      == ["status: game old, build running", "waiting: jump = 5 in player.c"]
+  })
+}
+
+test "in a busy folder, a command still comes after an earlier save, and within ten seconds" (
+  bustle: Bustle,
+  delay: Tenths,
+  way: Way,
+) {
+  set_time_limit(120s)
+  if bustle is :removals | :formatter { fill_folder() }
+  Env.arguments.push("--hold")
+  while_playing(
+    () => tasks.cancel_when(
+      () => bustle.keep_up(),
+      () => {
+        wait(100ms * delay)
+        write(player("5", "z"), way)
+        Keyboard.press("status\n")
+        wait(10s)
+        at = Log.lines.find_where(line => line.starts_with("status")) else panic("no answer")
+        expect Log.lines[at + 1] == "waiting: jump = 5 in player.c"
+      },
+    )
+  )
+}
+
+test "asking for the status again and again holds up neither the answers nor the tuning" {
+  while_holding(() => {
+    for n in 0..40 {
+      if n == 10 { write_slowly("b.c", `g(TUNE_INT("b", 2));`, 0s) }
+      Keyboard.press("status\n")
+      wait(30ms)
+      if n == 14 { expect history().ends_with("b 2;)") }
+
+      // An answer takes up to two quiet times, and a third for the save.
+      expect Log.lines.count(line => line.starts_with("status")) >= n - 10
+    }
+  })
 }

@@ -26,6 +26,15 @@ type Pause = not_begun | under_way | over
 
 pub type Step = start_pause | start_build | stop_build | start_game | stop_game | offer_restart
 
+// The game and the build, as the designer is told of them.
+pub table GameStatus | word: Str {
+  current            | "current"
+  behind             | "old"
+  absent             | "none"
+}
+
+pub type BuildStatus = running | ready | failed | needed
+
 // A build that rewrites a watched file disturbs itself, and mustn't be tried again forever.
 const max_retries = 3
 
@@ -357,4 +366,23 @@ pub fn Session.waiting(self) -> Map<Text, Setting> {
   }
 
   settings
+}
+
+pub fn Session.game_status(self) -> GameStatus {
+  claim (result is :current) == @has_current_game() and (result is :behind) == @has_old_game()
+
+  :running(live) = @game else return :absent
+  if live.code == @sources.code { :current } else { :behind }
+}
+
+pub fn Session.build_status(self) -> BuildStatus {
+  claim (result is :running) == @is_building()
+  claim if result is :ready | :failed { @build_code == @sources.code }
+
+  match @build {
+    :running | :outdated => :running
+    :succeeded => :ready
+    :failed => :failed
+    :needed => :needed
+  }
 }

@@ -1,5 +1,5 @@
-// The event loop. It waits for files to change and for commands to end, and does what the session
-// decides.
+// The event loop. It waits for files to change, for commands to end and for the designer to type,
+// and does what the session decides.
 import error
 import exec
 import file_watch
@@ -9,6 +9,7 @@ import tasks
 import unix { ChangeKind }
 import ./burst { Burst }
 import ./commands { Commands }
+import ./input { Input }
 import ./overlap { Overlap, Reading }
 import ./session { Session, Step }
 import ./snapshots { Setting, Snapshot }
@@ -20,6 +21,7 @@ const pause_length = 5s
 type Watcher {
   tree: Tree,
   commands: Commands,
+  input: Input,
   session: Session,
   burst: Burst? = none,
   overlap: Overlap? = none,  // from a build's start until the session is told of its end
@@ -37,6 +39,7 @@ pub fn run(take files: Tree, take runner: Commands, holds: Bool) {
   var watcher = Watcher {
     tree: files,
     commands: runner,
+    input: Input.new(is_open: holds),
     session: Session.new(Snapshot.of(Map()), holds),
   }
 
@@ -65,9 +68,13 @@ fn Watcher.watch(edit self) {
     changes = tasks.limit_waits(
       time_left,
       () => tasks.cancel_when_with(
-        edit @commands,
-        () => events.next_skipping((path, is_folder) => skips(@tree, path, is_folder)),
-        (edit running) => running.wait(),
+        edit @input,
+        () => tasks.cancel_when_with(
+          edit @commands,
+          () => events.next_skipping((path, is_folder) => skips(@tree, path, is_folder)),
+          (edit running) => running.wait(),
+        ),
+        (edit typed) => typed.wait(),
       ),
     )
 
@@ -79,13 +86,21 @@ fn Watcher.watch(edit self) {
     }
 
     is_due = time_until(@burst?.due()) <= 0s
-    if is_due { @count_saves() }
+    counted_until = if is_due { @count_saves() } else { none }
     if (is_due or @burst is none) and not tasks.is_canceled() {
-      if @session.next_step() is some(step) { @take_step(step) }
-      @send_values()
+      @act()
+      if counted_until is some(time) { @obey_commands(time) }
       if edit @burst is some(current) { current.resume(Clock.monotonic()) }
     }
+
+    // The saves from before a command may not have been read yet, so it waits for a release.
+    if @burst is none and @input.has_commands() { @burst = Burst.new(Clock.monotonic()) }
   }
+}
+
+fn Watcher.act(edit self) {
+  if @session.next_step() is some(step) { @take_step(step) }
+  @send_values()
 }
 
 // No edit behind such a link would be seen.
@@ -190,8 +205,9 @@ fn Watcher.collect_exits(edit self) {
   }
 }
 
-// Tells the session of all that the burst no longer holds back.
-fn Watcher.count_saves(edit self) {
+// Tells the session of all that the burst no longer holds back. Returns the time up to which it now
+// knows of every save.
+fn Watcher.count_saves(edit self) -> MonotonicTime {
   var current = @burst.take() else panic("only a burst can be due")
   now = Clock.monotonic()
   released = current.release(now)
@@ -218,6 +234,7 @@ fn Watcher.count_saves(edit self) {
 
   if @session.build is :needed { @mend_file_times() }
   if not released.is_last { @burst = current }
+  released.complete_until
 }
 
 fn Watcher.end_build(edit self, status: exec.ExitStatus) {
@@ -354,4 +371,19 @@ fn Watcher.report_waiting(edit self) {
 // The log would put a value such as 1e+30 in quotes, and it has to read as it's sent.
 fn log_waiting(name: Str, setting: Setting) {
   Log.line(system.unquoted_line("waiting: {name} = {setting.value} in {setting.file}"))
+}
+
+fn Watcher.obey_commands(edit self, read_by: MonotonicTime) {
+  while @input.next_read_by(read_by) is some(command) {
+    match command {
+      :status => @report_status()
+      :unknown => Log.line("commands: restart, cancel, status")
+    }
+  }
+}
+
+fn Watcher.report_status(self) {
+  Log.line("status: game {@session.game_status().word}, build {@session.build_status().name}")
+  waiting = @session.waiting()
+  for name in waiting.keys().sorted() { log_waiting(name, waiting[name]) }
 }

@@ -33,10 +33,10 @@ def wait_for_line(line):
 
 
 @contextlib.contextmanager
-def watching(build, game, *options, folder="src"):
+def watching(build, game, *options, folder="src", stdin=None):
     with open("output", "w") as out, open("log", "w") as errors:
         command = [os.environ["PROGRAM"], folder, "--build", build, "--game", game, *options]
-        watcher = subprocess.Popen(command, stdout=out, stderr=errors)
+        watcher = subprocess.Popen(command, stdin=stdin, stdout=out, stderr=errors)
     try:
         yield watcher
     finally:
