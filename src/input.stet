@@ -1,11 +1,12 @@
 // The commands that are typed on standard input, from when they're read until they act.
 import tasks
 
-pub type Command = status | unknown
+pub type Command = restart | status | unknown
 
 table parse(word: Str) -> Command {
-  "status" => :status
-  else     => :unknown
+  "restart" => :restart
+  "status"  => :status
+  else      => :unknown
 }
 
 // With this many waiting, further input stays in its pipe until they've acted.

@@ -1115,3 +1115,128 @@ test "asking for the status again and again holds up neither the answers nor the
     }
   })
 }
+
+test "restart replaces a held game with no further build" {
+  while_holding(() => {
+    save_a("h", 1)
+    wait_for_build()
+    save_b(2)
+    save_a("h", 5)
+    expect enter("status") == ["status: game old, build ready", "waiting: a = 5 in a.c"]
+    _ = enter("restart")
+    expect enter("status") == ["status: game current, build ready"]
+  })
+
+  // A batch has no set order. The file that was saved last comes last.
+  expect history() == "make() ./game(a 1\nb 1;b 2;) make() ./game(b 2\na 5;)" and offers() == 1
+}
+
+test "restart replaces a current game, and the new one has a value that was saved just before" {
+  way = each(Way.all)
+  Env.arguments.push("--hold")
+  while_playing(() => {
+    write(player("20"), way)
+    _ = enter("restart")
+  })
+
+  expect commands_run() == ["make", "./game", "./game"] and Exec.stdin_of(2) == "jump 20\n\n"
+}
+
+test "restart needs a build if the last was of other code, and the game can be tuned meanwhile" {
+  while_holding(() => {
+    save_a("h", 1)
+    wait_for_build()
+    expect logged(() => save_a("f", 3)) == ["code changed in a.c", "sent a = 3"]
+    expect enter("status") == ["status: game current, build needed"]
+    expect enter("restart") == ["building"]
+    for number in [2, 1] { save_b(number) }
+    wait(110s)
+    expect enter("status") == ["status: game current, build running, restart asked"]
+    wait_for_build()
+  })
+
+  expect history() == "make() ./game(a 1\nb 1;a 3;b 2;b 1;) make() make() ./game(a 3\nb 1;)"
+}
+
+fn fail_next_build() {
+  Exec.register_once("sh", Script { steps: [:sleep(10s)], code: 2 }, ["make"])
+}
+
+test "restart tries a failed build again, and is canceled if that fails too" {
+  while_holding(() => {
+    for _ in 0..2 { fail_next_build() }
+    save_a("h", 1)
+    wait_for_build()
+    expect enter("status") == ["status: game old, build failed"]
+    expect enter("restart") == ["building"]
+    expect logged(wait_for_build)
+      == ["the build failed with exit code 2", "restart canceled: the build failed"]
+    save_a("k", 1)
+    expect logged(wait_for_build) == ["the build finished", "ready: type restart"]
+  })
+
+  expect history() == "make() ./game(a 1\nb 1;) make() make() make()"
+}
+
+test "a request outlasts a failure that's tried again at once" {
+  while_holding(() => {
+    fail_next_build()
+    save_a("h", 1)
+    _ = enter("restart")
+    save_a("h", 2)
+    wait_for_build()
+  })
+
+  expect history() == "make() ./game(a 1\nb 1;) make() make() ./game(b 1\na 2;)"
+  expect not Log.lines.any(line => line.starts_with("restart canceled")) and offers() == 0
+}
+
+test "a request outlasts spoiled builds, and doesn't skip their pause" {
+  while_holding(() => {
+    save_a("h", 1)
+    _ = enter("restart")
+    for n in 0..5 { save_a("h{n}", 1) }
+    expect enter("restart\nstatus") == ["status: game old, build needed, restart asked"]
+    wait_for_build()
+  })
+
+  expect commands_run() == ["make", "./game"] + List<Text>.filled(6, "make") + ["./game"]
+}
+
+test "restart starts a game that has quit" {
+  let_game_quit()
+  Exec.register_once("sh", Script { steps: [:sleep(10s)] }, ["./game"])
+  while_holding(() => {
+    save_a("h", 1)
+    wait_for_build()
+    save_b(9)
+    expect commands_run() == ["make", "./game", "make", "./game"]
+    wait(1m)
+    expect enter("status") == ["status: game none, build ready"]
+    _ = enter("restart")
+  })
+
+  expect commands_run() == ["make", "./game", "make", "./game", "./game"]
+  expect Exec.stdin_of(4) == "a 1\nb 9\n\n"
+}
+
+test "the build that restart starts doesn't skip a file that the failed one may have misread" {
+  Env.arguments.push("--hold")
+  while_playing(() => {
+    for _ in 0..4 { fail_next_build() }
+    save("oops", "enemy.c")
+    for _ in 0..4 {
+      write(player("4"), :in_place)
+      wait(10s)
+    }
+
+    expect enter("status") == ["status: game old, build failed"]
+    saved = stat_of_player()
+    expect enter("restart") == ["building"] and stat_of_player() != saved
+  })
+}
+
+test "without --hold, nothing is read" {
+  while_playing(() => { expect enter("restart") == [] })
+  expect Stdin.read never called
+}

@@ -24,6 +24,9 @@ pub data Live { code: Map<Text, Code>, values: Map<Text, Text> }
 // The pause before a build, when too many have been spoiled.
 type Pause = not_begun | under_way | over
 
+// The designer's request for a new game.
+pub type Request = absent | asked
+
 pub type Step = start_pause | start_build | stop_build | start_game | stop_game | offer_restart
 
 // The game and the build, as the designer is told of them.
@@ -50,14 +53,18 @@ pub type Session {
   pub readonly spoiled: Size = 0,  // builds in a row whose results couldn't be used
   pause: Pause = :not_begun,  // since the last build ended
   holds: Bool,  // A game with other code is left running.
+  pub readonly request: Request = :absent,
   has_offered: Bool = false,  // a restart, since the last build started
 }
   claim if @build is :running | :succeeded | :failed { @build_code == @sources.code }
 
+  // A request never waits for a build that won't come.
+  claim if @build is :failed { @request is :absent }
+
 pub fn Session.new(take sources: Snapshot, holds: Bool = false) -> Session {
   // Whatever is on the disk already, the first game waits for a build.
   claim result.build is :needed and result.game is :wanted and result.spoiled == 0
-  claim result.holds == holds
+  claim result.holds == holds and result.request is :absent
 
   Session { sources, holds }
 }
@@ -154,9 +161,27 @@ pub fn Session.outdate_build(edit self) {
   if @build is :running { @build = :outdated }
 }
 
+pub fn Session.ask_restart(edit self) {
+  // A failed build is tried again, and any other is left to serve. Asking again adds nothing.
+  claim if old @request is not :absent {
+    identical(self, old self)
+  } else if old @build is :failed {
+    identical(self, Session { ..old self, request: :asked, build: :needed, retries: 0 })
+  } else {
+    identical(self, Session { ..old self, request: :asked })
+  }
+
+  if @build is :failed {
+    @build = :needed
+    @retries = 0
+  }
+
+  @request = :asked
+}
+
 pub fn Session.next_step(self) -> Step? {
-  // A game that has the current code is left alone.
-  claim if @game is :running(live) and live.code == @sources.code {
+  // A game that has the current code is left alone, unless a restart has been asked for.
+  claim if @game is :running(live) and live.code == @sources.code and @request is :absent {
     result is none or result == :stop_build
   }
 
@@ -165,27 +190,31 @@ pub fn Session.next_step(self) -> Step? {
   claim if @game is :running(live) and live.code != @sources.code and result is none {
     (@build is :running | :failed and @build_code == @sources.code)
       or (@build is :needed and @spoiled >= 5 and @pause is :under_way)
-      or (@build is :succeeded and @holds and @has_offered)
+      or (@build is :succeeded and @holds and @has_offered and @request is :absent)
   }
 
-  // A held game is never stopped. A restart is offered instead, once for each build.
-  claim if @holds { result != :stop_game }
+  // A held game is only stopped on request. Until then, a restart is offered once for each build.
+  claim if @holds and result == :stop_game { @request is :asked }
   claim (result == :offer_restart)
-    == (@holds and @has_old_game() and @build is :succeeded and not @has_offered)
+    == (@holds
+      and @has_old_game()
+      and @build is :succeeded
+      and not @has_offered
+      and @request is :absent)
 
   // A game is only started or replaced after a successful build of the current code.
   claim if result is some(:start_game | :stop_game) {
     @build is :succeeded and @build_code == @sources.code
   }
 
-  // A game that's missing or out of date gets a build, and then takes the old one's place, unless
-  // that's held.
-  claim if @game is :wanted | :running(_) and not @has_current_game() {
+  // A game that's missing, out of date or asked for gets a build, and then takes the old one's
+  // place, unless that's held.
+  claim if @game is :wanted or @has_old_game() or (@request is :asked and @game is not :stopping) {
     match @build {
       :needed if not @must_pause() => result == :start_build
       :needed => result == :start_pause or (result is none and @pause is :under_way)
-      :succeeded if @game is :wanted => result == :start_game
-      :succeeded => @holds or result == :stop_game
+      :succeeded if @game is :wanted | :closed => result == :start_game
+      :succeeded => (@holds and @request is :absent) or result == :stop_game
       else => true
     }
   }
@@ -193,27 +222,31 @@ pub fn Session.next_step(self) -> Step? {
   // A build is only stopped if it's outdated, and there are never two builds or two games.
   claim (result == :stop_build) == (@build is :outdated)
   claim if result == :start_build { @build is :needed }
-  claim if result == :start_game { @game is :wanted }
+  claim if result == :start_game {
+    @game is :wanted or (@game is :closed and @request is :asked)
+  }
 
   // After five spoiled builds in a row, and only then, each further one waits for one pause.
   claim if result == :start_build { not @must_pause() }
   claim if result == :start_pause { @spoiled >= 5 and @pause is :not_begun }
 
-  // A game that was closed stays closed.
-  claim if @game is :closed { result is none or result == :stop_build }
+  // A game that was closed stays closed, unless a restart has been asked for.
+  claim if @game is :closed and @request is :absent { result is none or result == :stop_build }
 
+  is_asked = @request is not :absent
   wants_new_game = match @game {
-    :running(live) => live.code != @sources.code
+    :running(live) => is_asked or live.code != @sources.code
     :wanted => true
-    :stopping | :closed => false
+    :closed => is_asked
+    :stopping => false
   }
 
   match @build {
     :outdated => :stop_build
     :needed if wants_new_game and (@spoiled < max_spoiled or @pause is :over) => :start_build
     :needed if wants_new_game and @pause is :not_begun => :start_pause
-    :succeeded if @game is :wanted => :start_game
-    :succeeded if wants_new_game and not @holds => :stop_game
+    :succeeded if wants_new_game and @game is not :running(_) => :start_game
+    :succeeded if wants_new_game and (is_asked or not @holds) => :stop_game
     :succeeded if wants_new_game and not @has_offered => :offer_restart
     :needed | :succeeded | :running | :failed => none
   }
@@ -229,6 +262,9 @@ pub fn Session.begin(edit self, step: Step) {
   claim if step is not :start_game | :stop_game { identical(@game, old @game) }
   claim @has_offered == (step is :offer_restart or (old @has_offered and step is not :start_build))
   claim @retries == old @retries and @spoiled == old @spoiled
+
+  // The next game to start fulfills a request.
+  claim (@request is :absent) == (step is :start_game or old @request is :absent)
   claim @pause == if step is :start_pause { Pause.under_way } else { old @pause }
 
   match step {
@@ -241,7 +277,10 @@ pub fn Session.begin(edit self, step: Step) {
     :stop_build => {}
     // There's no telling whether the compiler read a file before or after it was tuned, so none of
     // a new game's values is known, and all of them are sent.
-    :start_game => @game = :running(Live { code: @build_code, values: Map() })
+    :start_game => {
+      @game = :running(Live { code: @build_code, values: Map() })
+      @request = :absent
+    }
     :stop_game => @game = :stopping
     :offer_restart => @has_offered = true
   }
@@ -270,6 +309,9 @@ pub fn Session.build_ended(edit self, has_succeeded: Bool, was_disturbed: Bool) 
   claim @spoiled == if @build is :succeeded | :failed { 0 } else { old @spoiled + 1 }
   claim @pause is :not_begun
 
+  // A request outlasts spoiled builds, and ends with a failure that stands.
+  claim @request == if @build is :failed { Request.absent } else { old @request }
+
   if @build is not :running {
     @build = :needed
   } else if has_succeeded {
@@ -279,6 +321,7 @@ pub fn Session.build_ended(edit self, has_succeeded: Bool, was_disturbed: Bool) 
     @build = :needed
   } else {
     @build = :failed
+    @request = :absent
   }
 
   @spoiled = if @build is :needed { @spoiled + 1 } else { 0 }

@@ -244,7 +244,9 @@ fn Watcher.end_build(edit self, status: exec.ExitStatus) {
   was_current = @session.build is :running
   mended = saves.saved().filter(file => @session.awaits_build(file))
   disturbed = (saves.disturbed.keys() + mended).min()
+  was_asked = @session.request is not :absent
   @session.build_ended(status is :exited(0), was_disturbed: disturbed is not none)
+  if was_asked and @session.request is :absent { Log.line("restart canceled: the build failed") }
   if was_current and @session.build is :needed and disturbed is some(file) {
     Log.line("trying again, since {file} was saved during the build")
     @spoiler = file
@@ -376,6 +378,11 @@ fn log_waiting(name: Str, setting: Setting) {
 fn Watcher.obey_commands(edit self, read_by: MonotonicTime) {
   while @input.next_read_by(read_by) is some(command) {
     match command {
+      :restart => {
+        @session.ask_restart()
+        if @session.build is :needed { @mend_file_times() }
+        @act()
+      }
       :status => @report_status()
       :unknown => Log.line("commands: restart, cancel, status")
     }
@@ -383,7 +390,11 @@ fn Watcher.obey_commands(edit self, read_by: MonotonicTime) {
 }
 
 fn Watcher.report_status(self) {
-  Log.line("status: game {@session.game_status().word}, build {@session.build_status().name}")
+  var line: LogLine =
+    "status: game {@session.game_status().word}, build {@session.build_status().name}"
+  if @session.request is not :absent { line.add(", restart asked") }
+  Log.line(line)
+
   waiting = @session.waiting()
   for name in waiting.keys().sorted() { log_waiting(name, waiting[name]) }
 }

@@ -21,6 +21,7 @@ pub fn tuning_needs_no_build(take session: Session, take latest: Snapshot) -> Pr
 
   spec applies = session.has_current_game()
     and session.build is not :outdated
+    and session.request is :absent
     and latest.code == session.sources.code
   session.observe(latest)
   prove if applies { session.has_current_game() }
