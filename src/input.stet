@@ -1,10 +1,11 @@
 // The commands that are typed on standard input, from when they're read until they act.
 import tasks
 
-pub type Command = restart | status | unknown
+pub type Command = restart | cancel | status | unknown
 
 table parse(word: Str) -> Command {
   "restart" => :restart
+  "cancel"  => :cancel
   "status"  => :status
   else      => :unknown
 }

@@ -1240,3 +1240,49 @@ test "without --hold, nothing is read" {
   while_playing(() => { expect enter("restart") == [] })
   expect Stdin.read never called
 }
+
+test "asking again adds nothing, and a canceled request leaves the game held" {
+  while_holding(() => {
+    save_a("h", 1)
+    for _ in 0..3 { expect enter("restart") == [] }
+    expect enter("status") == ["status: game old, build running, restart asked"]
+    save_a("k", 1)
+    wait_for_build()
+    expect commands_run() == ["make", "./game", "make", "make", "./game"] and offers() == 0
+
+    save_a("m", 1)
+    expect enter("restart\ncancel\ncancel") == ["restart canceled", "nothing to cancel"]
+    expect logged(wait_for_build) == ["the build finished", "ready: type restart"]
+    expect enter("status") == ["status: game old, build ready"]
+  })
+
+  expect commands_run() == ["make", "./game", "make", "make", "./game", "make"]
+}
+
+test "it's too late to cancel once the old game has been told to stop, even after it has gone" {
+  Exec.register_once("sh", Script { steps: [:sleep(1h)], ignores_signals: true }, ["./game"])
+  while_holding(() => {
+    _ = enter("restart")
+    expect enter("cancel\nrestart\nstatus")
+      == ["nothing to cancel", "status: game none, build ready, restart asked"]
+    save_a("h", 1)
+    wait(5s)
+    expect enter("cancel\nstatus")
+      == ["nothing to cancel", "status: game none, build running, restart asked"]
+    wait_for_build()
+  })
+
+  expect commands_run() == ["make", "./game", "make", "./game"]
+}
+
+test "a game that had quit stays closed if its restart is canceled, and the build goes on" {
+  let_game_quit()
+  while_holding(() => {
+    for function in ["h", "f"] { save_a(function, 1) }
+    save_b(9)
+    expect enter("restart") == ["building"]
+    expect enter("cancel") == ["restart canceled"]
+    expect logged(wait_for_build) == ["the build finished"]
+    expect enter("status") == ["status: game none, build ready"]
+  })
+}

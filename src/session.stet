@@ -25,7 +25,10 @@ pub data Live { code: Map<Text, Code>, values: Map<Text, Text> }
 type Pause = not_begun | under_way | over
 
 // The designer's request for a new game.
-pub type Request = absent | asked
+pub type Request =
+  | absent
+  | asked
+  | under_way  // The old game has been told to stop, so it's too late to cancel.
 
 pub type Step = start_pause | start_build | stop_build | start_game | stop_game | offer_restart
 
@@ -60,6 +63,7 @@ pub type Session {
 
   // A request never waits for a build that won't come.
   claim if @build is :failed { @request is :absent }
+  claim if @request is :under_way { @game is :stopping | :wanted }
 
 pub fn Session.new(take sources: Snapshot, holds: Bool = false) -> Session {
   // Whatever is on the disk already, the first game waits for a build.
@@ -176,7 +180,17 @@ pub fn Session.ask_restart(edit self) {
     @retries = 0
   }
 
-  @request = :asked
+  if @request is :absent { @request = :asked }
+}
+
+// Returns whether there was a request to withdraw.
+pub fn Session.cancel_restart(edit self) -> Bool {
+  claim result == (old @request is :asked)
+  claim identical(self, if result { Session { ..old self, request: :absent } } else { old self })
+
+  if @request is not :asked { return false }
+  @request = :absent
+  true
 }
 
 pub fn Session.next_step(self) -> Step? {
@@ -263,8 +277,13 @@ pub fn Session.begin(edit self, step: Step) {
   claim @has_offered == (step is :offer_restart or (old @has_offered and step is not :start_build))
   claim @retries == old @retries and @spoiled == old @spoiled
 
-  // The next game to start fulfills a request.
-  claim (@request is :absent) == (step is :start_game or old @request is :absent)
+  // A request pays for one stop, and the next game to start fulfills it.
+  claim @request == match step {
+    :start_game => Request.absent
+    :stop_game if old @request is :asked => Request.under_way
+    else => old @request
+  }
+
   claim @pause == if step is :start_pause { Pause.under_way } else { old @pause }
 
   match step {
@@ -281,7 +300,10 @@ pub fn Session.begin(edit self, step: Step) {
       @game = :running(Live { code: @build_code, values: Map() })
       @request = :absent
     }
-    :stop_game => @game = :stopping
+    :stop_game => {
+      @game = :stopping
+      if @request is :asked { @request = :under_way }
+    }
     :offer_restart => @has_offered = true
   }
 }

@@ -383,6 +383,8 @@ fn Watcher.obey_commands(edit self, read_by: MonotonicTime) {
         if @session.build is :needed { @mend_file_times() }
         @act()
       }
+      :cancel =>
+        Log.line(if @session.cancel_restart() { "restart canceled" } else { "nothing to cancel" })
       :status => @report_status()
       :unknown => Log.line("commands: restart, cancel, status")
     }
