@@ -22,6 +22,7 @@ pub type Input {
   is_open: Bool,
   unfinished: List<u8> = [],  // the line so far
   queue: Deque<Typed> = Deque(),
+  is_paused: Bool = false,  // until the queue is empty
 }
 
 // An input that isn't open is never read.
@@ -29,7 +30,7 @@ pub fn Input.new(is_open: Bool) -> Input { Input { is_open } }
 
 // Returns when something has been read, or the task is canceled.
 pub fn Input.wait(edit self) {
-  if not @is_open or @queue.size >= max_queued {
+  if not @is_open or @is_paused or @queue.size >= max_queued {
     _ = tasks.sleep(forever)
     return
   }
@@ -69,5 +70,14 @@ pub fn Input.has_commands(self) -> Bool { not @queue.is_empty() }
 // Takes the oldest command, unless it was read after `time`.
 pub fn Input.next_read_by(edit self, time: MonotonicTime) -> Command? {
   if (try @queue.first()).time > time { return none }
+  if @queue.size == 1 { @is_paused = false }
   @queue.pop_front()?.command
 }
+
+// Returns whether a `restart` or a `cancel` has yet to act.
+pub fn Input.may_change_request(self) -> Bool {
+  @queue.any(typed => typed.command is :restart | :cancel)
+}
+
+// Reads no more until the commands so far have been taken.
+pub fn Input.pause(edit self) { @is_paused = @has_commands() }

@@ -1286,3 +1286,69 @@ test "a game that had quit stays closed if its restart is canceled, and the buil
     expect enter("status") == ["status: game none, build ready"]
   })
 }
+
+test "requests that are typed in quick succession start one game" {
+  gap = Duration.from_ms(each(0, 1, 20, 50))
+  has_quit = each(false, true)
+  let_game_quit()
+  while_holding(() => {
+    if has_quit { save_b(9) }
+    for _ in 0..3 {
+      Keyboard.press("restart\n")
+      if gap > 0s { wait(gap) }
+    }
+
+    wait(1s)
+  })
+
+  expect commands_run() == ["make", "./game", "./game"]
+}
+
+test "a save and a restart just after it start one game, if the last has quit" {
+  let_game_quit()
+  while_holding(() => {
+    save_b(9)
+    write_slowly("b.c", `g(TUNE_INT("b", 2));`, 0s)
+    wait(Duration.from_ms(each(0, 50)))
+    _ = enter("restart")
+  })
+
+  expect history() == "make() ./game(a 1\nb 1;b 9;) ./game(a 1\nb 2;)"
+}
+
+test "a cancel that's typed before the game is told to stop keeps it running" {
+  delay = Duration.from_ms(each(-150, -50, 0, 50))  // from the build's end
+  while_holding(() => {
+    Exec.register_once("sh", Script { steps: [:sleep(10s)] }, ["make"])
+    write_slowly("a.c", `h(TUNE_INT("a", 1));`, 0s)
+    Keyboard.press("restart\n")
+    wait_for_line("building", 2)
+    wait(10s + delay)
+    expect enter("cancel").has("restart canceled")
+    expect enter("restart\ncancel") == ["restart canceled"]
+  })
+
+  expect commands_run() == ["make", "./game", "make"] and offers() == 1
+}
+
+test "a restart that's typed just before a build fails ends with it" {
+  while_holding(() => {
+    fail_next_build()
+    write_slowly("a.c", `h(TUNE_INT("a", 1));`, 0s)
+    wait_for_line("building", 2)
+    wait(9.95s)
+    expect enter("restart")
+      == ["the build failed with exit code 2", "restart canceled: the build failed"]
+  })
+}
+
+test "a request is fulfilled even if it's repeated without end" {
+  while_holding(() => {
+    for _ in 0..20 {
+      Keyboard.press("restart\n")
+      wait(30ms)
+    }
+
+    expect commands_run() == ["make", "./game", "./game"]
+  })
+}

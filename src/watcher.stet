@@ -99,7 +99,13 @@ fn Watcher.watch(edit self) {
 }
 
 fn Watcher.act(edit self) {
-  if @session.next_step() is some(step) { @take_step(step) }
+  match @session.next_step() {
+    // These depend on the request, so they wait for what has been typed, but not for more.
+    some(:start_game | :stop_game | :offer_restart) if @input.may_change_request() => @input.pause()
+    some(step) => @take_step(step)
+    none => {}
+  }
+
   @send_values()
 }
 
@@ -229,7 +235,10 @@ fn Watcher.count_saves(edit self) -> MonotonicTime {
   }
 
   if released.is_last or current.has_outlasted_restart(now) {
-    if @build_status.take() is some(status) { @end_build(status) }
+    if @build_status.take() is some(status) {
+      @obey_commands(released.complete_until)  // They were typed before the build's end was known.
+      @end_build(status)
+    }
   }
 
   if @session.build is :needed { @mend_file_times() }
@@ -383,8 +392,10 @@ fn Watcher.obey_commands(edit self, read_by: MonotonicTime) {
         if @session.build is :needed { @mend_file_times() }
         @act()
       }
-      :cancel =>
+      :cancel => {
         Log.line(if @session.cancel_restart() { "restart canceled" } else { "nothing to cancel" })
+        @act()
+      }
       :status => @report_status()
       :unknown => Log.line("commands: restart, cancel, status")
     }
