@@ -1352,3 +1352,14 @@ test "a request is fulfilled even if it's repeated without end" {
     expect commands_run() == ["make", "./game", "./game"]
   })
 }
+
+test "a canceled restart's build isn't said to be tried again, if the game has the code" {
+  while_holding(() => {
+    for function in ["h", "f"] { save_a(function, 1) }
+    fail_next_build()
+    _ = enter("restart\ncancel")
+    write_slowly("b.c", `g(TUNE_INT("b", 1));`, 0s)
+    expect logged(wait_for_build) == ["the build failed with exit code 2"]
+    expect enter("status") == ["status: game current, build needed"]
+  })
+}

@@ -257,8 +257,12 @@ fn Watcher.end_build(edit self, status: exec.ExitStatus) {
   @session.build_ended(status is :exited(0), was_disturbed: disturbed is not none)
   if was_asked and @session.request is :absent { Log.line("restart canceled: the build failed") }
   if was_current and @session.build is :needed and disturbed is some(file) {
-    Log.line("trying again, since {file} was saved during the build")
     @spoiler = file
+
+    // A build whose restart was canceled may not be wanted any more.
+    if @session.next_step() is not none {
+      Log.line("trying again, since {file} was saved during the build")
+    }
   }
 }
 
