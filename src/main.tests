@@ -1363,3 +1363,66 @@ test "a canceled restart's build isn't said to be tried again, if the game has t
     expect enter("status") == ["status: game current, build needed"]
   })
 }
+
+type Word = restart | cancel | status | restrat
+type Turn = save(Action) | enter(Word, Pause)
+type Turns = List<Turn> where it.size <= 10
+
+// Like `work`, and ends with a restart once the watcher has settled.
+fn Designer.work_and_type(edit self, turns: [Turn]) {
+  Fs.files["src/player.c"] = @text().into_bytes()
+  Env.arguments.push("--hold")
+  code = tasks.cancel_when_with(
+    edit self,
+    () => main(),
+    (edit designer) => {
+      wait(1s)
+      for turn in turns + [:enter(:status, :whole_build), :enter(:restart, :whole_build)] {
+        match turn {
+          :save(action) => designer.act(action)
+          :enter(word, pause) => {
+            Keyboard.press("{word.name}\n")
+            if pause is not :no_time { wait(length_of(pause)) }
+          }
+        }
+      }
+
+      designer.look()
+    },
+  )
+  expect code == 0
+}
+
+test "whatever is saved and typed, games are only stopped on request, and come from good builds" (
+  turns: Turns,
+) {
+  var designer = Designer {}
+  simulate(only: [], () => designer.work_and_type(turns))
+
+  commands = commands_run()
+  for at, command in commands {
+    if command != "./game" { continue }
+    build = commands[..at].find_last_where(other => other == "make") else panic("no build")
+    expect designer.logic_seen[build].size == 1 and Exec.stdin_of(at).starts_with("jump ")
+    if at == commands.size - 1 { expect designer.logic_seen[build].keys() == [designer.logic] }
+  }
+
+  expect Exec.stdin_of(commands.size - 1) == "jump {designer.jump}\n\n"
+
+  restarts = turns.count(turn => turn is :enter(:restart, _)) + 1
+  canceled = Log.lines.count(line => line == "restart canceled")
+  expect 1 <= Log.lines.count(line => line == "the game was stopped") <= restarts - canceled
+
+  // Each of the other commands has one answer, in the order that they were typed.
+  answers = Log.lines.filter_map(line => match line.cut(':').0 {
+    "restart canceled" | "nothing to cancel" => Word.cancel
+    "status" => Word.status
+    "commands" => Word.restrat
+    else => none
+  })
+
+  expect answers
+    == turns.filter_map(turn => {
+      if turn is :enter(word, _) and word is not :restart { word } else { none }
+    }) + [:status]
+}

@@ -204,3 +204,105 @@ test "in any order of events, the game ends up with what's in the files" (events
   expect studio.game?.logic == studio.project.logic
   expect events.any(event => event is :code(_)) or studio.builds == 1
 }
+
+type HeldEvent = code(Few) | jump(Few) | speed(Few) | succeed | fail_build | quit | restart | cancel
+
+// What the ticket says of a held game, with none of the session's states. The game stops at once.
+data HeldStudio {
+  session: Session,
+  project: Project = Project {},
+  game: Project? = none,
+  is_building: Bool = false,
+  is_spoiled: Bool = false,  // The code has changed since the last build started.
+  has_succeeded: Bool = false,
+  is_asked: Bool = false,
+  owes_offer: Bool = false,
+}
+
+fn HeldStudio.is_ready(self) -> Bool { @has_succeeded and not @is_spoiled }
+
+fn HeldStudio.happen(edit self, event: HeldEvent) {
+  match event {
+    :code(logic) => if replace(edit @project.logic, logic) != logic { @is_spoiled = true }
+    :jump(jump) => @project.jump = jump
+    :speed(speed) => @project.speed = speed
+    :succeed | :fail_build => if replace(edit @is_building, false) {
+      @has_succeeded = event is :succeed
+      @session.build_ended(@has_succeeded, was_disturbed: false)
+      if not @has_succeeded and not @is_spoiled { @is_asked = false }
+      @owes_offer =
+        @is_ready() and not @is_asked and @game is some(game) and game.logic != @project.logic
+    }
+    :quit => if @game.take() is not none { @session.game_ended() }
+    :restart => {
+      @session.ask_restart()
+      @is_asked = true
+    }
+    :cancel => {
+      expect @session.cancel_restart() == replace(edit @is_asked, false)
+    }
+  }
+
+  @session.observe(@project.snapshot())
+}
+
+fn HeldStudio.react(edit self) {
+  while @session.next_step() is some(step) {
+    @session.begin(step)
+    match step {
+      :start_pause => @session.pause_ended()
+      :start_build => {
+        expect not @is_building and not @is_ready()
+        @is_building = true
+        @is_spoiled = false
+        @has_succeeded = false
+      }
+      :stop_build => break
+      :start_game => {
+        expect @is_ready() and @game is none
+        @game = Project { logic: @project.logic, jump: -1, speed: -1 }
+        @is_asked = false
+      }
+      :stop_game => {
+        expect @is_asked and @is_ready()
+        @happen(:quit)
+      }
+      :offer_restart => { expect replace(edit @owes_offer, false) }
+    }
+  }
+
+  expect not @owes_offer and (@is_building or not @is_asked)
+}
+
+fn HeldStudio.check_values(edit self) {
+  values = @session.unsent()
+  @session.sent(values)
+  edit game = @game else {
+    expect values.is_empty() and @session.waiting().is_empty()
+    return
+  }
+
+  has_code = game.logic == @project.logic
+  expect has_code or not values.has("jump")
+  for name, value in values {
+    number = value.to_int() else panic("a value isn't a number")
+    if name == "jump" { game.jump = number } else { game.speed = number }
+  }
+
+  expect game.speed == @project.speed and (game.jump == @project.jump or not has_code)
+  expect @session.waiting().keys() == if game.jump == @project.jump { [] } else { ["jump"] }
+}
+
+test "in any order of events, a held game does as it's told" (events: List<HeldEvent>) {
+  var studio = HeldStudio { session: Session.new(Project {}.snapshot(), holds: true) }
+  studio.react()
+  for event in events + [:restart, :succeed, :succeed] {
+    studio.happen(event)
+    studio.react()
+    studio.check_values()
+    expect (studio.session.request is not :absent) == studio.is_asked
+    expect (studio.session.build_status() is :ready) == studio.is_ready()
+  }
+
+  expect studio.game == studio.project
+}
