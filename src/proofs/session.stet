@@ -30,28 +30,54 @@ pub fn tuning_needs_no_build(take session: Session, take latest: Snapshot) -> Pr
   proof_only(not applies or (step is none and session.has_every_value()))
 }
 
-// Once the saves stop, a game runs with the current code and every value. That's unless it has been
-// closed, this code has failed to build, or an old game is held.
+// Once the saves stop, a game runs with the current code and every value. That's unless this code
+// has failed to build, or the game is closed or held and no restart has been asked for.
 pub fn a_current_game_runs(take session: Session) -> ProofOnly<Bool> {
   claim result
 
-  if session.game is :closed or session.build is :failed { return proof_only(true) }
-  if session.holds and session.game is :running(_) { return proof_only(true) }
+  spec applies = session.expects_current_game() and session.build is not :failed
+  session.settle()
+  proof_only(not applies or session.is_settled())
+}
 
-  session.let_build_end()
-  session.let_old_game_end()
-  session.take_turn()
-  proof_only(session.has_current_game() and session.has_every_value())
+// A restart gets there from any state at all. The request is then gone, so a new game has started.
+pub fn a_restart_is_fulfilled(take session: Session) -> ProofOnly<Bool> {
+  claim result
+
+  session.ask_restart()
+  session.settle()
+  proof_only(session.is_settled())
+}
+
+spec fn Session.expects_current_game(self) -> Bool {
+  @request is not :absent
+    or @game is :wanted | :stopping
+    or @has_current_game()
+    or (@has_old_game() and not @holds)
+}
+
+spec fn Session.is_settled(self) -> Bool {
+  @has_current_game() and @has_every_value() and @request is :absent
+}
+
+fn Session.settle(edit self) {
+  claim if (old self).expects_current_game() and old @build is not :failed { @is_settled() }
+
+  @let_build_end()
+  @let_old_game_end()
+  @take_turn()
 }
 
 // The code has been built, if it had to be.
 spec fn Session.is_built(self) -> Bool {
-  @game is not :closed and (@build is :succeeded or (@build is :needed and @has_current_game()))
+  @expects_current_game()
+    and (@build is :succeeded
+      or (@build is :needed and @has_current_game() and @request is :absent))
 }
 
 // A command that's being stopped ends, as does a pause, and a build that's left alone succeeds.
 fn Session.let_build_end(edit self) {
-  claim if old @game is not :closed and old @build is not :failed { @is_built() }
+  claim if (old self).expects_current_game() and old @build is not :failed { @is_built() }
 
   if @game is :stopping { @game_ended() }
   if @build is :outdated { @build_ended(false, was_disturbed: false) }
@@ -62,12 +88,58 @@ fn Session.let_build_end(edit self) {
 }
 
 fn Session.let_old_game_end(edit self) {
-  claim if (old self).is_built() and not (old @holds and old @game is :running(_)) {
-    @is_built() and (@game is :wanted or @has_current_game())
+  claim if (old self).is_built() {
+    @is_built() and (@game is :wanted or (@has_current_game() and @request is :absent))
   }
 
   @take_turn()
   if @game is :stopping { @game_ended() }
+}
+
+// All that the watcher can tell the session, or ask of it.
+pub type Happening =
+  | observe(Snapshot)
+  | note_save(Text)
+  | outdate_build
+  | pause_ended
+  | build_ended(has_succeeded: Bool, was_disturbed: Bool)
+  | game_ended
+  | sent(Map<Text, Text>)
+  | step
+  | restart
+  | cancel
+
+// With --hold, whatever happens, each game that's stopped has its own restart that wasn't canceled.
+pub fn held_games_only_stop_on_request(take first: Snapshot, happenings: [Happening]) -> Bool {
+  claim result
+
+  var session = Session.new(first, holds: true), restarts = 0, cancels = 0, stops = 0
+  for happening in happenings {
+    invariant session.holds
+    invariant stops + cancels + (if session.request is :asked { 1 } else { 0 }) <= restarts
+
+    match happening {
+      :observe(latest) => session.observe(latest)
+      :note_save(file) => session.note_save(file)
+      :outdate_build => session.outdate_build()
+      :pause_ended => session.pause_ended()
+      :build_ended(has_succeeded, was_disturbed) =>
+        session.build_ended(has_succeeded, was_disturbed)
+      :game_ended => session.game_ended()
+      :sent(values) => session.sent(values)
+      :step => if session.next_step() is some(step) {
+        session.begin(step)
+        if step is :stop_game { stops += 1 }
+      }
+      :restart => {
+        session.ask_restart()
+        restarts += 1
+      }
+      :cancel => if session.cancel_restart() { cancels += 1 }
+    }
+  }
+
+  stops <= restarts - cancels
 }
 
 // However often the build has failed, it's tried again if the save of a number may have broken it.
