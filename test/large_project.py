@@ -2,6 +2,7 @@
 """Watches a million lines in 5,000 files, with more values than the pipe can hold at once."""
 import os
 import shutil
+import subprocess
 import time
 from pathlib import Path
 
@@ -17,6 +18,22 @@ def save(number, speed):
 
 for number in range(5000):
     save(number, 1)
+
+# As many values again wait for a held game.
+with watching("true", "cat", "--hold", stdin=subprocess.PIPE) as watcher:
+    wait_for(lambda: "sent 50000 values" in log())
+    Path("src/new.c").write_text("".join(f'f(TUNE_INT("new{n}", 1));\n' for n in range(50000)))
+    wait_for(lambda: "ready: type restart" in log())
+    watcher.stdin.write(b"status\nrestart\n")
+    watcher.stdin.close()
+    wait_for(lambda: "sent 100000 values" in log())
+    assert [line for line in log().splitlines() if line.startswith(("waiting", "status"))] == [
+        "waiting: 50000 values",
+        "status: game old, build ready",
+        *(f"waiting: {name} = 1 in new.c" for name in sorted(f"new{n}" for n in range(50000))),
+    ]
+    assert builds() == 2
+os.remove("src/new.c")
 
 # The game doesn't read its pipe until `resume` exists, as if it were at a breakpoint.
 with watching("true", "until test -e resume; do sleep 0.05; done; exec cat") as watcher:
