@@ -99,7 +99,9 @@
 - A request stands until a game starts, it's canceled, or a build fails and isn't tried again at
   once. Asking again meanwhile adds nothing. Once the old game has been told to stop, it can't be
   canceled, even if the new one then has to wait for another build.
-- `cancel` leaves a running build alone, and a game that had quit stays closed.
+- `cancel` leaves a running build alone, and a game that had quit stays closed. If a restart's build
+  fails while the game is current or has quit, and the request has ended, a save of comments alone
+  doesn't try it again. Another `restart` does.
 - No game is started or stopped while a `restart` or `cancel` that has been read is waiting its turn.
 - Tabs and a carriage return count as spaces around a command. When the input ends, a last
   unfinished line counts, and holding goes on. So it does if the input can't be read, with a warning.

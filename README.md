@@ -8,7 +8,8 @@ starts it, and compares each file that you save with the version that the game w
 | comments or spacing | does nothing |
 | anything else | rebuilds, restarts the game, and replays the tuning that you did meanwhile |
 
-If a build fails, the old game keeps running. Any save of a file that has new code tries again.
+If a build fails, the old game keeps running. Any save of a file that has new code tries again. A
+number in such a file has to wait for the next game, and retune logs `waiting: NAME = VALUE in FILE`.
 
 ## Try it
     stet build -o tmp/retune
@@ -25,9 +26,10 @@ Then give each tunable number a name that no other mark has:
     lives = TUNE_INT("player.lives", 3);
 
 A mark gives its latest value each time that it's evaluated, so put it where the number is used, and
-not in a global's initializer. Ship with `-DTUNE_DISABLED`, which makes the marks constants.
+not in a global's initializer, where a new value takes a restart. Ship with `-DTUNE_DISABLED`, which
+makes the marks constants.
 
-    retune FOLDER --build COMMAND --game COMMAND [--ignore PATTERN]...
+    retune FOLDER --build COMMAND --game COMMAND [--ignore PATTERN]... [--hold]
 
 Both commands run in `sh`, in the current folder, and the game's has to stay in the foreground.
 Everything below FOLDER is watched, apart from hidden files and editors' backups. **Ignore whatever
@@ -41,16 +43,33 @@ The pipe is the game's standard input, and `RETUNE_FD=0` tells the game so. Each
 `NAME VALUE` for each changed number, and then an empty line. A new game is first sent every value,
 or just the empty line if there are none. To watch that, pass `--game cat`.
 
+## Restart when you say so
+With `--hold`, a rebuild leaves the game running, and logs `ready: type restart`. You can go on tuning
+the files whose code it has, and quitting it brings up its replacement. retune then takes commands
+from its standard input, one to a line, and answers in its log.
+
+| Type | To |
+|-|-|
+| `restart` | get one new game with the current code and every tuned value, after a build if that's needed. If the build fails, the request ends and the old game runs on. |
+| `cancel` | withdraw that request, unless the old game has already been told to stop |
+| `status` | see whether the game is `current`, `old` or `none`, whether the build is `running`, `ready`, `failed` or `needed`, and which values are waiting |
+
+Each command acts after the saves that finished before it, so you can save and type `restart` at once.
+
 ## What's proved
 These hold of the decisions in src/snapshots.stet, src/session.stet and src/overlap.stet. The proofs
 begin after a file has been split into its marks and a digest of its code, and end with the step to
 take and the values to send.
 - Changing only the numbers of marks that have their own names never changes the code. A game that
-  has the current code gets the new values, and isn't rebuilt or restarted.
+  has the current code gets the new values, and isn't rebuilt or restarted unless you ask.
 - The code is each file's name and digest, and every mark whose name is shared.
 - A game that lacks the current code is rebuilt and replaced. Once the saves stop, if the commands
   and any pause end and the build succeeds, a game runs with that code and has been sent every value.
-  The exceptions are a game that was closed, and code whose build has already failed.
+  The exceptions are a game that was closed or is held, and code whose build has already failed.
+  After a `restart`, there are no exceptions.
+- With `--hold`, no more games are stopped than restarts were asked for and not canceled, and a game
+  is only stopped while a request stands. Asking again changes nothing. A request outlasts spoiled
+  builds, and ends with a failure that isn't tried again.
 - A game is only started after a successful build of the current code. A build doesn't count if the
   session was told of other code while it ran, even code that was undone.
 - When a save during a build is checked, it only passes if it was read and had the build's code.
@@ -64,7 +83,8 @@ take and the values to send.
   No other mark that was found has that name, even one that can't be tuned. If a macro that wraps a
   mark was found, the name isn't among the other strings that were found, either.
 - From such a file, every setting is sent whose value isn't the last that this game was sent. That
-  covers undoing, and tuning during a build.
+  covers undoing, tuning during a build, and a held game. In any other file, just those settings
+  count as waiting.
 
 The compiler also checks that retune itself never writes to a file. It only sets files' metadata.
 Its limits in package.stet keep that inside FOLDER, and are checked at run time.
@@ -79,9 +99,12 @@ Its limits in package.stet keep that inside FOLDER, and are checked at run time.
   before it could be read, and letting tuning through without starting the build over. It also
   includes the ten seconds that a save may take, the pause's length, and the file that's blamed.
   Generated saves are run against the whole program, on a fake disk.
+- Reading commands, putting each after the saves from before it, and what's logged, including that
+  `ready` and `waiting` lines come just once. Generated saves and commands are run against the whole
+  program too, and the session is compared with a model of holding.
 - All the work with files, links, their times, processes and the pipe, including client/. The scripts
   in test/ tune a real C program, make saves meet a build's reads, compare where links lead with
-  Linux, and watch a million lines and a 1 GB asset.
+  Linux, type through a pipe and a terminal, and watch a million lines and a 1 GB asset.
 
 It's checked at run time that a build or a game is never started while another is running.
 
@@ -99,6 +122,7 @@ It's checked at run time that a build or a game is never started while another i
   folder, pointing that one elsewhere isn't seen either.
 - A save can take over ten seconds to count if just reading the folder takes seconds. That's so with
   an asset of many gigabytes that keeps changing, or a flood of hundreds of thousands of new files.
+  A command may then act before an earlier save has counted.
 - A file that's searched for marks, even a generated .inc, is held in memory while it's read.
 
 NOTES.md has the reasons, and the finer rules.
