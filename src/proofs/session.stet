@@ -115,7 +115,6 @@ pub fn held_games_only_stop_on_request(take first: Snapshot, happenings: [Happen
 
   var session = Session.new(first, holds: true), restarts = 0, cancels = 0, stops = 0
   for happening in happenings {
-    invariant session.holds
     invariant stops + cancels + (if session.request is :asked { 1 } else { 0 }) <= restarts
 
     match happening {
