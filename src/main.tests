@@ -1088,7 +1088,7 @@ test "in a busy folder, a command still comes after an earlier save, and within 
   if bustle is :removals | :formatter { fill_folder() }
   Env.arguments.push("--hold")
   while_playing(
-    () => tasks.cancel_when(
+    () => tasks.all(
       () => bustle.keep_up(),
       () => {
         wait(100ms * delay)
