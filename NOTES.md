@@ -1,11 +1,10 @@
 # Notes
 
 ## Open questions about the spec
-- What does `status` call a build that's being stopped? For now it's `running`, until it has ended.
-- In `waiting: N values`, is N all that wait? For now it counts the lines that it stands for: the
-  numbers that have just begun to wait or changed.
-- Does a `cancel` that's typed right behind a `restart` come too late? For now it doesn't, if it was
-  read before the game was told to stop, since losing the game does more harm.
+- Should a startup number restart a game under `--hold`? Rule 8 forbids it, so for now it doesn't. The
+  value is sent like any other, with no build and no further line in the log, until `restart` is typed.
+- If a game quits while its restart for a startup number waits for a build, does another start? For
+  now it does, as it would for new code.
 
 ## Rules that must always hold
 1. Changing comments or spacing in a C or C++ file never causes a rebuild, and never sends a value.
@@ -14,7 +13,8 @@
    - Any save of a file whose code the game lacks gets a failed build tried again.
    - A build starts over if a save during it can't be checked.
 2. Changing only tunable numbers sends their new values, with no rebuild. Numbers are only tunable
-   in C or C++, and rule 1's last two exceptions apply here too.
+   in C or C++, and rule 1's last two exceptions apply here too. A startup number may restart the
+   game in place of being sent, and that needs a build if one has started since the game's own.
 3. A value never reaches a number that it wasn't written for, within README.md's limits.
 4. Any other change causes a rebuild, so once the saves stop, changed code is always built. A game is
    never started from a build that failed or whose code changed while it ran. The exceptions:
@@ -23,13 +23,16 @@
    - The edits that README.md says aren't seen.
 5. Once the saves stop, the game has every tuned value, including those from during a build. A held
    game gets every value that's tuned in a file whose code it has, and no other.
-6. Undoing an edit sends the original value back.
+6. Undoing an edit sends the original value back, though for a startup number it may be to a new game.
 7. The watcher never changes what's in a file, or the time of a file outside its folder. A file with
    a hard link in the folder is inside it.
 8. With `--hold`, the watcher never stops a game while it's watching, except once for each restart
    that was asked for and not canceled.
 9. Whatever is typed, a game only starts from a successful build of the current code, and is first
    sent every tuned value. Nothing that's typed reaches the game or the build.
+10. A game that has the current code is never restarted by tuning numbers other than startup ones, or
+    by comments or spacing.
+11. One save causes one restart at most, and the new game is first sent every tuned value.
 
 ## Other rules
 - A number is marked by name, as in `TUNE_FLOAT("player.jump", 4.5)`.
@@ -71,8 +74,15 @@
   was built from. Without `--hold`, a successful rebuild restarts the game without asking.
 - During a build, and after a failed one, the old game keeps running. Files whose code it still has
   can be tuned as usual.
+- A startup number is a tunable one whose name begins with exactly `startup.`. Without `--hold`, a game
+  that has the current code is restarted if one differs from the value that it was first sent. Just
+  before it's stopped, `restarting for NAME` gives the first such name, sorted by bytes.
+- That restart needs no build if the last one to start was of the current code, and succeeded.
+  Otherwise the game runs on and is tuned until one does. If the values are back by then, it stays.
+- A game that lacks the current code is only replaced for its code, with no `restarting` line. Saves
+  made while a game is stopping go to the next one, and add no restart.
 - A change of code stops a running build. Another starts, unless the code is back to the game's and
-  no restart has been asked for.
+  no restart has been asked for or is needed for a startup number.
 - A failed build is tried again when the code changes, or when a file whose code the game lacks is
   saved, even unchanged. With no game running, that's any file. That's because a compiler can refuse
   spacing, a comment or a number. Saves of other files don't, or tuning would rebuild for as long as
@@ -80,20 +90,25 @@
 - It's tried again at once if such a file was saved while it ran, or if any file was half written or
   missing at some moment, as in any save that isn't a rename. With no change of code or a number,
   that happens three times in a row at most.
+- Once the failure of a build for a startup number stands, the next change of any startup number tries
+  again, if a restart is still needed.
 - A build's own writes can't be told from saves. Once changes have spoiled five builds in a row, each
   further one waits 5 s, with a warning that offers `--ignore` for a file that spoiled the last.
   Tuning goes on meanwhile, and the watcher never gives up.
 - A build is spoiled if a change stops it or voids its result, which includes a failure that's tried
   again at once. Any other end resets the count, even a failure.
 - A game that has quit starts again at the next change of a number or of code, or on `restart`. If it
-  lacked the current code, as a held game does, its replacement starts as soon as that's built.
+  lacked the current code, as a held game does, or was to be restarted for a startup number, its
+  replacement starts as soon as the code is built.
 - A number is waiting if a game is running, lacks the code of its file, and wasn't last sent that
   value, so a new mark waits too. It's logged once when it begins to wait or its value changes, with
-  or without `--hold`. The lines are sorted by name, and more than ten at once become a count.
+  or without `--hold`. The lines are sorted by name, and more than ten at once become a count of
+  just those lines, and not of all that wait.
 - With `--hold`, a build that succeeds leaves a game with other code running, and logs
   `ready: type restart` once, unless a restart has been asked for and isn't canceled in time.
 - Commands act in order, each after the saves that finished before it. So one takes a tenth of a
   second or two, or in a busy folder about as long as a save. Without `--hold`, no input is read.
+- `status` calls a build that's being stopped `running`, until it has ended.
 - `restart` needs a build unless the last one succeeded and no code has changed since, even code that
   was undone. It tries a failed build again, and waits out the pause after spoiled ones.
 - A request stands until a game starts, it's canceled, or a build fails and isn't tried again at
@@ -103,6 +118,7 @@
   fails while the game is current or has quit, and the request has ended, a save of comments alone
   doesn't try it again. Another `restart` does.
 - No game is started or stopped while a `restart` or `cancel` that has been read is waiting its turn.
+  So a `cancel` right behind a `restart` keeps the game, if it's read before that's told to stop.
 - Tabs and a carriage return count as spaces around a command. When the input ends, a last
   unfinished line counts, and holding goes on. So it does if the input can't be read, with a warning.
 - When a build is needed, a file that has new code, or that the last build may have misread, gets the
