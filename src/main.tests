@@ -1426,3 +1426,104 @@ test "whatever is saved and typed, games are only stopped on request, and come f
       if turn is :enter(word, _) and word is not :restart { word } else { none }
     }) + [:status]
 }
+
+fn window(width: Str, height: Str = "480") -> Text {
+  "f(TUNE_INT(\"startup.w\", {width}), TUNE_INT(\"startup.h\", {height}));"
+}
+
+fn save_window(width: Str, height: Str = "480") { save(window(width, height), "a.c") }
+
+fn use_window() {
+  use_two_files()
+  Fs.files["src/a.c"] = window("640").into_bytes()
+}
+
+// The batches that a command was sent, each with its lines sorted and joined by commas.
+fn batches_of(command: Int) -> List<Text> {
+  Exec.stdin_of(command).trim().split_text("\n\n").map(batch => batch.lines().sorted().join(", "))
+}
+
+fn restart_lines() -> List<Text> { Log.lines.filter(line => line.starts_with("restarting")) }
+
+test "a startup number restarts the game with no build, and so does undoing it" {
+  use_window()
+  while_playing(() => {
+    expect logged(() => save_window("800")).first_items(3)
+      == ["restarting for startup.w", "the game was stopped", "starting the game"]
+    save_b(2)
+    expect logged(() => save(window("0x320") + " // wider", "a.c")) == []
+    save_window("640")
+  })
+
+  expect commands_run() == ["make", "./game", "./game", "./game"]
+  expect batches_of(2) == ["b 1, startup.h 480, startup.w 800", "b 2"]
+  expect batches_of(3) == ["b 2, startup.h 480, startup.w 640"]
+  expect restart_lines() == ["restarting for startup.w", "restarting for startup.w"]
+}
+
+test "a name that only looks like a startup number's is tuned as usual" {
+  names = ["startup", "startups.x", "Startup.x", "my.startup.x"]
+  marks = names.map(name => "TUNE_INT(\"{name}\", 1)")
+  use_window()
+  Fs.files["src/b.c"] = marks.join(" ").into_bytes()
+  while_playing(() => {
+    for at, name in names {
+      edited = marks.first_items(at + 1).map(mark => mark.replace("1", "2"))
+      expect logged(() => save((edited + marks[at + 1..]).join(" "), "b.c")) == ["sent {name} = 2"]
+    }
+  })
+
+  expect commands_run() == ["make", "./game"]
+  expect batches_of(1)[1..] == names.map(name => "{name} 2")
+}
+
+test "any startup number's name is logged as it's written" {
+  name = each("startup.", "startup.ui/menu:x-1", "startup.".repeat(20)[..])
+  Fs.files["src/a.c"] = "TUNE_FLOAT(\"{name}\", 1)".into_bytes()
+  while_playing(() => save("TUNE_FLOAT(\"{name}\", 1.5)", "a.c"))
+  expect restart_lines() == ["restarting for {name}"]
+}
+
+test "saves made while the old game is stopping go to the new one, and add no restart" {
+  (width, delay) = (each("900", "640"), each(1s, 2.9s, 3.05s, 3.099s))  // It's killed at 3.1 s.
+  Exec.register_once("sh", Script { steps: [:sleep(1h)], ignores_signals: true }, ["./game"])
+  use_window()
+  while_playing(() => {
+    write_slowly("a.c", window("800", "600"), 0s)
+    wait(delay)
+    save_window(width, "600")
+    wait(1m)
+  })
+
+  expect restart_lines() == ["restarting for startup.h"]
+  expect commands_run() == ["make", "./game", "./game"]
+  expect batches_of(2) == ["b 1, startup.h 600, startup.w {width}"]
+}
+
+// Changes the function that b.c calls.
+fn save_b_code(function: Str) { save("{function}(TUNE_INT(\"b\", 1));", "b.c") }
+
+test "a startup number adds nothing while the game lacks the current code" {
+  use_window()
+  while_playing(() => {
+    save_b_code("k")
+    expect logged(() => save_window("800")) == ["sent startup.w = 800"]
+    wait_for_build()
+  })
+
+  expect commands_run() == ["make", "./game", "make", "./game"] and restart_lines() == []
+  expect batches_of(3) == ["b 1, startup.h 480, startup.w 800"]
+}
+
+test "a held game isn't stopped for a startup number until restart is typed" {
+  use_window()
+  Env.arguments.push("--hold")
+  while_playing(() => {
+    expect logged(() => save_window("800")) == ["sent startup.w = 800"]
+    expect logged(wait_for_build) == []
+    _ = enter("restart")
+  })
+
+  expect commands_run() == ["make", "./game", "./game"] and restart_lines() == []
+  expect batches_of(2) == ["b 1, startup.h 480, startup.w 800"]
+}

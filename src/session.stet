@@ -17,9 +17,12 @@ pub type Game =
   | stopping
   | closed  // It quit by itself, and stays closed until there's something new to try.
 
-// A running game: the code that it was built from, and the last value that it was sent for each
-// name.
-pub data Live { code: Map<Text, Code>, values: Map<Text, Text> }
+// A running game.
+pub data Live {
+  code: Map<Text, Code>,            // what it was built from
+  first_batch: Map<Text, Setting>,  // the settings when it started
+  values: Map<Text, Text>,          // the last value that it was sent for each name
+}
 
 // The pause before a build, when too many have been spoiled.
 type Pause = not_begun | under_way | over
@@ -55,7 +58,7 @@ pub type Session {
   retries: Size = 0,  // since code or a number last changed, or a save revived a failed build
   pub readonly spoiled: Size = 0,  // builds in a row whose results couldn't be used
   pause: Pause = :not_begun,  // since the last build ended
-  holds: Bool,  // A game with other code is left running.
+  holds: Bool,  // A game with other code or other startup numbers is left running.
   pub readonly request: Request = :absent,
   has_offered: Bool = false,  // a restart, since the last build started
 }
@@ -193,6 +196,13 @@ pub fn Session.cancel_restart(edit self) -> Bool {
   true
 }
 
+// Returns the startup number that calls for a restart, if the game isn't held or old anyway.
+pub fn Session.stale_number(self) -> Text? {
+  :running(live) = @game else return none
+  if @holds or live.code != @sources.code { return none }
+  snapshots.first_startup_change(live.first_batch, @sources.settings)
+}
+
 pub fn Session.next_step(self) -> Step? {
   // A game that has the current code is left alone, unless a restart has been asked for.
   claim if @game is :running(live) and live.code == @sources.code and @request is :absent {
@@ -249,7 +259,7 @@ pub fn Session.next_step(self) -> Step? {
 
   is_asked = @request is not :absent
   wants_new_game = match @game {
-    :running(live) => is_asked or live.code != @sources.code
+    :running(live) => is_asked or live.code != @sources.code or @stale_number() is not none
     :wanted => true
     :closed => is_asked
     :stopping => false
@@ -297,7 +307,7 @@ pub fn Session.begin(edit self, step: Step) {
     // There's no telling whether the compiler read a file before or after it was tuned, so none of
     // a new game's values is known, and all of them are sent.
     :start_game => {
-      @game = :running(Live { code: @build_code, values: Map() })
+      @game = :running(Live { code: @build_code, first_batch: @sources.settings, values: Map() })
       @request = :absent
     }
     :stop_game => {

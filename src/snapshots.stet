@@ -199,3 +199,14 @@ pub fn changed_files(before: Map<Text, Code>, after: Map<Text, Code>) -> List<Te
   removed = before.keys().filter(file => not after.has(file))
   (after.keys().filter(file => before.get(file) != after.get(file)) + removed).sorted()
 }
+
+// Returns the first name, in sorted order, of a startup number that didn't have this value before.
+pub fn first_startup_change(before: Map<Text, Setting>, after: Map<Text, Setting>) -> Text? {
+  var first: Text? = none
+  for name, setting in after {
+    if not name.starts_with("startup.") or before.get(name)?.value == setting.value { continue }
+    if first is none or first is some(other) and name < other { first = name }
+  }
+
+  first
+}

@@ -320,6 +320,10 @@ fn Watcher.observe(edit self, take latest: Snapshot) {
 }
 
 fn Watcher.take_step(edit self, step: Step) {
+  if step is :stop_game and @session.stale_number() is some(name) {
+    Log.line(system.unquoted_line("restarting for {name}"))
+  }
+
   @session.begin(step)
   match step {
     :start_pause => {
