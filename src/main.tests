@@ -1527,3 +1527,109 @@ test "a held game isn't stopped for a startup number until restart is typed" {
   expect commands_run() == ["make", "./game", "./game"] and restart_lines() == []
   expect batches_of(2) == ["b 1, startup.h 480, startup.w 800"]
 }
+
+// Leaves the first game with the current code and an old startup.w, a second into the third build.
+fn widen_during_undone_build() {
+  save_b_code("k")
+  save_window("800")
+  expect logged(() => save_b_code("g"))
+    == ["code changed in b.c", "the build was stopped", "building"]
+}
+
+test "a startup number's restart waits for a build if another has started, and tuning goes on" {
+  use_window()
+  while_playing(() => {
+    widen_during_undone_build()
+    expect logged(() => save_b(2)) == ["sent b = 2"]
+    expect logged(wait_for_build).first_items(2)
+      == ["the build finished", "restarting for startup.w"]
+  })
+
+  expect commands_run() == ["make", "./game", "make", "make", "./game"]
+  expect batches_of(4) == ["b 2, startup.h 480, startup.w 800"]
+}
+
+test "the game stays if its startup numbers are back when the build ends, and that build serves" {
+  use_window()
+  while_playing(() => {
+    widen_during_undone_build()
+    save_b(2)
+    save_window("640")
+    expect logged(wait_for_build) == ["the build finished"]
+    expect batches_of(1)[1..] == ["startup.w 800", "b 2", "startup.w 640"]
+    save_window("900")
+  })
+
+  expect commands_run() == ["make", "./game", "make", "make", "./game"]
+}
+
+// The second build will be stopped, and the third will fail.
+fn fail_third_build() {
+  Exec.register_once("sh", Script { steps: [:sleep(2m)] }, ["make"])
+  fail_next_build()
+}
+
+test "after the restart's build has failed, only a change of a startup number tries again" {
+  use_window()
+  while_playing(() => {
+    fail_third_build()
+    widen_during_undone_build()
+    expect logged(wait_for_build) == ["the build failed with exit code 2"]
+    expect logged(() => save_b(2)) == ["sent b = 2"]
+    expect logged(() => save(window("0x320") + " // wider", "a.c")) == []
+    expect logged(() => save_window("900")) == ["building", "sent startup.w = 900"]
+    wait_for_build()
+  })
+
+  expect commands_run() == ["make", "./game", "make", "make", "make", "./game"]
+  expect batches_of(5) == ["b 2, startup.h 480, startup.w 900"]
+}
+
+test "a startup number only tries a failed build again if a restart is still needed" {
+  use_window()
+  while_playing(() => {
+    fail_third_build()
+    widen_during_undone_build()
+    wait_for_build()
+    expect logged(() => save_window("640")) == ["sent startup.w = 640"]
+    expect logged(() => save_window("800", "600")).first() == "building"
+    expect logged(() => save_window("800")) == ["sent startup.h = 480"]
+    wait_for_build()
+  })
+
+  expect restart_lines() == ["restarting for startup.w"]
+}
+
+test "undoing one of two startup numbers tries a failed build again, for the other" {
+  use_window()
+  while_playing(() => {
+    for _ in 0..2 { fail_next_build() }
+    save_b_code("k")
+    save_window("800", "600")
+    save_b_code("g")
+    wait_for_build()
+    expect logged(() => save_window("800")) == ["building", "sent startup.h = 480"]
+  })
+}
+
+test "a startup number doesn't try a failed build of new code again" {
+  use_window()
+  while_playing(() => {
+    fail_next_build()
+    save_b_code("k")
+    wait_for_build()
+    expect logged(() => save_window("800")) == ["sent startup.w = 800"]
+  })
+}
+
+test "quitting during the build for a startup number doesn't call off the new game" {
+  let_game_quit()
+  use_window()
+  while_playing(() => {
+    widen_during_undone_build()
+    save_b(9)
+    expect logged(wait_for_build).first_items(2) == ["the build finished", "starting the game"]
+  })
+
+  expect batches_of(4) == ["b 9, startup.h 480, startup.w 800"]
+}

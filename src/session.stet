@@ -129,7 +129,12 @@ pub fn Session.observe(edit self, take sources: Snapshot) {
     if @game is :closed { @game = :wanted }
   }
 
+  has_new_startup_value =
+    snapshots.first_startup_change(@sources.settings, sources.settings) is not none
   @sources = sources
+  if @build is :failed and has_new_startup_value and @stale_number() is not none {
+    @build = :needed
+  }
 }
 
 // Returns whether this is one of the project's files, and no running game has its code.
@@ -367,7 +372,7 @@ pub fn Session.game_ended(edit self) {
 
   // Quitting a game that's about to be replaced doesn't call off its replacement.
   was_current = @game is :running(live) and live.code == @sources.code
-  @game = if was_current { :closed } else { :wanted }
+  @game = if was_current and @stale_number() is none { :closed } else { :wanted }
 }
 
 // Returns the values that the game should be sent, by name.
