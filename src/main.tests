@@ -315,6 +315,7 @@ table length_of(pause: Pause) -> Duration {
 }
 
 data Designer {
+  name: Text = "jump",  // of the mark
   logic: Few = 0,
   jump: Few = 0,
   comments: Size = 0,
@@ -322,7 +323,9 @@ data Designer {
   commands_before_last_save: Size = 0,
 }
 
-fn Designer.text(self) -> Text { "// …\n".repeat(@comments) + player("{@jump}", "y{@logic}") }
+fn Designer.text(self) -> Text {
+  "// …\n".repeat(@comments) + player("{@jump}", "y{@logic}").replace("jump", @name)
+}
 
 fn Designer.look(edit self) { @logic_seen.grow_to(Exec.calls.size, Set.of([@logic])) }
 
@@ -1632,4 +1635,117 @@ test "quitting during the build for a startup number doesn't call off the new ga
   })
 
   expect batches_of(4) == ["b 9, startup.h 480, startup.w 800"]
+}
+
+test "however the saves fall, each restarts once at most, and the last game starts with the number" (
+  actions: Actions,
+  is_slow_to_stop: Bool,
+) {
+  if is_slow_to_stop {
+    Exec.register("sh", Script { steps: [:sleep(2h)], ignores_signals: true }, ["./game"])
+  }
+
+  var designer = Designer { name: "startup.jump" }
+  first: Action = Action { change: :comment, way: :by_rename, pause: :whole_build }
+  simulate(only: [], () => designer.work([first] + actions))
+
+  commands = commands_run()
+  game = commands.find_last_where(command => command == "./game") else panic("no game started")
+  build = commands[..game].find_last_where(command => command == "make") else panic("no build")
+  expect designer.logic_seen[build].keys() == [designer.logic]
+  expect batches_of(game).first() == "startup.jump {designer.jump}"
+  expect commands.count(command => command == "./game")
+    <= 1 + actions.count(action => action.change is not :comment)
+}
+
+// The startup numbers are in a.c, and the code and the other number in b.c.
+data Knobs { width: Few = 0, height: Few = 0, logic: Few = 0, b: Few = 0 }
+type Move = width(Few) | height(Few) | logic(Few) | b(Few) | let_builds_end | builds_fail(Bool)
+type Moves = List<Move> where it.size <= 16
+type Program = unbuilt | building(will_fail: Bool) | built | broken
+
+// What the ticket says of startup numbers, for saves that are made one at a time and by rename.
+data Model {
+  files: Knobs = Knobs {},
+  game: Knobs = Knobs {},  // as it started
+  program: Program = :built,
+  builds_fail: Bool = false,
+  may_be_mended: Bool = false,  // New code was saved again during the build.
+  runs: List<Text> = ["make", "b 0, startup.h 0, startup.w 0"],  // A game is its first batch.
+  restart_lines: List<Text> = [],
+}
+
+fn Model.play(edit self, move: Move) {
+  before = @files
+  match move {
+    :width(width) => @files.width = width
+    :height(height) => @files.height = height
+    :logic(logic) => @files.logic = logic
+    :b(b) => @files.b = b
+    :builds_fail(they_do) => @builds_fail = they_do
+    :let_builds_end => while @program is :building(will_fail) {
+      @program = if not will_fail { :built } else if @may_be_mended { :unbuilt } else { :broken }
+      @react()
+    }
+  }
+
+  has_code = @game.logic == @files.logic
+  is_retry = if has_code {
+    (before.width, before.height) != (@files.width, @files.height)
+  } else {
+    move is :logic(_) | :b(_)
+  }
+
+  if is_retry and not has_code { @may_be_mended = true }
+  if before.logic != @files.logic or (is_retry and @program is :broken) { @program = :unbuilt }
+  @react()
+}
+
+fn Model.react(edit self) {
+  if @files == (Knobs { ..@game, b: @files.b }) { return }
+  if @program is :unbuilt {
+    @program = :building(@builds_fail)
+    @may_be_mended = false
+    @runs.push("make")
+  } else if @program is :built {
+    if @game.logic == @files.logic {
+      name = if @game.height != @files.height { "startup.h" } else { "startup.w" }
+      @restart_lines.push("restarting for {name}")
+    }
+
+    @game = @files
+    @runs.push("b {@files.b}, startup.h {@files.height}, startup.w {@files.width}")
+  }
+}
+
+fn Knobs.a_text(self) -> Text { window("{@width}", "{@height}") }
+fn Knobs.b_text(self) -> Text { "g{@logic}(TUNE_INT(\"b\", {@b}));" }
+
+test "builds and restarts for startup numbers are just those of a model" (moves: Moves) {
+  Fs.files.clear()
+  Fs.files["src/a.c"] = Knobs {}.a_text().into_bytes()
+  Fs.files["src/b.c"] = Knobs {}.b_text().into_bytes()
+  while_playing(() => {
+    var model = Model {}
+    for move in moves + [:let_builds_end] {
+      model.play(move)
+      match move {
+        :width(_) | :height(_) => save(model.files.a_text(), "a.c")
+        :logic(_) | :b(_) => save(model.files.b_text(), "b.c")
+        :let_builds_end => wait(5m)
+        :builds_fail(they_do) => {
+          script = Script { steps: [:sleep(2m)], code: if they_do { 2 } else { 0 } }
+          Exec.register("sh", script, ["make"])
+        }
+      }
+
+      wait(5s)  // for any pause after spoiled builds
+      commands = commands_run()
+      expect model.runs == List.filled_by(commands.size, at => {
+        if commands[at] == "make" { "make" } else { batches_of(at)[0] }
+      })
+
+      expect restart_lines() == model.restart_lines
+    }
+  })
 }
