@@ -86,6 +86,16 @@ spec fn Session.has_old_game(self) -> Bool {
   @game is :running(live) and live.code != @sources.code
 }
 
+// The game has the current code and isn't held, but was first sent other startup numbers.
+spec fn Session.has_stale_game(self) -> Bool {
+  not @holds
+    and @game is :running(live)
+    and live.code == @sources.code
+    and snapshots.has_startup_change(live.first_batch, @sources.settings)
+}
+
+spec fn Session.has_fresh_game(self) -> Bool { @has_current_game() and not @has_stale_game() }
+
 spec fn Session.must_pause(self) -> Bool { @spoiled >= 5 and @pause is not :over }
 
 // Only the end of a build moves the count, so no save can skip a pause or cause one.
@@ -97,11 +107,16 @@ pub fn Session.observe(edit self, take sources: Snapshot) {
   claim identical(@sources, old sources)
   claim @paces_like(old self)
 
-  // Tuning never makes a build necessary, or spoils one. Any other change does.
-  claim if (old sources).code == (old @sources).code {
-    @build == old @build
-  } else {
+  // A change of code makes a build necessary, or spoils one. Tuning never does, except that a
+  // startup number tries a failed build again for a game that still needs a restart.
+  claim if (old sources).code != (old @sources).code {
     @build is :needed | :outdated
+  } else if old @build is :failed
+      and @has_stale_game()
+      and snapshots.has_startup_change((old @sources).settings, @sources.settings) {
+    @build is :needed
+  } else {
+    @build == old @build
   }
 
   // A build that's under way isn't forgotten, so no second one is started beside it.
@@ -203,16 +218,17 @@ pub fn Session.cancel_restart(edit self) -> Bool {
 
 // Returns the startup number that calls for a restart, if the game isn't held or old anyway.
 pub fn Session.stale_number(self) -> Text? {
+  claim (result is not none) == @has_stale_game()
+
   :running(live) = @game else return none
   if @holds or live.code != @sources.code { return none }
   snapshots.first_startup_change(live.first_batch, @sources.settings)
 }
 
 pub fn Session.next_step(self) -> Step? {
-  // A game that has the current code is left alone, unless a restart has been asked for.
-  claim if @game is :running(live) and live.code == @sources.code and @request is :absent {
-    result is none or result == :stop_build
-  }
+  // A game that has the current code is left alone, unless a restart has been asked for or a
+  // startup number calls for one.
+  claim if @has_fresh_game() and @request is :absent { result is none or result == :stop_build }
 
   // A game that lacks it is only left alone while it's being rebuilt, during the pause before that,
   // if that has failed, or if it's held and a restart has been offered.
@@ -238,7 +254,10 @@ pub fn Session.next_step(self) -> Step? {
 
   // A game that's missing, out of date or asked for gets a build, and then takes the old one's
   // place, unless that's held.
-  claim if @game is :wanted or @has_old_game() or (@request is :asked and @game is not :stopping) {
+  claim if @game is :wanted
+      or @has_old_game()
+      or @has_stale_game()
+      or (@request is :asked and @game is not :stopping) {
     match @build {
       :needed if not @must_pause() => result == :start_build
       :needed => result == :start_pause or (result is none and @pause is :under_way)
@@ -284,7 +303,10 @@ pub fn Session.next_step(self) -> Step? {
 // Records that the watcher is taking the step that `next_step` gave.
 pub fn Session.begin(edit self, step: Step) {
   claim if step is :start_game {
-    @game is :running(live) and live.code == @build_code and live.values.is_empty()
+    @game is :running(live)
+      and live.code == @build_code
+      and identical(live.first_batch, @sources.settings)
+      and live.values.is_empty()
   }
 
   claim if step is :start_build { @build is :running } else { @build == old @build }
@@ -366,7 +388,7 @@ pub fn Session.build_ended(edit self, has_succeeded: Bool, was_disturbed: Bool) 
 }
 
 pub fn Session.game_ended(edit self) {
-  claim if (old self).has_current_game() { @game is :closed } else { @game is :wanted }
+  claim if (old self).has_fresh_game() { @game is :closed } else { @game is :wanted }
   claim @paces_like(old self)
   claim @build == old @build
 
@@ -409,9 +431,12 @@ pub fn Session.sent(edit self, values: Map<Text, Text>) {
   claim @paces_like(old self)
   claim @build == old @build
   claim if old @game is :running(before) {
-    @game is :running(after) and identical(after.code, before.code) and every name: Text {
-      after.values.get(name) == (values.get(name) else before.values.get(name))
-    }
+    @game is :running(after)
+      and identical(after.code, before.code)
+      and identical(after.first_batch, before.first_batch)
+      and every name: Text {
+        after.values.get(name) == (values.get(name) else before.values.get(name))
+      }
   }
 
   if edit @game is :running(live) {

@@ -200,8 +200,29 @@ pub fn changed_files(before: Map<Text, Code>, after: Map<Text, Code>) -> List<Te
   (after.keys().filter(file => before.get(file) != after.get(file)) + removed).sorted()
 }
 
+pub spec fn is_startup_change(
+  before: Map<Text, Setting>,
+  after: Map<Text, Setting>,
+  name: Str,
+) -> Bool {
+  name.starts_with("startup.")
+    and after.get(name) is some(setting)
+    and before.get(name)?.value != setting.value
+}
+
+pub spec fn has_startup_change(before: Map<Text, Setting>, after: Map<Text, Setting>) -> Bool {
+  any name, _ in after { is_startup_change(before, after, name) }
+}
+
 // Returns the first name, in sorted order, of a startup number that didn't have this value before.
 pub fn first_startup_change(before: Map<Text, Setting>, after: Map<Text, Setting>) -> Text? {
+  claim (result is not none) == has_startup_change(before, after)
+  claim if result is some(chosen) {
+    is_startup_change(before, after, chosen) and every name, _ in after {
+      if is_startup_change(before, after, name) { not name < chosen }
+    }
+  }
+
   var first: Text? = none
   for name, setting in after {
     if not name.starts_with("startup.") or before.get(name)?.value == setting.value { continue }

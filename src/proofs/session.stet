@@ -16,18 +16,54 @@ spec fn Session.has_every_value(self) -> Bool {
 }
 
 // A save that keeps the code, as tuning is proved to, reaches the game with no build or restart.
+// That's unless it changes a startup number, and the game isn't held.
 pub fn tuning_needs_no_build(take session: Session, take latest: Snapshot) -> ProofOnly<Bool> {
   claim result
 
-  spec applies = session.has_current_game()
+  spec applies = session.has_fresh_game()
     and session.build is not :outdated
     and session.request is :absent
     and latest.code == session.sources.code
+    and (session.holds
+      or not snapshots.has_startup_change(session.sources.settings, latest.settings))
   session.observe(latest)
-  prove if applies { session.has_current_game() }
+  prove if applies { session.has_fresh_game() }
   step = session.next_step()
   session.sent(session.unsent())
   proof_only(not applies or (step is none and session.has_every_value()))
+}
+
+// A save that changes a startup number replaces the game with no build, if the last one serves. The
+// new game's first batch has every value, and nothing more happens.
+pub fn a_startup_number_restarts_once(
+  take session: Session,
+  take latest: Snapshot,
+) -> ProofOnly<Bool> {
+  claim result
+
+  spec applies = not session.holds
+    and session.build is :succeeded
+    and session.game is :running(live)
+    and live.code == session.sources.code
+    and latest.code == session.sources.code
+    and snapshots.has_startup_change(live.first_batch, latest.settings)
+  session.observe(latest)
+  prove if applies { session.has_stale_game() }
+  first_step = session.next_step()
+  session.take_turn()
+  prove if applies { session.game is :stopping and session.build is :succeeded }
+  session.game_ended()
+  second_step = session.next_step()
+  session.take_turn()
+  prove if applies { session.is_settled() and session.build is :succeeded }
+  last_step = session.next_step()
+  proof_only(
+    not applies
+      or (first_step == :stop_game
+        and second_step == :start_game
+        and last_step is none
+        and session.is_settled())
+  )
 }
 
 // Once the saves stop, a game runs with the current code and every value. That's unless this code
@@ -57,7 +93,7 @@ spec fn Session.expects_current_game(self) -> Bool {
 }
 
 spec fn Session.is_settled(self) -> Bool {
-  @has_current_game() and @has_every_value() and @request is :absent
+  @has_fresh_game() and @has_every_value() and @request is :absent
 }
 
 fn Session.settle(edit self) {
@@ -71,8 +107,7 @@ fn Session.settle(edit self) {
 // The code has been built, if it had to be.
 spec fn Session.is_built(self) -> Bool {
   @expects_current_game()
-    and (@build is :succeeded
-      or (@build is :needed and @has_current_game() and @request is :absent))
+    and (@build is :succeeded or (@build is :needed and @has_fresh_game() and @request is :absent))
 }
 
 // A command that's being stopped ends, as does a pause, and a build that's left alone succeeds.
@@ -89,7 +124,7 @@ fn Session.let_build_end(edit self) {
 
 fn Session.let_old_game_end(edit self) {
   claim if (old self).is_built() {
-    @is_built() and (@game is :wanted or (@has_current_game() and @request is :absent))
+    @is_built() and (@game is :wanted or (@has_fresh_game() and @request is :absent))
   }
 
   @take_turn()
@@ -109,6 +144,27 @@ pub type Happening =
   | restart
   | cancel
 
+// Returns the step that was taken, if there was one.
+fn Session.undergo(edit self, happening: Happening) -> Step? {
+  match happening {
+    :observe(latest) => @observe(latest)
+    :note_save(file) => @note_save(file)
+    :outdate_build => @outdate_build()
+    :pause_ended => @pause_ended()
+    :build_ended(has_succeeded, was_disturbed) => @build_ended(has_succeeded, was_disturbed)
+    :game_ended => @game_ended()
+    :sent(values) => @sent(values)
+    :step => if @next_step() is some(step) {
+      @begin(step)
+      return step
+    }
+    :restart => @ask_restart()
+    :cancel => _ = @cancel_restart()
+  }
+
+  none
+}
+
 // With --hold, whatever happens, each game that's stopped has its own restart that wasn't canceled.
 pub fn held_games_only_stop_on_request(take first: Snapshot, happenings: [Happening]) -> Bool {
   claim result
@@ -117,28 +173,43 @@ pub fn held_games_only_stop_on_request(take first: Snapshot, happenings: [Happen
   for happening in happenings {
     invariant stops + cancels + (if session.request is :asked { 1 } else { 0 }) <= restarts
 
-    match happening {
-      :observe(latest) => session.observe(latest)
-      :note_save(file) => session.note_save(file)
-      :outdate_build => session.outdate_build()
-      :pause_ended => session.pause_ended()
-      :build_ended(has_succeeded, was_disturbed) =>
-        session.build_ended(has_succeeded, was_disturbed)
-      :game_ended => session.game_ended()
-      :sent(values) => session.sent(values)
-      :step => if session.next_step() is some(step) {
-        session.begin(step)
-        if step is :stop_game { stops += 1 }
-      }
-      :restart => {
-        session.ask_restart()
-        restarts += 1
-      }
-      :cancel => if session.cancel_restart() { cancels += 1 }
-    }
+    if happening is :restart { restarts += 1 }
+    if happening is :cancel and session.request is :asked { cancels += 1 }
+    if session.undergo(happening) == :stop_game { stops += 1 }
   }
 
   stops <= restarts - cancels
+}
+
+// Whatever happens, each game that's stopped has its own save that changed code or a startup
+// number, or its own restart. So no save stops two games, and other tuning and comments stop none.
+pub fn each_stop_has_its_own_cause(
+  take first: Snapshot,
+  holds: Bool,
+  happenings: [Happening],
+) -> ProofOnly<Bool> {
+  claim result
+
+  var session = Session.new(first, holds), stops = 0
+  spec var causes = 0
+  for happening in happenings {
+    invariant stops
+        + (if session.has_old_game() or session.has_stale_game() { 1 } else { 0 })
+        + (if session.request is :asked { 1 } else { 0 })
+      <= causes
+
+    spec causes += match happening {
+      :observe(latest) if latest.code != session.sources.code => 1
+      :observe(latest) if snapshots.has_startup_change(session.sources.settings, latest.settings) =>
+        1
+      :restart => 1
+      else => 0
+    }
+
+    if session.undergo(happening) == :stop_game { stops += 1 }
+  }
+
+  proof_only(stops <= causes)
 }
 
 // However often the build has failed, it's tried again if the save of a number may have broken it.
