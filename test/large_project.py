@@ -35,6 +35,24 @@ with watching("true", "cat", "--hold", stdin=subprocess.PIPE) as watcher:
     assert builds() == 2
 os.remove("src/new.c")
 
+
+def save_startup_numbers(value):
+    marks = (f'f(TUNE_INT("startup.{n}", {value}));\n' for n in reversed(range(50000)))
+    Path("src/startup.c").write_text("".join(marks))
+
+
+# One save changes as many startup numbers.
+save_startup_numbers(1)
+with watching("true", "cat"):
+    wait_for(lambda: "sent 100000 values" in log())
+    save_startup_numbers(2)
+    wait_for(lambda: sum(line.endswith(" 2") for line in output()) == 50000)
+    assert [line for line in log().splitlines() if line.startswith("restarting")] == [
+        "restarting for startup.0"
+    ]
+    assert log().count("starting the game") == 2 and builds() == 1
+os.remove("src/startup.c")
+
 # The game doesn't read its pipe until `resume` exists, as if it were at a breakpoint.
 with watching("true", "until test -e resume; do sleep 0.05; done; exec cat") as watcher:
     wait_for(lambda: "sent 50000 values" in log())
