@@ -5,6 +5,7 @@ starts it, and compares each file that you save with the version that the game w
 | You change | retune |
 |-|-|
 | a marked number, or undo that | sends the value to the game, in about a tenth of a second |
+| a marked number whose name begins with `startup.` | restarts the game with that value |
 | comments or spacing | does nothing |
 | anything else | rebuilds, restarts the game, and replays the tuning that you did meanwhile |
 
@@ -25,9 +26,16 @@ Then give each tunable number a name that no other mark has:
     velocity.y = TUNE_FLOAT("player.jump", 4.5);
     lives = TUNE_INT("player.lives", 3);
 
-A mark gives its latest value each time that it's evaluated, so put it where the number is used, and
-not in a global's initializer, where a new value takes a restart. Ship with `-DTUNE_DISABLED`, which
-makes the marks constants.
+A mark gives its latest value each time that it's evaluated, so put it where the number is used. If
+the game only reads it once, as in a global's initializer, begin its name with `startup.`:
+
+    static const int width = TUNE_INT("startup.width", 640);
+
+When that differs from the value that the game started with, retune logs `restarting for NAME` and
+starts another. That takes no build, unless one has started since the game's own. Then the game runs
+on until the current code is built, and if that fails, the next change of a startup number tries again.
+
+Ship with `-DTUNE_DISABLED`, which makes the marks constants.
 
     retune FOLDER --build COMMAND --game COMMAND [--ignore PATTERN]... [--hold]
 
@@ -46,7 +54,8 @@ or just the empty line if there are none. To watch that, pass `--game cat`.
 ## Restart when you say so
 With `--hold`, a rebuild leaves the game running, and logs `ready: type restart`. You can go on tuning
 the files whose code it has, and quitting it brings up its replacement. retune then takes commands
-from its standard input, one to a line, and answers in its log.
+from its standard input, one to a line, and answers in its log. Not even a startup number restarts a
+held game: type `restart` to see its new value.
 
 | Type | To |
 |-|-|
@@ -61,12 +70,18 @@ These hold of the decisions in src/snapshots.stet, src/session.stet and src/over
 begin after a file has been split into its marks and a digest of its code, and end with the step to
 take and the values to send.
 - Changing only the numbers of marks that have their own names never changes the code. A game that
-  has the current code gets the new values, and isn't rebuilt or restarted unless you ask.
+  has the current code gets the new values, and isn't rebuilt or restarted unless you ask, or a
+  startup number differs from the value that it started with.
+- If one does, and there's no `--hold`, the game is replaced once, by one that's sent every value. That
+  takes no build if the last was of the current code and succeeded. If it failed, a change of a startup
+  number tries again, provided that the game has the current code and still needs the restart.
+- No more games are stopped than there were restarts asked for and saves that changed the code or a
+  startup number.
 - The code is each file's name and digest, and every mark whose name is shared.
 - A game that lacks the current code is rebuilt and replaced. Once the saves stop, if the commands
   and any pause end and the build succeeds, a game runs with that code and has been sent every value.
-  The exceptions are a game that was closed or is held, and code whose build has already failed.
-  After a `restart`, there are no exceptions.
+  Without `--hold`, it also started with the current startup numbers. The exceptions are a game that
+  was closed or is held, and code whose build has already failed. After a `restart`, there are none.
 - With `--hold`, no more games are stopped than restarts were asked for and not canceled, and a game
   is only stopped while a request stands. Asking again changes nothing. A request outlasts spoiled
   builds, and ends with a failure that isn't tried again.
@@ -78,7 +93,7 @@ take and the values to send.
 - After five builds in a row that had to be done again, and only then, each further one waits for a
   pause. A build whose result stands resets the count, even if it failed.
 - After a failed build, saving a file whose code the game lacks tries again. Saving another with its
-  code unchanged doesn't.
+  code unchanged doesn't, except for a startup number as above.
 - A value is only sent under its own mark's name, and only if its file still has the game's code.
   No other mark that was found has that name, even one that can't be tuned. If a macro that wraps a
   mark was found, the name isn't among the other strings that were found, either.
@@ -102,6 +117,9 @@ Its limits in package.stet keep that inside FOLDER, and are checked at run time.
 - Reading commands, putting each after the saves from before it, and what's logged, including that
   `ready` and `waiting` lines come just once. Generated saves and commands are run against the whole
   program too, and the session is compared with a model of holding.
+- The `restarting` line, that a new game's first batch is sent as it starts, and that saves made while
+  the old one is stopping are read before then. The whole program is compared with a model of which
+  builds and restarts the startup numbers cause.
 - All the work with files, links, their times, processes and the pipe, including client/. The scripts
   in test/ tune a real C program, make saves meet a build's reads, compare where links lead with
   Linux, type through a pipe and a terminal, and watch a million lines and a 1 GB asset.
