@@ -66,49 +66,63 @@ held game: type `restart` to see its new value.
 Each command acts after the saves that finished before it, so you can save and type `restart` at once.
 
 ## What's proved
-These hold of the decisions in src/snapshots.stet, src/session.stet and src/overlap.stet. The proofs
-begin after a file has been split into its marks and a digest of its code, and end with the step to
-take and the values to send.
-- Changing only the numbers of marks that have their own names never changes the code. A game that
-  has the current code gets the new values, and isn't rebuilt or restarted unless you ask, or a
-  startup number differs from the value that it started with.
-- If one does, and there's no `--hold`, the game is replaced once, by one that's sent every value. That
-  takes no build if the last was of the current code and succeeded. If it failed, a change of a startup
-  number tries again, provided that the game has the current code and still needs the restart.
-- No more games are stopped than there were restarts asked for and saves that changed the code or a
-  startup number.
-- The code is each file's name and digest, and every mark whose name is shared.
-- A game that lacks the current code is rebuilt and replaced. Once the saves stop, if the commands
-  and any pause end and the build succeeds, a game runs with that code and has been sent every value.
-  Without `--hold`, it also started with the current startup numbers. The exceptions are a game that
-  was closed or is held, and code whose build has already failed. After a `restart`, there are none.
-- With `--hold`, no more games are stopped than restarts were asked for and not canceled, and a game
-  is only stopped while a request stands. Asking again changes nothing. A request outlasts spoiled
-  builds, and ends with a failure that isn't tried again.
-- A game is only started after a successful build of the current code. A build doesn't count if the
-  session was told of other code while it ran, even code that was undone.
-- When a save during a build is checked, it only passes if it was read and had the build's code.
-- A build that fails after a save has disturbed it is tried again: always if a number changed while
-  it ran, and otherwise up to three times in a row.
-- After five builds in a row that had to be done again, and only then, each further one waits for a
-  pause. A build whose result stands resets the count, even if it failed.
-- After a failed build, saving a file whose code the game lacks tries again. Saving another with its
-  code unchanged doesn't, except for a startup number as above.
+The proofs cover retune's decisions: when to build, when to restart the game, and which values to
+send. They're in src/snapshots.stet, src/session.stet and src/overlap.stet. They all assume that each
+save is noticed and read correctly, that each decision is carried out, that builds and stopped games
+come to an end, and that a successful build has compiled the files as they are. None of that is proved,
+and it can fail: for example, make can skip a file that's copied in twice with an old date. REVIEWS.md
+and "What isn't caught" have the known cases.
+
+Here, *the code* means each file's name and contents, apart from the comments, spacing and tunable
+numbers in C or C++. A mark whose name is shared isn't tunable, so its number is code.
+
+Tuning:
+- Changing only tunable numbers never changes the code. A game that has the current code gets the new
+  values. It isn't rebuilt or restarted unless you ask, or a startup number differs from the value
+  that it started with.
 - A value is only sent under its own mark's name, and only if its file still has the game's code.
   No other mark that was found has that name, even one that can't be tuned. If a macro that wraps a
   mark was found, the name isn't among the other strings that were found, either.
-- From such a file, every setting is sent whose value isn't the last that this game was sent. That
-  covers undoing, tuning during a build, and a held game. In any other file, just those settings
-  count as waiting.
+- Every tunable number that differs from what this game was last sent is either sent or waiting. It's
+  sent if its file has the game's code, and otherwise it waits. That covers undoing, tuning during a
+  build, and a held game.
+
+Restarting:
+- A game is only started after a successful build of the current code. A build doesn't count if other
+  code was noticed while it ran, even code that was undone.
+- A game that lacks the current code is rebuilt and replaced. Once the saves stop and the build
+  succeeds, a game runs with that code and has been sent every value. Without `--hold`, it also started
+  with the current startup numbers. If the game was closed or is held, or this code's build has
+  already failed, the same holds after a `restart`.
+- Without `--hold`, a changed startup number replaces a game that has the current code, just once, and
+  the new game is sent every value. That takes no build if the last one succeeded and no code has
+  changed since, even code that was undone.
+- No more games are stopped than there were restarts asked for, plus saves that changed the code or a
+  startup number.
+- With `--hold`, a game is only stopped on request, and at most once for each `restart` that wasn't
+  canceled. Asking again while a request stands changes nothing. A request outlasts spoiled builds,
+  and ends with a failure that isn't tried again.
+
+Building again:
+- A save that's checked during a build only passes if it could be read, and had the build's code.
+- A failed build is tried again at once if a save disturbed it. That stops after three retries in a
+  row with no change of code or a number. Which saves disturb a build is only tested: those that leave
+  a file half written or missing for a moment, and those of a file whose code the game lacks. So
+  tuning by a rename, in a file whose code the game has, doesn't count.
+- After a failed build, saving a file whose code the game lacks tries again. So does changing a startup
+  number, if the game has the current code and still needs a restart for one. No other save does,
+  unless it changes the code.
+- After five builds in a row that had to be done again, and only then, each further one waits for a
+  pause. A build whose result stands resets the count, even if it failed.
 
 The compiler also checks that retune itself never writes to a file. It only sets files' metadata.
 Its limits in package.stet keep that inside FOLDER, and are checked at run time.
 
 ## What's only tested
 - Splitting files into tokens, and finding the marks, the strings and the macros that wrap marks.
-  So it's only tested that comments and spacing leave the digest alone, and that any other edit
-  changes it. Symbols are compared with the C++ standard's list, and the numbers' spellings and
-  values with a real compiler's.
+  So it's only tested that comments, spacing and marked numbers are left out of a file's code, and
+  that any other edit changes it. Symbols are compared with the C++ standard's list, and the numbers'
+  spellings and values with a real compiler's.
 - The loop in src/watcher.stet, which tells the session what happened and carries out its steps. That
   includes waiting for a save to finish, noticing each save during a build and one that was replaced
   before it could be read, and letting tuning through without starting the build over. It also
