@@ -1,10 +1,7 @@
 # Notes
 
 ## Open questions about the spec
-- Should a startup number restart a game under `--hold`? Rule 8 forbids it, so for now it doesn't. The
-  value is sent like any other, with no build and no further line in the log, until `restart` is typed.
-- If a game quits while its restart for a startup number waits for a build, does another start? For
-  now it does, as it would for new code.
+None.
 
 ## Rules that must always hold
 1. Changing comments or spacing in a C or C++ file never causes a rebuild, and never sends a value.
@@ -77,8 +74,11 @@
 - A startup number is a tunable one whose name begins with exactly `startup.`. Without `--hold`, a game
   that has the current code is restarted if one differs from the value that it was first sent. Just
   before it's stopped, `restarting for NAME` gives the first such name, sorted by bytes.
-- That restart needs no build if the last one to start was of the current code, and succeeded.
+- With `--hold`, a startup number is sent like any other, with no build, no restart and no further
+  line in the log, until `restart` is typed.
+- A startup restart needs no build if the last one to start was of the current code, and succeeded.
   Otherwise the game runs on and is tuned until one does. If the values are back by then, it stays.
+  If the game quits meanwhile, another still starts, as it would for new code.
 - A game that lacks the current code is only replaced for its code, with no `restarting` line. Saves
   made while a game is stopping go to the next one, and add no restart.
 - A change of code stops a running build. Another starts, unless the code is back to the game's and
