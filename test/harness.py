@@ -2,11 +2,25 @@
 import contextlib
 import os
 import subprocess
+import tempfile
 import time
 from pathlib import Path
 
 PROJECT = Path(__file__).resolve().parent.parent
 COMPILE = f"cc -Wall -Wextra -Werror -pthread -I'{PROJECT}/client' '{PROJECT}/client/tune.c'"
+TOP = Path.cwd()
+
+
+def start_afresh(files):
+    """Moves to a new folder that has these files, each given as text or bytes."""
+    os.chdir(tempfile.mkdtemp(dir=TOP))
+    for name, contents in files.items():
+        Path(name).parent.mkdir(parents=True, exist_ok=True)
+        Path(name).write_bytes(contents.encode() if isinstance(contents, str) else contents)
+
+
+def shell(line):
+    subprocess.run(line, shell=True, check=True)
 
 
 def log():
