@@ -1,4 +1,5 @@
 // These run the real main with a fake disk, fake commands and simulated time.
+import arrays
 import clock { FakeRandom }
 import exec { FakeExec, FakeStreams, Script, Scripts }
 import net
@@ -1747,5 +1748,121 @@ test "builds and restarts for startup numbers are just those of a model" (moves:
 
       expect restart_lines() == model.restart_lines
     }
+  })
+}
+
+// a.c and b.c are compiled. With this code, a.c has a syntax error.
+const compiled_files: List<Text> = ["a.c", "b.c"]
+const broken_logic = 2
+
+fn text_of(logic: Few) -> Text { "f{logic}();" }
+
+fn date_of(file: Str) -> Moment {
+  stat = io.stat("src/{file}") catch e { panic("{e}") }
+  stat?.modified.moment() else panic("{file} is missing")
+}
+
+fn set_date(path: Path, date: Moment) {
+  time = system.FileTime.of(date)
+  file_details.set_times(path, time, time) catch e { panic("{e}") }
+}
+
+data Object { logic: Few = 0, date: Moment }
+
+// Does what make would do during each fake build. It takes a second for each file in turn, and only
+// compiles one that's newer than its object.
+data Make {
+  sources: [Few; 2] = [0, 0],
+  // A copy that's made just as a game starts comes too late for it, so the game is held to these.
+  sources_at_last_tick: [Few; 2] = [0, 0],
+  objects: [Object; 2],
+  commands_seen: Size = 2,
+  signals_seen: Size = 0,  // Any more than these have stopped the build.
+  ticks: Size = 40,        // since the last build started
+  compiling: Few? = none,
+  game: [Few; 2] = [0, 0],
+}
+
+const tick = 50ms
+
+fn Make.run_for(edit self, time: Duration) {
+  for _ in 0..time.ms() / tick.ms() {
+    wait(tick)
+    @ticks += 1
+    if Exec.calls.size > @commands_seen { @see_new_command() }
+    @sources_at_last_tick = @sources
+    is_running = @ticks < 40 and Exec.signals.size == @signals_seen
+    if is_running and @sources[0] != broken_logic { @work() }
+  }
+}
+
+fn Make.see_new_command(edit self) {
+  @commands_seen = Exec.calls.size
+  if commands_run().last() == "make" {
+    @signals_seen = Exec.signals.size
+    @ticks = 0
+    @compiling = none
+  } else {
+    @game = arrays.map(@objects, object => object.logic)
+    expect @game == @sources_at_last_tick
+  }
+}
+
+fn Make.work(edit self) {
+  at = @ticks / 20
+  if @ticks % 20 == 2 and date_of(compiled_files[at]) > @objects[at].date {
+    @compiling = @sources[at]
+  } else if @ticks % 20 == 17 and @compiling.take() is some(logic) {
+    @objects[at] = Object { logic, date: Clock.now() }
+  }
+}
+
+table Date  | age: Duration {
+  yesterday | 24h
+  recent    | 1500ms
+  current   | 0s
+  tomorrow  | -24h
+}
+
+type Copying = in_place | by_rename | date_only
+type Ticks = Int where 0 <= it <= 70
+data Delivery { is_second_file: Bool, logic: Few?, date: Date, copying: Copying, pause: Ticks }
+type Deliveries = List<Delivery> where it.size <= 6
+
+// With no logic, the file is copied again as it is.
+fn Make.receive(edit self, delivery: Delivery) {
+  at = if delivery.is_second_file { 1 } else { 0 }
+  if delivery.copying is not :date_only { @sources[at] = delivery.logic else @sources[at] }
+  code = if @sources[0] == broken_logic { 2 } else { 0 }
+  Exec.register("sh", Script { steps: [:sleep(2s)], code }, ["make"])
+
+  file = compiled_files[at]
+  written = if delivery.copying is :by_rename { ".new" } else { file }
+  if delivery.copying is not :date_only { write_slowly(written, text_of(@sources[at]), 0s) }
+  set_date("src/{written}", Clock.now() - delivery.date.age)
+  if written != file { rename(written, file) }
+  @run_for(tick * delivery.pause)
+}
+
+test "every game has the folder's code, however files are copied in and dated" (
+  deliveries: Deliveries,
+) {
+  Fs.files.clear()
+  for file in compiled_files { Fs.files["src/{file}"] = text_of(0).into_bytes() }
+  while_playing(() => {
+    var make = Make { objects: [Object { date: Clock.now() - 1m }; 2] }
+    for delivery in deliveries { make.receive(delivery) }
+    if make.sources[0] == broken_logic {
+      make.receive(Delivery {
+        is_second_file: false,
+        logic: 1,
+        date: :yesterday,
+        copying: :in_place,
+        pause: 0,
+      })
+    }
+
+    make.run_for(15s)
+    expect make.game == make.sources
   })
 }
