@@ -1,14 +1,16 @@
 # Notes
 
 ## Open questions about the spec
-None.
+- Should files that were copied in with old dates while retune wasn't running be made new when it
+  starts? It can't tell them from files that have been built, so that could compile the whole game at
+  each fresh start. For now they're left alone, and make may skip them.
 
 ## Rules that must always hold
 1. Changing comments or spacing in a C or C++ file never causes a rebuild, and never sends a value.
    So `__LINE__` and a macro's `#argument` lag until the next build. The exceptions:
    - Any other file is compared byte for byte, so a comment in a Makefile or a shader does rebuild.
    - Any save of a file whose code the game lacks gets a failed build tried again.
-   - A build starts over if a save during it can't be checked.
+   - A build starts over if a save during it can't be checked, or gives new code an old date.
 2. Changing only tunable numbers sends their new values, with no rebuild. Numbers are only tunable
    in C or C++, and rule 1's last two exceptions apply here too. A startup number may restart the
    game in place of being sent, and that needs a build if one has started since the game's own.
@@ -30,6 +32,8 @@ None.
 10. A game that has the current code is never restarted by tuning numbers other than startup ones, or
     by comments or spacing.
 11. One save causes one restart at most, and the new game is first sent every tuned value.
+12. A new game has the code that's in the folder, whatever dates the files were given while the
+    watcher was running. It warns if it isn't allowed to set a file's time.
 
 ## Other rules
 - A number is marked by name, as in `TUNE_FLOAT("player.jump", 4.5)`.
@@ -125,6 +129,8 @@ None.
   current time unless it's newer than that build's end. So do the watched files that a link leads to,
   if it's new or was pointed elsewhere, even by way of a hidden link. That keeps make from skipping
   them. An editor may then say that a file changed on disk.
+- Until a build succeeds, such a file gets the current time again whenever it's given a date that
+  old. A running build then starts over, even if the save only changed a number or a comment.
 - If the game stops reading and its pipe fills, it gets the latest values when it reads again.
 - A command is stopped by SIGTERM, and 3 s later by SIGKILL, along with all that it started.
 - The watcher exits with 1 if its folder is missing, is removed or at first has a link to the

@@ -1866,3 +1866,50 @@ test "every game has the folder's code, however files are copied in and dated" (
     expect make.game == make.sources
   })
 }
+
+test "a file that's copied in with an old date gets a new one, even before the first build" {
+  code = tasks.cancel_when(
+    () => main(),
+    () => {
+      wait_for_line("watching", 1)
+      start = Clock.now()
+      write(player("4", "z"), :in_place)
+      set_date("src/player.c", start - 24h)
+      expect not is_building()
+      wait_for_build()
+      expect date_of("player.c") > start
+    },
+  )
+  expect code == 0 and commands_run() == ["make", "./game"]
+}
+
+test "new code only gets a new time once, however many of its builds fail" {
+  while_playing(() => {
+    for _ in 0..2 { fail_next_build() }
+    write(player("4", "z"), :in_place)
+    set_date("src/player.c", Clock.now() - 24h)
+    wait(1s)
+    mended = date_of("player.c")
+    for text in ["oops", "mended"] {
+      wait(1m)
+      save(text, "enemy.c")
+    }
+
+    wait_for_build()
+    expect date_of("player.c") == mended and commands_run().size == 6
+  })
+}
+
+test "once a file's code has been built, an old date is left on it and spoils nothing" {
+  while_playing(() => {
+    save(player("4", "z"))
+    wait_for_build()
+    save("new code", "enemy.c")
+    yesterday = Clock.now() - 24h
+    set_date("src/player.c", yesterday)
+    wait_for_build()
+    expect date_of("player.c") == yesterday
+  })
+
+  expect commands_run() == ["make", "./game", "make", "./game", "make", "./game"]
+}

@@ -167,10 +167,20 @@ pub fn Tree.with_linked_files(self, take files: Set<Text>) -> Set<Text> {
   }
 }
 
-// Gives a file the current time, unless it's already newer than `time` or isn't there.
+// Returns false if the file is newer than `time`, or isn't there.
+pub fn Tree.is_as_old_as(self, file: Str, time: Moment) -> Bool {
+  @stat(file) is some(stat) and stat.modified.moment() <= time
+}
+
+// FAT rounds a file's time down by up to this much.
+const coarsest_tick = 2s
+
+// Gives a file the current time, unless it's already newer than `time` or isn't there. If that
+// isn't enough, as when the disk rounds it or the clock was set back, the file gets a later one.
 pub fn Tree.make_newer_than(self, file: Str, time: Moment) {
-  folder = io.Folder.open_to_edit(@top)
-  if folder.stat(file) is some(stat) and stat.modified.moment() <= time {
-    file_details.set_metadata(folder, file, modified: system.FileTime.of(Clock.now()))
+  for new_time in [Clock.now(), time + coarsest_tick] {
+    if not @is_as_old_as(file, time) { return }
+    folder = io.Folder.open_to_edit(@top)
+    file_details.set_metadata(folder, file, modified: system.FileTime.of(new_time))
   }
 }

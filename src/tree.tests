@@ -115,4 +115,12 @@ test "a file only gets a new time if it isn't newer already" {
   expect tree.stat("a.c") is some(after) and after.modified.moment() >= before.moment() + 1h
 }
 
+test "a file ends up newer even if the clock has been set back" {
+  write("a.c")
+  tree = loaded()
+  time = Clock.now() + each(0s, 1h)
+  tree.make_newer_than("a.c", time)
+  expect not tree.is_as_old_as("a.c", time)
+}
+
 test "a missing top folder is a failure" { expect loaded() fails io.Error { reason: :missing, .. } }

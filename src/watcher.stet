@@ -27,9 +27,12 @@ type Watcher {
   overlap: Overlap? = none,  // from a build's start until the session is told of its end
   // How the build ended. The session isn't told until the saves from before then have been read.
   build_status: exec.ExitStatus? = none,
-  last_build_end: Moment? = none,
-  edited: Set<Text> = Set(),  // files that the next build mustn't skip
-  spoiler: Text? = none,      // a file that spoiled the last build that was spoiled
+  last_build_end: Moment,     // or when the watcher started, since a build may have ended just then
+  edited: Set<Text> = Set(),  // files whose times have to be mended before the next build
+  // The time that each of those has to stay newer than from then on, until a build succeeds.
+  time_floors: Map<Text, Moment> = Map(),
+  backdated: Text? = none,  // a file that has fallen to its floor, and hasn't been mended yet
+  spoiler: Text? = none,    // a file that spoiled the last build that was spoiled
   pause_end: MonotonicTime? = none,
   waiting: Map<Text, Setting> = Map(),  // as last reported for this game
 }
@@ -41,6 +44,7 @@ pub fn run(take files: Tree, take runner: Commands, holds: Bool) {
     commands: runner,
     input: Input.new(is_open: holds),
     session: Session.new(Snapshot.of(Map()), holds),
+    last_build_end: Clock.now(),
   }
 
   watcher.watch() catch e {
@@ -62,6 +66,8 @@ fn Watcher.watch(edit self) {
   @refuse_outside_links()
   @burst = Burst.new(Clock.monotonic())
   Log.line("watching {@tree.top.display()}")
+  @observe(Snapshot.of(@tree.files))
+  @edited.clear()  // Nothing says that these have changed since they were last built.
 
   while not tasks.is_canceled() {
     time_left = min(time_until(@burst?.due()), time_until(@pause_end))
@@ -153,6 +159,7 @@ fn Watcher.read_changes(edit self, changes: [unix.Change]) {
 
   paths.retain(path => not current.open_files.has(path))
   replaced = @reread(paths)
+  @check_file_times(replaced.keys())
 
   now = Clock.monotonic()
   for file, before in replaced {
@@ -217,7 +224,8 @@ fn Watcher.count_saves(edit self) -> MonotonicTime {
   var current = @burst.take() else panic("only a burst can be due")
   now = Clock.monotonic()
   released = current.release(now)
-  _ = @tree.refresh(released.unclosed)
+  unclosed = @tree.refresh(released.unclosed)
+  @check_file_times(unclosed.keys())
   @observe(
     if released.is_last {
       Snapshot.of(@tree.files)
@@ -230,8 +238,12 @@ fn Watcher.count_saves(edit self) -> MonotonicTime {
 
   if @session.build is :running and @overlap?.suspects.keys().min() is some(file) {
     Log.line("code may have changed in {file} while it was being built")
-    @session.outdate_build()
-    @spoiler = file
+    @spoil_build(file)
+  }
+
+  if @session.build is :running and @backdated is some(file) {
+    Log.line("the build may skip {file}, since it was given an old date")
+    @spoil_build(file)
   }
 
   if released.is_last or current.has_outlasted_restart(now) {
@@ -246,6 +258,11 @@ fn Watcher.count_saves(edit self) -> MonotonicTime {
   released.complete_until
 }
 
+fn Watcher.spoil_build(edit self, take spoiler: Text) {
+  @session.outdate_build()
+  @spoiler = spoiler
+}
+
 fn Watcher.end_build(edit self, status: exec.ExitStatus) {
   Log.line("the build {commands.describe(status)}")
   saves = @overlap.take() else panic("a build that ends has started")
@@ -255,6 +272,7 @@ fn Watcher.end_build(edit self, status: exec.ExitStatus) {
   disturbed = (saves.disturbed.keys() + mended).min()
   was_asked = @session.request is not :absent
   @session.build_ended(status is :exited(0), was_disturbed: disturbed is not none)
+  if @session.build is :succeeded { @time_floors.clear() }
   if was_asked and @session.request is :absent { Log.line("restart canceled: the build failed") }
   if was_current and @session.build is :needed and disturbed is some(file) {
     @spoiler = file
@@ -270,11 +288,22 @@ fn Watcher.end_build(edit self, status: exec.ExitStatus) {
 // code was being compiled, or was restored from a backup, or is behind a link that was pointed
 // elsewhere. The rebuild would then leave it out.
 fn Watcher.mend_file_times(edit self) {
-  files = replace(edit @edited, Set())
-  build_end = @last_build_end else return
-  for file in @tree.with_linked_files(files) {
-    @tree.make_newer_than(file, build_end) catch e {
+  @backdated = none
+  for file in @tree.with_linked_files(replace(edit @edited, Set())) {
+    @time_floors[file] = @last_build_end
+    @tree.make_newer_than(file, @last_build_end) catch e {
       Log.line("warning: the build may skip a file whose time can't be set: {e}")
+      _ = @time_floors.swap_remove(file)
+    }
+  }
+}
+
+// A file that's copied in again may get its old date back, with no change of code.
+fn Watcher.check_file_times(edit self, files: [Text]) {
+  for file in files {
+    if @time_floors.get(file) is some(floor) and @tree.is_as_old_as(file, floor) {
+      @edited.add(file)
+      @backdated = file
     }
   }
 }
