@@ -40,6 +40,15 @@ with playing("src") as watcher, subprocess.Popen("sh", cwd="src", stdin=subproce
     shell("rm src/*; sleep 1; rmdir src; mkdir src")
     check_exit(watcher)
 
+# The watcher may be in the folder itself, where . still leads to it once it has been removed.
+start_afresh({"src/b.c": B})
+command = [os.environ["PROGRAM"], ".", "--build", "true", "--game", "echo $$; exec cat"]
+with open("output", "w") as out, open("log", "w") as errors:
+    with subprocess.Popen(["timeout", "60", *command], cwd="src", stdout=out, stderr=errors) as watcher:
+        wait_for(lambda: "b 1" in output())
+        shell("rm src/*; sleep 1; rmdir src; mkdir src")
+        check_exit(watcher)
+
 # If the folder that the watcher was started in is renamed, src still leads to the same one.
 start_afresh({"src/a.c": "f();", "src/b.c": B})
 with playing("src") as watcher:
