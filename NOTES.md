@@ -133,5 +133,8 @@
   old. A running build then starts over, even if the save only changed a number or a comment.
 - If the game stops reading and its pipe fills, it gets the latest values when it reads again.
 - A command is stopped by SIGTERM, and 3 s later by SIGKILL, along with all that it started.
-- The watcher exits with 1 if its folder is missing, is removed or at first has a link to the
-  outside, and with 2 for a wrong option.
+- If the watched folder is gone, or FOLDER as it was typed leads to another or to none, the watcher
+  stops the game and any build, says so and exits with 1, within 10 s. It looks every second, and
+  before it acts. It runs on if FOLDER leads to the same folder by another way.
+- It also exits with 1 if its folder is missing or at first has a link to the outside, and with 2 for
+  a wrong option.

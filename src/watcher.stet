@@ -7,6 +7,7 @@ import io
 import system
 import tasks
 import unix { ChangeKind }
+import ./anchor { Anchor }
 import ./burst { Burst }
 import ./commands { Commands }
 import ./input { Input }
@@ -39,6 +40,7 @@ type Watcher {
 
 // Runs until the task is canceled, or the folder can't be watched any more.
 pub fn run(take files: Tree, take runner: Commands, holds: Bool) {
+  anchor = Anchor.new(files.top)
   var watcher = Watcher {
     tree: files,
     commands: runner,
@@ -47,15 +49,24 @@ pub fn run(take files: Tree, take runner: Commands, holds: Bool) {
     last_build_end: Clock.now(),
   }
 
-  watcher.watch() catch e {
-    watcher.commands.stop_all()
-    if not tasks.is_canceled() { fail e }
+  // The folder is checked in a task of its own, since the loop may be reading a huge file.
+  tasks.cancel_when(() => watcher.watch(anchor), () => anchor.wait_until_lost()) catch e {
+    if not tasks.is_canceled() and anchor.holds() {
+      watcher.commands.stop_all()
+      fail e
+    }
   }
 
   watcher.commands.stop_all()
+  if not tasks.is_canceled() { fail watcher.lost_folder() }
 }
 
-fn Watcher.watch(edit self) {
+fn Watcher.lost_folder(self) -> error.Error {
+  error.other("stopping, since {@tree.top.display()} is gone, or leads to another folder")
+}
+
+// Returns when the task is canceled, or the folder is lost.
+fn Watcher.watch(edit self, anchor: Anchor) {
   // The watch begins before the first read, so that no save can fall between them.
   var events = file_watch.watch_tree_filtered(
     @tree.top,
@@ -84,6 +95,7 @@ fn Watcher.watch(edit self) {
       ),
     )
 
+    if not anchor.holds() { return }
     if changes is some(list) { @read_changes(list) }
     @collect_exits()
     if time_until(@pause_end) <= 0s {
@@ -145,7 +157,7 @@ fn Watcher.read_changes(edit self, changes: [unix.Change]) {
   var current = @burst.take() else Burst.new(arrival)
   var paths = Set<Text>()
   for change in changes {
-    if change.kind is :watch_ended { fail io.error(@tree.top, :missing) }
+    if change.kind is :watch_ended { fail @lost_folder() }
     path = if change.kind is :events_lost { "" } else { system.decode_file_name(change.name) }
     paths.add(path)
     if path != "" and @tree.ignores(path, change.is_folder) { continue }  // A link goes through it.

@@ -2,6 +2,7 @@
 """Takes the watched folder away, and checks that the watcher doesn't run on without it."""
 import contextlib
 import os
+import signal
 import subprocess
 import time
 from pathlib import Path
@@ -38,6 +39,16 @@ with playing("src") as watcher:
 start_afresh({"src/a.c": "f();", "src/b.c": B})
 with playing("src") as watcher, subprocess.Popen("sh", cwd="src", stdin=subprocess.PIPE):
     shell("rm src/*; sleep 1; rmdir src; mkdir src")
+    check_exit(watcher)
+
+# Linux drops the news of the removal here, and may give the old inode to one of the new folders.
+start_afresh({"src/b.c": B, **{f"src/{n}": "" for n in range(20_000)}})
+with playing("src") as watcher:
+    watcher.send_signal(signal.SIGSTOP)
+    inode = os.stat("src").st_ino
+    shell("rm -r src; mkdir $(seq 100)")
+    os.rename(max(Path().glob("[0-9]*"), key=lambda new: new.stat().st_ino == inode), "src")
+    watcher.send_signal(signal.SIGCONT)
     check_exit(watcher)
 
 # The watcher may be in the folder itself, where . still leads to it once it has been removed.
