@@ -78,7 +78,7 @@ with Env = FakeEnv {
 fn wait(time: Duration) { _ = tasks.sleep(time) }
 fn wait_for_build() { wait(3m) }
 
-fn save(text: Str, file: Str = "player.c", folder: Path = "src") {
+fn save(text: [u8], file: Str = "player.c", folder: Path = "src") {
   io.save("{folder}/{file}", text) catch e { panic("the save failed: {e}") }
   wait(1s)
 }
@@ -1996,4 +1996,73 @@ test "the watcher stops within ten seconds just if FOLDER no longer leads to its
   } else {
     expect code == 0 and Log.lines.has("sent jump = 5")
   }
+}
+
+// Returns the text in CP932, for the few characters that these tests use.
+fn cp932(text: Str) -> List<u8> {
+  codes = Map.of_pairs([
+    ('無', 0x96b3),
+    ('敵', 0x9347),
+    ('機', 0x8b40),
+    ('能', 0x945c),
+    ('表', 0x955c),
+    ('の', 0x82cc),
+    ('説', 0x90e0),
+    ('明', 0x96be),
+    ('紹', 0x8fd0),
+    ('介', 0x89ee),
+  ])
+
+  var bytes = List<u8>()
+  for char in text.chars {
+    if codes.get(char) is some(code) {
+      bytes.put_be16(u16(code))
+    } else {
+      bytes.push(u8(Int(char)))
+    }
+  }
+
+  bytes
+}
+
+fn warnings() -> List<Text> { Log.lines.filter(line => line.starts_with("warning")) }
+
+test "a file that compilers may read differently gets one warning, and its edit is built" {
+  (before, after) = each(
+    ("// 無敵機能\nlives = 5;\n", "// 無敵機能\nlives = 9;\n"),
+    (`puts("表"); puts("http://a"); f(1);`, `puts("表"); puts("http://a"); f(2);`),
+    ("// why??/\nlives = 5;\n", "// why??\nlives = 5;\n"),
+  )
+  Fs.files["src/a.c"] = cp932(before)
+  while_playing(() => {
+    at_start = warnings()
+    save(cp932(after), "a.c")
+    expect commands_run() == ["make", "./game", "make"]
+    expect at_start is [only] and only.starts_with("warning: a.c: ") and warnings() == at_start
+  })
+}
+
+fn b_with(number: Int, rest: Str) -> Text { "g(TUNE_INT(\"b\", {number}));\n{rest}\n" }
+
+test "a Shift-JIS file can be tuned and commented until a line ends in the byte of a backslash" {
+  use_two_files()
+  Fs.files["src/b.c"] = cp932(b_with(1, "// 機能の説明"))
+  while_playing(() => {
+    expect logged(() => save(cp932(b_with(2, "// 機能の説明")), "b.c")) == ["sent b = 2"]
+    expect logged(() => save(cp932(b_with(2, "// 機能の紹介")), "b.c")) == []
+    expect warnings() == []
+    save(cp932(b_with(2, "// 機能")), "b.c")
+  })
+
+  expect commands_run() == ["make", "./game", "make"] and warnings().size == 1
+}
+
+test "a UTF-8 file can be tuned, whatever comes before its backslashes" {
+  rest = "// 機能\n" + `puts("é\"");`
+  Fs.files["src/b.c"] = b_with(1, rest).into_bytes()
+  while_playing(() => {
+    expect logged(() => save(b_with(2, rest), "b.c")) == ["sent b = 2"]
+  })
+
+  expect warnings() == []
 }
