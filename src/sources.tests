@@ -156,3 +156,49 @@ test "changing, adding or removing any other token changes the code" {
 
   expect c(words.join(" ")).digest != c(original.join(" ")).digest
 }
+
+// Some bytes of a file, and the UTF-8 that they stand for.
+data Spelled { saved: List<u8>, meant: Text }
+
+const plain_pieces: List<Text> = [`\`, " ", "\r\n", `"`, "'", "//"]
+
+// What a file can be made of, for one of several compilers.
+fn any_alphabet() -> List<Spelled> {
+  special: List<Spelled> = match each("CP932", "GBK", "Latin-1", "trigraphs") {
+    "CP932" => [
+      Spelled { saved: [0x94, 0x5c], meant: "能" },
+      Spelled { saved: [0x82, 0xa0], meant: "あ" },
+      Spelled { saved: [0xb1], meant: "ｱ" },
+    ]
+    "GBK" => [
+      Spelled { saved: [0xb1, 0x5c], meant: "盶" },
+      Spelled { saved: [0xb0, 0xa1], meant: "啊" },
+    ]
+    "Latin-1" => [Spelled { saved: [0xe9], meant: "é" }]
+    else => [Spelled { saved: copy "??/".bytes, meant: `\` }]
+  }
+
+  special + plain_pieces.map(text => Spelled { saved: copy text.bytes, meant: text })
+}
+
+fn all_runs(alphabet: [Spelled], size: Int) -> List<Spelled> {
+  if size == 0 { return [Spelled { saved: [], meant: "" }] }
+  all_runs(alphabet, size - 1).flat_map(run => alphabet.map(piece => {
+    Spelled { saved: run.saved + piece.saved, meant: run.meant + piece.meant }
+  }))
+}
+
+test "however a compiler reads a file, its code and its marks' names aren't missed" {
+  set_time_limit(120s)
+  (before, after) = (` f(1, TUNE_INT("a", 1));`, ` f(2, TUNE_INT("a", 1));`)
+  for run in all_runs(any_alphabet(), 4) {
+    meant = c(run.meant + before)
+    found = parse("game.c", concat([run.saved, before]))
+    if c(run.meant + after).digest != meant.digest {
+      expect parse("game.c", concat([run.saved, after])).digest != found.digest
+    }
+
+    // A mark that's missed would get the value of another with its name.
+    expect found.marks == meant.marks or (found.marks.is_empty() and found.untunable.has("a"))
+  }
+}
