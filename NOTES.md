@@ -9,11 +9,12 @@
 1. Changing comments or spacing in a C or C++ file never causes a rebuild, and never sends a value.
    So `__LINE__` and a macro's `#argument` lag until the next build. The exceptions:
    - Any other file is compared byte for byte, so a comment in a Makefile or a shader does rebuild.
+     So is a doubtful one, as README.md defines it.
    - Any save of a file whose code the game lacks gets a failed build tried again.
    - A build starts over if a save during it can't be checked, or gives new code an old date.
 2. Changing only tunable numbers sends their new values, with no rebuild. Numbers are only tunable
-   in C or C++, and rule 1's last two exceptions apply here too. A startup number may restart the
-   game in place of being sent, and that needs a build if one has started since the game's own.
+   in C or C++, and rule 1's exceptions apply here too. A startup number may restart the game in
+   place of being sent, and that needs a build if one has started since the game's own.
 3. A value never reaches a number that it wasn't written for, within README.md's limits.
 4. Any other change causes a rebuild, so once the saves stop, changed code is always built. A game is
    never started from a build that failed or whose code changed while it ran. The exceptions:
@@ -53,6 +54,9 @@
 - A file is C or C++ by its extension. They're listed in src/sources.stet, as are some that may be,
   such as .inc and .cu. Those are compared byte for byte, and their marks count as untunable.
   Both kinds are searched for marks. Memory doesn't grow with the size of any other file.
+- A doubtful file gets one warning, at the start or when it becomes doubtful, and none for its marks.
+  Their names still count as shared, if they're found with or without `??/` as a backslash, and with
+  the file read byte by byte, as Shift-JIS or as GBK. Either kind of quote can make a file doubtful.
 - Adding, removing or renaming a file is a change of code, and so is a file's becoming unreadable.
 - An unignored link that finally leads outside the folder stops the watcher from starting, even if
   its target is missing. One that appears later gets the same message as a warning. Any other link,

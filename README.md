@@ -47,6 +47,13 @@ retune waits five seconds before each further one, and names a file to ignore.
 
 retune won't start if a link leads outside FOLDER: watch a folder that holds both ends, or ignore it.
 
+Compilers differ over where a comment or a string ends in some C and C++ files. Such a file is
+*doubtful*: it's compared byte for byte, its marks aren't tunable, and a warning says what to change.
+An edit that makes a file doubtful, or ends that, rebuilds. A file is doubtful if:
+- it contains `??/`, or
+- it isn't valid UTF-8, and has a backslash byte straight after a non-ASCII byte and straight before
+  white space, a quote or another backslash. A Shift-JIS comment that ends in 能 does.
+
 The pipe is the game's standard input, and `RETUNE_FD=0` tells the game so. Each save is a line of
 `NAME VALUE` for each changed number, and then an empty line. A new game is first sent every value,
 or just the empty line if there are none. To watch that, pass `--game cat`.
@@ -142,6 +149,9 @@ It's checked at run time that a build or a game is never started while another i
 
 ## What isn't caught
 - A build that reads a file in the middle of a save, and succeeds anyway, is trusted.
+- A file that isn't doubtful is read byte by byte, as ASCII or UTF-8, with no trigraphs. If your
+  compiler reads it otherwise, as with ISO-2022-JP, `??'` or a Shift-JIS name in the code, a change
+  of code can be taken for a comment or for spacing.
 - A mark that isn't found gets the value of one that is, if they have the same name. That happens if:
   - the mark, a macro that wraps it, or the string that's handed to that macro is in a file that
     isn't watched or has an unknown extension

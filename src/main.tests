@@ -2066,3 +2066,34 @@ test "a UTF-8 file can be tuned, whatever comes before its backslashes" {
 
   expect warnings() == []
 }
+
+test "a doubtful file is compared byte for byte, and only warned of again if it was mended" {
+  way = each(Way.all)
+  while_playing(() => {
+    for at, (jump, comment, warning_count) in [
+      ("4", "??/ ", 1),
+      ("5", "??/ ", 1),
+      ("5", "??/  ", 1),
+      ("5", "?? /", 1),
+      ("5", "??/ ", 2),
+    ] {
+      write(player(jump) + "// {comment}.", way)
+      wait_for_build()
+      expect commands_run().count(command => command == "make") == at + 2
+      expect warnings().size == warning_count
+      expect history().ends_with(if comment == "?? /" { "(jump 5;)" } else { "./game(\n)" })
+    }
+  })
+
+  expect warnings()[0]
+    == "warning: player.c: any edit rebuilds, and no mark is tunable, since compilers read it"
+      + " differently: break up each ??/ (line 2 has one)"
+}
+
+test "a mark that only some compilers find in a doubtful file doesn't get another's value" {
+  Fs.files["src/a.c"] = cp932(
+    each("// 機能\n" + player("9"), "// 機能\n#define KNOB TUNE_INT\n// 機能\nKNOB(\"jump\", 9);")
+  )
+  while_playing(() => save(player("5")))
+  expect history() == "make() ./game(\n) make()"
+}

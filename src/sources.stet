@@ -1,5 +1,6 @@
 // Separates a file into its marked numbers and its code, which is everything else that matters.
 import sha256
+import ./doubts
 import ./numbers { NumberType }
 import ./tokens { Token }
 
@@ -15,6 +16,7 @@ pub data Source {
   strings: Set<Text> = Set(),    // those that could be a name, apart from the names of `marks`
   has_wrapper: Bool = false,     // a #define that uses a marker without a plain name
   warnings: List<Text> = [],
+  doubt: Text? = none,  // what to change, if compilers may read this C or C++ differently
 }
 
 const c_extensions: List<Text> = [
@@ -35,7 +37,10 @@ pub fn is_c(file: Str) -> Bool { has_extension(file, c_extensions) }
 pub fn is_searched(file: Str) -> Bool { is_c(file) or has_extension(file, c_like_extensions) }
 
 pub fn parse(file: Str, contents: [u8]) -> Source {
-  if is_c(file) { return parse_c(contents) }
+  if is_c(file) {
+    advice = doubts.advice_for(contents) else return parse_c(contents)
+    return parse_doubtful(contents, advice)
+  }
 
   // In an unknown language, any byte might matter.
   whole = opaque("file", contents)
@@ -43,16 +48,30 @@ pub fn parse(file: Str, contents: [u8]) -> Source {
 
   // Its marks can't be tuned, but the game would still look them up by their names.
   found = parse_c(contents)
-  names = found.untunable.union(Set.of(found.marks.map(mark => mark.name)))
   reasons = found.marks.map(mark => "\"{mark.name}\" isn't tunable: this isn't a C or C++ file")
   Source {
     ..found,
     digest: whole.digest,
     marks: [],
-    untunable: names,
+    untunable: found.mark_names(),
     warnings: found.warnings + reasons,
   }
 }
+
+// One compiler may find a mark where another finds a comment, so the names of both are taken.
+fn parse_doubtful(contents: [u8], take advice: Text) -> Source {
+  var source = Source { ..opaque("file", contents), doubt: advice }
+  for reading in doubts.readings_of(contents) {
+    found = parse_c(reading)
+    source.untunable.add_all(found.mark_names())
+    source.strings.add_all(found.strings)
+    if found.has_wrapper { source.has_wrapper = true }
+  }
+
+  source
+}
+
+fn Source.mark_names(self) -> Set<Text> { @untunable.union(Set.of(@marks.map(mark => mark.name))) }
 
 // Stands for something that has no marks. The label keeps different kinds of thing apart.
 pub fn opaque(label: Str, contents: [u8]) -> Source { opaque_with(label, add => add(contents)) }

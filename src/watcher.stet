@@ -35,6 +35,7 @@ type Watcher {
   backdated: Text? = none,  // a file that has fallen to its floor, and hasn't been mended yet
   spoiler: Text? = none,    // a file that spoiled the last build that was spoiled
   pause_end: MonotonicTime? = none,
+  doubtful: Set<Text> = Set(),          // as last reported
   waiting: Map<Text, Setting> = Map(),  // as last reported for this game
 }
 
@@ -345,6 +346,7 @@ fn Watcher.observe(edit self, take latest: Snapshot) {
   }
 
   for file in changed {
+    @report_doubt(file)
     code = latest.code.get(file) else continue
     match @tree.links.get(file) {
       some(:outside) => Log.line("warning: {@describe_outside_link(file)}")
@@ -358,6 +360,19 @@ fn Watcher.observe(edit self, take latest: Snapshot) {
   }
 
   @session.observe(latest)
+}
+
+fn Watcher.report_doubt(edit self, file: Str) {
+  some(advice) = @tree.files.get(file)?.doubt else {
+    @doubtful.swap_remove(file)
+    return
+  }
+
+  if @doubtful.add(file) {
+    effect: LogLine =
+      "any edit rebuilds, and no mark is tunable, since compilers read it differently"
+    Log.line("warning: {file}: {effect}: {system.unquoted_line(advice)}")
+  }
 }
 
 fn Watcher.take_step(edit self, step: Step) {
