@@ -2097,3 +2097,63 @@ test "a mark that only some compilers find in a doubtful file doesn't get anothe
   while_playing(() => save(player("5")))
   expect history() == "make() ./game(\n) make()"
 }
+
+// Ways for many files to need new times at once.
+type Influx = folder_moved_in | folder_renamed | link_repointed | restart_after_failure
+
+fn changes_read() -> List<List<unix.Change>> {
+  Watch.read.calls.filter_map(call => {
+    if call.result is some(:ok(changes)) { copy changes } else { none }
+  })
+}
+
+test "whatever times the watcher sets, their events don't pile up, and none meets the build" {
+  set_time_limit(120s)
+  influx = each(Influx.all)
+  folder = if influx is :folder_renamed | :link_repointed { "src/art" } else { "art" }
+  for n in 0..2500 { Fs.files["{folder}/{n}.png"] = [] }
+  Env.arguments.push("--hold")
+  while_playing(() => {
+    match influx {
+      :folder_moved_in => move("art", "src/art")
+      :folder_renamed => rename("art", "pictures")
+      :link_repointed => link("art", "src/skin")
+      :restart_after_failure => {
+        fail_next_build()
+        move("art", "src/art")
+        wait(1m)
+        for n in 0..2500 { set_date("src/art/{n}.png", Clock.now() - 24h) }
+        wait(1m)
+        Keyboard.press("restart\n")
+      }
+    }
+
+    reads_before = changes_read().size
+    while not is_building() { wait(1ms) }
+    reads = changes_read()
+    for changes in reads[reads_before..] {
+      expect changes.count(change => change.kind is :metadata_changed) < 2500
+    }
+
+    wait_for_build()
+    expect changes_read().size == reads.size
+  })
+}
+
+test "a loss of events starts a build over once, and gives no untouched file a new time or the blame" {
+  Fs.files["src/b.c"] = copy "think();".bytes
+  while_playing(() => {
+    dates = ["player.c", "b.c"].map(date_of)
+    save("new code", "enemy.c")
+    for losses in 1..=6 {
+      Watch.emit(-1, :events_lost, false, 0, [])
+      wait(10s)
+      expect commands_run().size == 3 + losses
+    }
+
+    wait_for_build()
+    expect ["player.c", "b.c"].map(date_of) == dates and commands_run().last() == "./game"
+  })
+
+  expect warnings().size == 2 and not Log.lines.any(line => line.contains("--ignore"))
+}
