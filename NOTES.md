@@ -35,6 +35,7 @@
 11. One save causes one restart at most, and the new game is first sent every tuned value.
 12. A new game has the code that's in the folder, whatever dates the files were given while the
     watcher was running. It warns if it isn't allowed to set a file's time.
+13. Nothing that the watcher itself does ever spoils a build, however many files' times it sets.
 
 ## Other rules
 - A number is marked by name, as in `TUNE_FLOAT("player.jump", 4.5)`.
@@ -72,6 +73,9 @@
 - A save can't be checked if the next replaces it before it's read, typically within a millisecond,
   or if the system loses events. The build then starts over, since a needless build does less harm
   than a wrong game.
+- A loss of events starts a build over once. Only the files that the system says have changed since
+  about its start then get new times, with those in folders that have, and behind links. A change of
+  mode counts, so a `chmod -R` that loses events gets all that it reached compiled again.
 - Most editors empty a file and then write it, and the watcher can't see when the compiler reads. If
   it reads just then and the build succeeds, the game lacks that code until the next build.
   Distrusting such builds would make tuning start them over. Saving by rename rules it out.
@@ -101,8 +105,8 @@
 - Once the failure of a build for a startup number stands, the next change of any startup number tries
   again, if a restart is still needed.
 - A build's own writes can't be told from saves. Once changes have spoiled five builds in a row, each
-  further one waits 5 s, with a warning that offers `--ignore` for a file that spoiled the last.
-  Tuning goes on meanwhile, and the watcher never gives up.
+  further one waits 5 s, with a warning that offers `--ignore` for a file that spoiled the last,
+  unless a loss of events did. Tuning goes on meanwhile, and the watcher never gives up.
 - A build is spoiled if a change stops it or voids its result, which includes a failure that's tried
   again at once. Any other end resets the count, even a failure.
 - A game that has quit starts again at the next change of a number or of code, or on `restart`. If it

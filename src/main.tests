@@ -2111,7 +2111,7 @@ test "whatever times the watcher sets, their events don't pile up, and none meet
   set_time_limit(120s)
   influx = each(Influx.all)
   folder = if influx is :folder_renamed | :link_repointed { "src/art" } else { "art" }
-  for n in 0..2500 { Fs.files["{folder}/{n}.png"] = [] }
+  for n in 0..1100 { Fs.files["{folder}/{n}.png"] = [] }
   Env.arguments.push("--hold")
   while_playing(() => {
     match influx {
@@ -2122,7 +2122,7 @@ test "whatever times the watcher sets, their events don't pile up, and none meet
         fail_next_build()
         move("art", "src/art")
         wait(1m)
-        for n in 0..2500 { set_date("src/art/{n}.png", Clock.now() - 24h) }
+        for n in 0..1100 { set_date("src/art/{n}.png", Clock.now() - 24h) }
         wait(1m)
         Keyboard.press("restart\n")
       }
@@ -2132,7 +2132,7 @@ test "whatever times the watcher sets, their events don't pile up, and none meet
     while not is_building() { wait(1ms) }
     reads = changes_read()
     for changes in reads[reads_before..] {
-      expect changes.count(change => change.kind is :metadata_changed) < 2500
+      expect changes.count(change => change.kind is :metadata_changed) < 1100
     }
 
     wait_for_build()

@@ -16,6 +16,7 @@ pub type Overlap {
   pub readonly suspects: Set<Text> = Set(),
   // Files that were missing, empty or half written for a moment, as in most editors' saves.
   pub readonly disturbed: Set<Text> = Set(),
+  pub readonly has_lost_events: Bool = false,  // Then anything may have been saved, unseen.
 }
 
 pub fn Overlap.new() -> Overlap { Overlap {} }
@@ -26,6 +27,7 @@ pub fn Overlap.saved(self) -> List<Text> { @last_readings.keys() }
 // `built` has the code that's being built.
 pub fn Overlap.note(edit self, path: Str, kind: ChangeKind, built: Snapshot) {
   claim @suspects.has_all(old @suspects) and @disturbed.has_all(old @disturbed)
+  claim @has_lost_events == (old @has_lost_events or kind is :events_lost)
 
   // A finished save of one of the build's files waits to be checked, and is suspect if it replaces
   // one that's still waiting.
@@ -38,7 +40,7 @@ pub fn Overlap.note(edit self, path: Str, kind: ChangeKind, built: Snapshot) {
     @writing.has(path) and @disturbed.has(path)
   }
 
-  if kind is :events_lost { return @suspects.extend(built.code.keys()) }
+  if kind is :events_lost { @has_lost_events = true }
 
   // Editors make temporary files, but a build might pick up one that's named like a source.
   is_known = built.code.has(path)

@@ -83,10 +83,10 @@ test "a save is suspect if its file went before it was read" {
   expect overlap.suspects.keys() == ["a.c"]
 }
 
-test "every file is suspect when events were lost" {
+test "a loss of events is remembered, and blamed on no file" {
   var overlap = Overlap.new()
-  overlap.see([:events_lost], "")
-  expect overlap.suspects.keys() == ["a.c"]
+  overlap.see([:events_lost, :metadata_changed], "")
+  expect overlap.has_lost_events and overlap.suspects.is_empty()
 }
 
 test "a source that comes and goes is suspect, but an editor's temporary file isn't" {

@@ -177,10 +177,28 @@ const coarsest_tick = 2s
 
 // Gives a file the current time, unless it's already newer than `time` or isn't there. If that
 // isn't enough, as when the disk rounds it or the clock was set back, the file gets a later one.
-pub fn Tree.make_newer_than(self, file: Str, time: Moment) {
-  for new_time in [Clock.now(), time + coarsest_tick] {
-    if not @is_as_old_as(file, time) { return }
-    folder = io.Folder.open_to_edit(@top)
-    file_details.set_metadata(folder, file, modified: system.FileTime.of(new_time))
-  }
+// Returns whether its time was set.
+pub fn Tree.make_newer_than(self, file: Str, time: Moment) -> Bool {
+  if not @is_as_old_as(file, time) { return false }
+  @set_time(file, Clock.now())
+  if @is_as_old_as(file, time) { @set_time(file, time + coarsest_tick) }
+  true
+}
+
+fn Tree.set_time(self, file: Str, time: Moment) {
+  file_details.set_metadata(io.Folder.open_to_edit(@top), file, modified: system.FileTime.of(time))
+}
+
+// Returns the files that may have held something else since then, even for a moment. It goes by the
+// time of the last change to each and to the folders that it's in, which nobody can set back.
+// Where a link leads depends on more than that, so every link counts.
+pub fn Tree.files_changed_since(self, time: Moment) -> List<Text> {
+  top = io.Folder.open_to_read(@top)
+  @files.keys().filter(file => @links.has(file) or has_changed(top, file, time - coarsest_tick))
+}
+
+fn has_changed(top: io.Folder, path: Str, since: Moment) -> Bool {
+  entry = (file_details.metadata_in(top, path) catch _ { none }) else return true
+  entry.changed.moment() >= since
+    or (path.cut_last('/') is (parent, some(_)) and has_changed(top, parent, since))
 }

@@ -108,10 +108,10 @@ test "a file only gets a new time if it isn't newer already" {
   tree = loaded()
   before = tree.stat("a.c")?.modified else panic("the file is there")
   _ = tasks.sleep(1h)
-  tree.make_newer_than("a.c", before.moment() - 1ms)
+  expect not tree.make_newer_than("a.c", before.moment() - 1ms)
   expect tree.stat("a.c")?.modified == before
 
-  tree.make_newer_than("a.c", before.moment())
+  expect tree.make_newer_than("a.c", before.moment())
   expect tree.stat("a.c") is some(after) and after.modified.moment() >= before.moment() + 1h
 }
 
@@ -119,8 +119,23 @@ test "a file ends up newer even if the clock has been set back" {
   write("a.c")
   tree = loaded()
   time = Clock.now() + each(0s, 1h)
-  tree.make_newer_than("a.c", time)
+  expect tree.make_newer_than("a.c", time)
   expect not tree.is_as_old_as("a.c", time)
+}
+
+test "a file may have changed if it or a folder that it's in has, whatever its date" {
+  for path in ["a.c", "b.c", "gone.c", "ai/deep/c.c", "ui/d.c"] { write(path) }
+  point("link.c", "a.c")
+  tree = loaded()
+  _ = tasks.sleep(1h)
+  start = Clock.now()
+  expect tree.files_changed_since(start) == ["link.c"]
+
+  tree.set_time("b.c", start - 24h)
+  io.remove("src/gone.c")
+  io.rename("src/ai", "ai")
+  io.rename("ai", "src/ai")
+  expect tree.files_changed_since(start).sorted() == ["ai/deep/c.c", "b.c", "gone.c", "link.c"]
 }
 
 test "a missing top folder is a failure" { expect loaded() fails io.Error { reason: :missing, .. } }

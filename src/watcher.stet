@@ -19,8 +19,15 @@ import ./tree { Tree }
 
 const pause_length = 5s
 
+// This is well below the 16,384 events that Linux queues by default.
+const max_own_events = 1000
+
+// They come at once, unless the file is in a folder that has only just arrived and isn't watched.
+const own_event_wait = 100ms
+
 type Watcher {
   tree: Tree,
+  events: file_watch.TreeWatch,
   commands: Commands,
   input: Input,
   session: Session,
@@ -28,12 +35,13 @@ type Watcher {
   overlap: Overlap? = none,  // from a build's start until the session is told of its end
   // How the build ended. The session isn't told until the saves from before then have been read.
   build_status: exec.ExitStatus? = none,
+  last_build_start: Moment,
   last_build_end: Moment,     // or when the watcher started, since a build may have ended just then
   edited: Set<Text> = Set(),  // files whose times have to be mended before the next build
   // The time that each of those has to stay newer than from then on, until a build succeeds.
   time_floors: Map<Text, Moment> = Map(),
   backdated: Text? = none,  // a file that has fallen to its floor, and hasn't been mended yet
-  spoiler: Text? = none,    // a file that spoiled the last build that was spoiled
+  spoiler: Text? = none,    // to blame for the last spoiled build, unless events were lost
   pause_end: MonotonicTime? = none,
   doubtful: Set<Text> = Set(),          // as last reported
   waiting: Map<Text, Setting> = Map(),  // as last reported for this game
@@ -42,11 +50,20 @@ type Watcher {
 // Runs until the task is canceled, or the folder can't be watched any more.
 pub fn run(take files: Tree, take runner: Commands, holds: Bool) {
   anchor = Anchor.new(files.top)
+
+  // The watch begins before the first read, so that no save can fall between them.
+  events = file_watch.watch_tree_filtered(
+    files.top,
+    [],
+    (path, is_folder) => skips(files, path, is_folder),
+  )
   var watcher = Watcher {
     tree: files,
+    events,
     commands: runner,
     input: Input.new(is_open: holds),
     session: Session.new(Snapshot.of(Map()), holds),
+    last_build_start: Clock.now(),
     last_build_end: Clock.now(),
   }
 
@@ -68,12 +85,6 @@ fn Watcher.lost_folder(self) -> error.Error {
 
 // Returns when the task is canceled, or the folder is lost.
 fn Watcher.watch(edit self, anchor: Anchor) {
-  // The watch begins before the first read, so that no save can fall between them.
-  var events = file_watch.watch_tree_filtered(
-    @tree.top,
-    [],
-    (path, is_folder) => skips(@tree, path, is_folder),
-  )
   _ = @tree.refresh(Set.of([""]))
   @refuse_outside_links()
   @burst = Burst.new(Clock.monotonic())
@@ -89,7 +100,7 @@ fn Watcher.watch(edit self, anchor: Anchor) {
         edit @input,
         () => tasks.cancel_when_with(
           edit @commands,
-          () => events.next_skipping((path, is_folder) => skips(@tree, path, is_folder)),
+          () => next_changes(edit @events, @tree),
           (edit running) => running.wait(),
         ),
         (edit typed) => typed.wait(),
@@ -145,6 +156,10 @@ fn Watcher.describe_outside_link(self, link: Str) -> LogLine {
 
 fn time_until(time: MonotonicTime?) -> Duration {
   if time is some(moment) { moment - Clock.monotonic() } else { forever }
+}
+
+fn next_changes(edit events: file_watch.TreeWatch, files: Tree) -> List<unix.Change>? {
+  events.next_skipping((path, is_folder) => skips(files, path, is_folder))
 }
 
 fn skips(files: Tree, path: [u8], is_folder: Bool) -> Bool {
@@ -259,6 +274,11 @@ fn Watcher.count_saves(edit self) -> MonotonicTime {
     @spoil_build(file)
   }
 
+  if @session.build is :running and @overlap?.has_lost_events == true {
+    Log.line("code may have changed while it was being built, since the system lost events")
+    @spoil_build(none)
+  }
+
   if released.is_last or current.has_outlasted_restart(now) {
     if @build_status.take() is some(status) {
       @obey_commands(released.complete_until)  // They were typed before the build's end was known.
@@ -266,12 +286,12 @@ fn Watcher.count_saves(edit self) -> MonotonicTime {
     }
   }
 
-  if @session.build is :needed { @mend_file_times() }
   if not released.is_last { @burst = current }
+  if @session.build is :needed { @mend_file_times() }
   released.complete_until
 }
 
-fn Watcher.spoil_build(edit self, take spoiler: Text) {
+fn Watcher.spoil_build(edit self, take spoiler: Text?) {
   @session.outdate_build()
   @spoiler = spoiler
 }
@@ -280,6 +300,7 @@ fn Watcher.end_build(edit self, status: exec.ExitStatus) {
   Log.line("the build {commands.describe(status)}")
   saves = @overlap.take() else panic("a build that ends has started")
   @edited.add_all(saves.suspects.union(saves.disturbed))
+  if saves.has_lost_events { @edited.extend(@tree.files_changed_since(@last_build_start)) }
   was_current = @session.build is :running
   mended = saves.saved().filter(file => @session.awaits_build(file))
   disturbed = (saves.disturbed.keys() + mended).min()
@@ -302,13 +323,43 @@ fn Watcher.end_build(edit self, status: exec.ExitStatus) {
 // elsewhere. The rebuild would then leave it out.
 fn Watcher.mend_file_times(edit self) {
   @backdated = none
-  for file in @tree.with_linked_files(replace(edit @edited, Set())) {
-    @time_floors[file] = @last_build_end
-    @tree.make_newer_than(file, @last_build_end) catch e {
-      Log.line("warning: the build may skip a file whose time can't be set: {e}")
-      _ = @time_floors.swap_remove(file)
+  files = @tree.with_linked_files(replace(edit @edited, Set())).keys()
+  for batch in files.chunks(max_own_events) {
+    touched = batch.filter(file => @mend_file_time(file))
+    @take_own_events(Set.of(touched))
+
+    // Linux merges like events, so one of those may have stood for someone else's too.
+    @check_file_times(touched)
+  }
+}
+
+// Returns whether the file's time was set.
+fn Watcher.mend_file_time(edit self, file: Str) -> Bool {
+  @time_floors[file] = @last_build_end
+  @tree.make_newer_than(file, @last_build_end) catch e {
+    Log.line("warning: the build may skip a file whose time can't be set: {e}")
+    _ = @time_floors.swap_remove(file)
+    false
+  }
+}
+
+// Setting a file's time makes an event. If those piled up, the system would lose some, and that
+// would spoil the build. So this takes at least as many as were made, and reads any others as
+// usual.
+fn Watcher.take_own_events(edit self, take touched: Set<Text>) {
+  var others = List<unix.Change>(), left = touched.size
+  while left > 0 {
+    changes = tasks.limit_waits(own_event_wait, () => next_changes(edit @events, @tree)) else break
+    left -= changes.size
+    for change in take changes {
+      name = system.decode_file_name(change.name)
+      if not (change.kind is :metadata_changed and touched.swap_remove(name)) {
+        others.push(change)
+      }
     }
   }
+
+  if not others.is_empty() { @read_changes(others) }
 }
 
 // A file that's copied in again may get its old date back, with no change of code.
@@ -383,8 +434,12 @@ fn Watcher.take_step(edit self, step: Step) {
   @session.begin(step)
   match step {
     :start_pause => {
-      file = @spoiler else panic("a spoiled build has a spoiler")
-      advice: LogLine = "if the build or the game writes {file}, add {tree.ignore_option(file)}"
+      advice: LogLine = if @spoiler is some(file) {
+        "if the build or the game writes {file}, add {tree.ignore_option(file)}"
+      } else {
+        "too many files are changing at once"
+      }
+
       count = @session.spoiled
       Log.line("warning: waiting {pause_length}, since changes spoiled {count} builds: {advice}")
       @pause_end = Clock.monotonic() + pause_length
@@ -392,6 +447,7 @@ fn Watcher.take_step(edit self, step: Step) {
     :start_build => {
       Log.line("building")
       @overlap = @saves_under_way()
+      @last_build_start = Clock.now()
       @commands.start(:build)
     }
     :start_game => {
