@@ -36,6 +36,8 @@
 12. A new game has the code that's in the folder, whatever dates the files were given while the
     watcher was running. It warns if it isn't allowed to set a file's time.
 13. Nothing that the watcher itself does ever spoils a build, however many files' times it sets.
+14. The game gets every tuned value, whatever other programs it starts, and so does a program with the
+    client that it runs in its own place. No other process ever waits for a value.
 
 ## Other rules
 - A number is marked by name, as in `TUNE_FLOAT("player.jump", 4.5)`.
@@ -139,6 +141,8 @@
   them. An editor may then say that a file changed on disk.
 - Until a build succeeds, such a file gets the current time again whenever it's given a date that
   old. A running build then starts over, even if the save only changed a number or a comment.
+- If the first process to read a mark ends, no other becomes the game until the watcher starts one.
+  A fork keeps the values that it had, and a program that's started anew has its compiled ones.
 - If the game stops reading and its pipe fills, it gets the latest values when it reads again.
 - A command is stopped by SIGTERM, and 3 s later by SIGKILL, along with all that it started.
 - If the watched folder is gone, or FOLDER as it was typed leads to another or to none, the watcher

@@ -58,6 +58,13 @@ The pipe is the game's standard input, and `RETUNE_FD=0` tells the game so. Each
 `NAME VALUE` for each changed number, and then an empty line. A new game is first sent every value,
 or just the empty line if there are none. To watch that, pass `--game cat`.
 
+The game is the first process to read a mark or poll. If it runs a program with the client in its own
+place, as a "restart" in a menu might, that goes on at once with every tuned value, and can be tuned
+further. Any other process, such as a helper or a fork, **isn't tuned**: it never waits, and takes
+nothing from the game. To that end, the client moves the pipe before `main`, leaves /dev/null as the
+standard input and unsets `RETUNE_FD`. Don't close the two descriptors that it keeps, even for an exec,
+or the tuning ends.
+
 ## Restart when you say so
 With `--hold`, a rebuild leaves the game running, and logs `ready: type restart`. You can go on tuning
 the files whose code it has, and quitting it brings up its replacement. retune then takes commands
@@ -157,6 +164,9 @@ It's checked at run time that a build or a game is never started while another i
     isn't watched or has an unknown extension
   - the macro makes the name, as `TUNE_INT(#n, v)` does, or the marker, as `TUNE_##type` does
   - no `#define` has the marker, since it's passed in, as in `ALL_KNOBS(TUNE_INT)`
+- The client can't protect the pipe from a program that the game's command runs before it or beside
+  it, and that reads its standard input. And if the command pipes something else into a program with
+  the client, as in `./game | ./viewer`, that's taken for retune's pipe: write `env -u RETUNE_FD ./viewer`.
 - An edit during a build is missed if it's made and undone by two renames from another folder, both
   before retune wakes.
 - If a link leads to an ignored file, edits to that file aren't seen, and make may skip it when the
