@@ -2157,3 +2157,24 @@ test "a loss of events starts a build over once, and gives no untouched file a n
 
   expect warnings().size == 2 and not Log.lines.any(line => line.contains("--ignore"))
 }
+
+fn save_by_way_of(temporary: Str, file: Str, text: Str, lingering: Duration) {
+  write_slowly(temporary, text, 0s)
+  wait(lingering)
+  rename(temporary, file)
+}
+
+test "tuning by way of a .tmp file that lingers starts no build, and leaves a running one alone" {
+  is_during_build = each(true, false)
+  use_two_files()
+  Fs.files["src/a.c"] = copy "f();".bytes
+  Exec.register("sh", Script { steps: [:sleep(2s)] }, ["make"])
+  while_playing(() => {
+    if is_during_build { save("h();", "a.c") }
+    save_by_way_of("b.c.tmp", "b.c", `g(TUNE_INT("b", 2));`, 300ms)
+    wait_for_build()
+  })
+
+  rebuild = if is_during_build { " make() ./game(b 2;)" } else { "" }
+  expect history() == "make() ./game(b 1;b 2;){rebuild}"
+}
