@@ -2178,3 +2178,29 @@ test "tuning by way of a .tmp file that lingers starts no build, and leaves a ru
   rebuild = if is_during_build { " make() ./game(b 2;)" } else { "" }
   expect history() == "make() ./game(b 1;b 2;){rebuild}"
 }
+
+table Temporary | file: Str     | is_ignored: Bool {
+  suffixed      | "b.c.tmp"     | true
+  unrelated     | "save-81.tmp" | true
+  hidden        | ".b.c.swp"    | true
+  backup        | "b.c~"        | true
+  autosave      | "#b.c#"       | true
+  numbered      | "b.c.tmp.81"  | false
+  no_dot        | "b.c_tmp"     | false
+}
+
+test "a temporary file that lingers counts as code just if it isn't ignored by default" (
+  temporary: Temporary,
+  lingering: Tenths,
+  is_during_build: Bool,
+) {
+  use_two_files()
+  while_playing(() => {
+    if is_during_build { save_a("h", 1) }
+    before = commands_run()
+    save_by_way_of(temporary.file, "b.c", `g(TUNE_INT("b", 2));`, 200ms + 100ms * lingering)
+    wait(1s)
+    expect (commands_run() == before) == temporary.is_ignored
+    expect Exec.stdin_of(1).ends_with("b 2\n\n")
+  })
+}
