@@ -40,10 +40,12 @@ Ship with `-DTUNE_DISABLED`, which makes the marks constants.
     retune FOLDER --build COMMAND --game COMMAND [--ignore PATTERN]... [--hold]
 
 Both commands run in `sh`, in the current folder, and the game's has to stay in the foreground.
-Everything below FOLDER is watched, apart from hidden files and editors' backups. **Ignore whatever
-the build or the game writes there,** or it counts as new code and the build starts over. Patterns
-are as in .gitignore: `--ignore '*.o' --ignore /build/`. Once five builds in a row have been spoiled,
-retune waits five seconds before each further one, and names a file to ignore.
+Everything below FOLDER is watched, apart from the files and folders that are ignored by default:
+`.*`, `*~`, `#*#` and `*.tmp`. Any other temporary file that lingers, for a tenth of a second or more,
+counts as code. **Ignore whatever the build or the game writes there,** or it counts as new code and
+the build starts over. Patterns are as in .gitignore: `--ignore '*.o' --ignore /build/`. Once five
+builds in a row have been spoiled, retune waits five seconds before each further one, and names any
+file that's to blame.
 
 retune won't start if a link leads outside FOLDER: watch a folder that holds both ends, or ignore it.
 

@@ -7,8 +7,8 @@ import system
 import ./links { Destination, Route }
 import ./sources { Source }
 
-// Hidden files, and the backups that editors leave beside a file.
-const ignored_by_default = ".*\n*~\n\\#*#\n"
+// Hidden files, and the backups and temporary files that editors leave beside a file.
+const ignored_by_default = ".*\n*~\n\\#*#\n*.tmp\n"
 
 pub type Tree {
   pub readonly top: Path,
