@@ -48,6 +48,11 @@ builds in a row have been spoiled, retune waits five seconds before each further
 file that's to blame.
 
 retune won't start if a link leads outside FOLDER: watch a folder that holds both ends, or ignore it.
+If the folder goes, or FOLDER comes to lead to another, as after a fresh checkout, retune says so,
+stops the game and any build, and exits with 1.
+
+You can copy files in with their dates while retune runs. It keeps new code newer than the last build,
+so that make doesn't skip it.
 
 Compilers differ over where a comment or a string ends in some C and C++ files. Such a file is
 *doubtful*: it's compared byte for byte, its marks aren't tunable, and a warning says what to change.
@@ -86,11 +91,11 @@ The proofs cover retune's decisions: when to build, when to restart the game, an
 send. They're in src/snapshots.stet, src/session.stet and src/overlap.stet. They all assume that each
 save is noticed and read correctly, that each decision is carried out, that builds and stopped games
 come to an end, and that a successful build has compiled the files as they are. None of that is proved,
-and it can fail: for example, make can skip a file that's copied in twice with an old date. REVIEWS.md
-and "What isn't caught" have the known cases.
+and it can fail: for example, make can skip a file that was copied in with an old date before retune
+started. REVIEWS.md and "What isn't caught" have the known cases.
 
 Here, *the code* means each file's name and contents, apart from the comments, spacing and tunable
-numbers in C or C++. A mark whose name is shared isn't tunable, so its number is code.
+numbers in C or C++ that isn't doubtful. A mark whose name is shared isn't tunable, so its number is code.
 
 Tuning:
 - Changing only tunable numbers never changes the code. A game that has the current code gets the new
@@ -138,7 +143,8 @@ Its limits in package.stet keep that inside FOLDER, and are checked at run time.
 - Splitting files into tokens, and finding the marks, the strings and the macros that wrap marks.
   So it's only tested that comments, spacing and marked numbers are left out of a file's code, and
   that any other edit changes it. Symbols are compared with the C++ standard's list, and the numbers'
-  spellings and values with a real compiler's.
+  spellings and values with a real compiler's. Which files are doubtful is tested against what they
+  mean in CP932, GBK and Latin-1, and with trigraphs.
 - The loop in src/watcher.stet, which tells the session what happened and carries out its steps. That
   includes waiting for a save to finish, noticing each save during a build and one that was replaced
   before it could be read, and letting tuning through without starting the build over. It also
@@ -150,6 +156,11 @@ Its limits in package.stet keep that inside FOLDER, and are checked at run time.
 - The `restarting` line, that a new game's first batch is sent as it starts, and that saves made while
   the old one is stopping are read before then. The whole program is compared with a model of which
   builds and restarts the startup numbers cause.
+- That a new game has the folder's code whatever the files' dates, against a model of make and a real
+  one. That setting times spoils no build, that lost events start one over once, and that retune
+  exits when its folder goes.
+- That the game gets every value whatever it starts or runs in its place, and that nothing else waits.
+  Generated runs of saves, forks and execs are tried on the real client.
 - All the work with files, links, their times, processes and the pipe, including client/. The scripts
   in test/ tune a real C program, make saves meet a build's reads, compare where links lead with
   Linux, type through a pipe and a terminal, and watch a million lines and a 1 GB asset.
@@ -158,6 +169,9 @@ It's checked at run time that a build or a game is never started while another i
 
 ## What isn't caught
 - A build that reads a file in the middle of a save, and succeeds anyway, is trusted.
+- Make may skip a file that was copied in with an old date while retune wasn't running. It may also
+  skip new code that's given an old date during a build, and a new one again before retune wakes.
+- If FOLDER leads elsewhere for less than a second, that may not be noticed.
 - A file that isn't doubtful is read byte by byte, as ASCII or UTF-8, with no trigraphs. If your
   compiler reads it otherwise, as with ISO-2022-JP, `??'` or a Shift-JIS name in the code, a change
   of code can be taken for a comment or for spacing.

@@ -1,4 +1,5 @@
 # Reviews
+Bugs 1 and 2 of the first review, and 2 to 5 of the second, have since been fixed. The rest are open.
 
 ## 2027-01-08, of 4e7a647
 I ran the built program with real files, make, cc and the client. I tried saves by vim, sed, perl,
