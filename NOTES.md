@@ -4,6 +4,9 @@
 - Should files that were copied in with old dates while retune wasn't running be made new when it
   starts? It can't tell them from files that have been built, so that could compile the whole game at
   each fresh start. For now they're left alone, and make may skip them.
+- Should tuning survive a game that closes all its descriptors before it runs itself again? Values
+  can't wait on standard input, where any helper could take them, so that would need a second way to
+  reach the watcher. For now such a program goes on at once, but untuned.
 
 ## Rules that must always hold
 1. Changing comments or spacing in a C or C++ file never causes a rebuild, and never sends a value.
@@ -35,9 +38,10 @@
 11. One save causes one restart at most, and the new game is first sent every tuned value.
 12. A new game has the code that's in the folder, whatever dates the files were given while the
     watcher was running. It warns if it isn't allowed to set a file's time.
-13. Nothing that the watcher itself does ever spoils a build, however many files' times it sets.
+13. Nothing that the watcher itself does ever spoils a build, however many files' times it sets. A log
+    that you redirect into the folder has to be ignored, like anything else that's written there.
 14. The game gets every tuned value, whatever other programs it starts, and so does a program with the
-    client that it runs in its own place. No other process ever waits for a value.
+    client that it runs in its own place. No other process waits, within README.md's limits.
 
 ## Other rules
 - A number is marked by name, as in `TUNE_FLOAT("player.jump", 4.5)`.

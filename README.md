@@ -95,7 +95,8 @@ and it can fail: for example, make can skip a file that was copied in with an ol
 started. REVIEWS.md and "What isn't caught" have the known cases.
 
 Here, *the code* means each file's name and contents, apart from the comments, spacing and tunable
-numbers in C or C++ that isn't doubtful. A mark whose name is shared isn't tunable, so its number is code.
+numbers in C or C++ that isn't doubtful. A mark whose name is shared isn't tunable, so its number is
+code.
 
 Tuning:
 - Changing only tunable numbers never changes the code. A game that has the current code gets the new
@@ -182,7 +183,8 @@ It's checked at run time that a build or a game is never started while another i
   - no `#define` has the marker, since it's passed in, as in `ALL_KNOBS(TUNE_INT)`
 - The client can't protect the pipe from a program that the game's command runs before it or beside
   it, and that reads its standard input. And if the command pipes something else into a program with
-  the client, as in `./game | ./viewer`, that's taken for retune's pipe: write `env -u RETUNE_FD ./viewer`.
+  the client, as in `./game | ./viewer`, that's taken for retune's pipe. Put `env -u RETUNE_FD`
+  before such a program.
 - An edit during a build is missed if it's made and undone by two renames from another folder, both
   before retune wakes.
 - If a link leads to an ignored file, edits to that file aren't seen, and make may skip it when the
