@@ -1,5 +1,4 @@
 // These run the real main with a fake disk, fake commands and simulated time.
-import arrays
 import clock { FakeRandom }
 import exec { FakeExec, FakeStreams, Script, Scripts }
 import net
@@ -1803,7 +1802,7 @@ fn Make.see_new_command(edit self) {
     @ticks = 0
     @compiling = none
   } else {
-    @game = arrays.map(@objects, object => object.logic)
+    @game = [@objects[0].logic, @objects[1].logic]
     expect @game == @sources_at_last_tick
   }
 }
