@@ -62,6 +62,7 @@ with set_up("src/assets") as watcher:
     shell("chmod -R g+w src/assets; echo edited > src/f0.c; cp -p f0.c src")
     shell("mv src/ai ai; mv spare src/ai; mv src/ai spare; mv ai src/ai")
     watcher.send_signal(signal.SIGCONT)
+    wait_for(lambda: builds() == 3)
     os.remove("hold")
     wait_for_game(2)
     assert builds() == 3 and compiled() == ["f3", "f0", "f1", "f3"], (log(), compiled())
