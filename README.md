@@ -9,7 +9,8 @@ starts it, and compares each file that you save with the version that the game w
 | comments or spacing | does nothing |
 | anything else | rebuilds, restarts the game, and replays the tuning that you did meanwhile |
 
-If a build fails, the old game keeps running. Any save of a file that has new code tries again. A
+During a build, and after a failed one, the old game keeps running, and the files whose code it has can
+be tuned as usual. After a failure, any save of a file that has new code tries again. A
 number in such a file has to wait for the next game, and retune logs `waiting: NAME = VALUE in FILE`.
 
 ## Try it
@@ -169,9 +170,11 @@ Its limits in package.stet keep that inside FOLDER, and are checked at run time.
 It's checked at run time that a build or a game is never started while another is running.
 
 ## What isn't caught
-- A build that reads a file in the middle of a save, and succeeds anyway, is trusted.
-- Make may skip a file that was copied in with an old date while retune wasn't running. It may also
-  skip new code that's given an old date during a build, and a new one again before retune wakes.
+- A build that reads a file in the middle of a save, and succeeds anyway, is trusted. The game then
+  lacks that code until the next build. An editor that saves by renaming rules this out.
+- Files that are given old dates while retune isn't running are left alone, so make may skip them. It
+  may also skip new code that's given an old date during a build, and a new one again before retune wakes.
+- A game that closes all its descriptors, as some do before they run themselves again, goes on untuned.
 - If FOLDER leads elsewhere for less than a second, that may not be noticed.
 - A file that isn't doubtful is read byte by byte, as ASCII or UTF-8, with no trigraphs. If your
   compiler reads it otherwise, as with ISO-2022-JP, `??'` or a Shift-JIS name in the code, a change
