@@ -1,81 +1,11 @@
-// These run the real main with a fake disk, fake commands and simulated time.
-import clock { FakeRandom }
-import exec { FakeExec, FakeStreams, Script, Scripts }
-import net
+// These run the real main on the machine in main.fakes.
+import exec { Script }
 import sim
-import sockets { FakeSignals }
-import system { Disk, Disks, FakeDisk, FakeEnv, FakeLog }
+import system { Disk }
 import tasks
-import unix { FakeWatch }
+import unix
 
-fn player(jump: Str, logic: Str = "y") -> Text { "{logic} += TUNE_FLOAT(\"jump\", {jump});\n" }
-
-fn first_files() -> FakeDisk {
-  var disk = FakeDisk.new()
-  disk.files["src/player.c"] = player("4").into_bytes()
-  disk
-}
-
-fn programs() -> FakeExec {
-  var fake = FakeExec.new()
-  fake.register("sh", Script { steps: [:sleep(2m)] }, ["make"])
-  fake.register("sh", Script { steps: [:read_to_end] }, ["./game"])
-  fake
-}
-
-// FakeStdin can't be typed at while it's being read.
-shared port Keyboard = Keys { press, end_input, take_typed }
-type Keys { typed: List<u8> = [], has_ended: Bool = false }
-type Typist {}
-const key_pressed = tasks.Notify.new()
-
-fn Keys.press(edit self, keys: Str) {
-  @typed.extend(keys)
-  key_pressed.wake_all()
-}
-
-fn Keys.end_input(edit self) {
-  @has_ended = true
-  key_pressed.wake_all()
-}
-
-fn Keys.take_typed(edit self, max_bytes: Int) -> Stdin.read? {
-  if @typed.is_empty() {
-    return if @has_ended { :closed } else { none }
-  }
-
-  rest = @typed.split_off(min(max_bytes, @typed.size))
-  :ok(replace(edit @typed, rest))
-}
-
-Typist is Stdin {
-  fn read(self, max_bytes: Int) -> Stdin.read {
-    :ok(result) =
-      key_pressed.wait_for_item(() => Keyboard.take_typed(max_bytes)) else return :canceled
-    result
-  }
-
-  fn read_into(self, edit _into: [u8]) -> Stdin.read_into { panic("not used") }
-  fn open_file(self) -> Stdin.open_file { :stream }
-  fn stat_file(self) -> Stdin.stat_file { :stream }
-}
-
-with Env = FakeEnv {
-  vars: Map(),
-  arguments: ["src", "--build", "make", "--game", "./game", "--ignore", "*.o"],
-},
-  Fs, Disk, Disks, FileInfo, FileControl = first_files(),
-  Watch = FakeWatch.new(),
-  Exec, Scripts = programs(),
-  Net = FakeStreams.new(),
-  Signals = FakeSignals.new(),
-  Random = FakeRandom.new(),
-  Keyboard = Keys {},
-  Stdin = Typist {},
-  Log = FakeLog.new()
-
-fn wait(time: Duration) { _ = tasks.sleep(time) }
-fn wait_for_build() { wait(3m) }
+with main
 
 fn save(text: [u8], file: Str = "player.c", folder: Path = "src") {
   io.save("{folder}/{file}", text) catch e { panic("the save failed: {e}") }
@@ -115,25 +45,6 @@ fn holding_open(text: Str, meanwhile: fn()) {
 
 fn stat_of_player() -> io.Stat? {
   io.stat("src/player.c") catch e { panic("{e}") }
-}
-
-// Runs `edits` once the first game has started.
-fn while_playing(edits: concurrent fn()) {
-  code = tasks.cancel_when(
-    () => main(),
-    () => {
-      wait_for_build()
-      edits()
-    },
-  )
-  expect code == 0
-}
-
-// Lists the commands that were run, each with what came down its pipe.
-fn history() -> Text {
-  List
-    .filled_by(Exec.calls.size, n => "{Exec.calls[n][2]}({Exec.stdin_of(n).replace("\n\n", ";")})")
-    .join(" ")
 }
 
 test "tuning and undoing go down the pipe, and comments and ignored files do nothing" {
@@ -234,7 +145,7 @@ test "quick tuning doesn't make the build run again" {
 test "a build that fails is tried again if it may have read a half-saved file" {
   way = each(Way.all)
   while_playing(() => {
-    Exec.register_once("sh", Script { steps: [:sleep(10s)], code: 2 }, ["make"])
+    fail_next_build()
     save("new code", "enemy.c")
     write(player("6"), way)
     wait_for_build()
@@ -259,7 +170,7 @@ test "with no build running, an edit that's undone at once does nothing" {
 
 test "the game outlives a failed build, and can be tuned once the edit is undone" {
   while_playing(() => {
-    Exec.register("sh", Script { code: 2 }, ["make"])
+    set_builds(0s, exit_code: 2)
     save(player("5", "oops"))
     save(player("6", "oops"))
     save(player("7"))
@@ -272,7 +183,7 @@ test "the game outlives a failed build, and can be tuned once the edit is undone
 test "after a failed build, tuning and comments in a file whose code the game has don't rebuild" {
   way = each(Way.all)
   while_playing(() => {
-    Exec.register_once("sh", Script { code: 2 }, ["make"])
+    set_next_build(0s, exit_code: 2)
     save("oops", "enemy.c")
     write(player("5") + "// higher", way)
     wait_for_build()
@@ -290,7 +201,7 @@ test "mending the spacing, comment or number that broke a build gets it tried ag
   way = each(Way.all)
   delay = each(5s, 1m)  // while the build is still running, or after it
   while_playing(() => {
-    Exec.register_once("sh", Script { steps: [:sleep(10s)], code: 2 }, ["make"])
+    fail_next_build()
     save(player("1'0", "z"))
     wait(delay)
     write(mended, way)
@@ -343,13 +254,6 @@ fn Designer.act(edit self, action: Action) {
   if action.pause is not :no_time { wait(length_of(action.pause)) }
 }
 
-fn commands_run() -> List<Text> { Exec.calls.map(call => call[2]) }
-
-fn is_building() -> Bool {
-  last = Log.lines.last_where(line => line == "building" or line.starts_with("the build "))
-  last == "building"
-}
-
 // Takes the actions from a second into the first build, and lets the watcher settle.
 fn Designer.work(edit self, actions: [Action]) {
   Fs.files["src/player.c"] = @text().into_bytes()
@@ -388,8 +292,7 @@ test "the game only lacks the code if a build of the last save failed" (
   failures: [Bool; 3],
 ) {
   for has_failed in failures {
-    script = Script { steps: [:sleep(2m)], code: if has_failed { 2 } else { 0 } }
-    Exec.register_once("sh", script, ["make"])
+    set_next_build(usual_build_time, exit_code: if has_failed { 2 } else { 0 })
   }
 
   var designer = Designer {}
@@ -577,7 +480,7 @@ test "a finished save counts within ten seconds, however busy the folder is" (
   set_time_limit(120s)
   if bustle is :removals | :formatter { fill_folder() }
   while_playing(() => {
-    Exec.register("sh", Script { steps: [:sleep(100ms * build_time)] }, ["make"])
+    set_builds(100ms * build_time)
     tasks.all(
       () => bustle.keep_up(),
       () => {
@@ -608,7 +511,7 @@ test "a formatter that always has a file half written causes no build" {
 test "new code reaches the game while a formatter is still at work" {
   fill_folder()
   while_playing(() => {
-    Exec.register("sh", Script { steps: [:sleep(2s)] }, ["make"])
+    set_builds(2s)
     tasks.all(
       () => Bustle.formatter.keep_up(),
       () => {
@@ -672,14 +575,6 @@ fn Mishap.happen(self, round: Int) {
   }
 }
 
-fn wait_for_line(start: Str, count: Int) {
-  deadline = Clock.monotonic() + 1m
-  while Log.lines.count(line => line.starts_with(start)) < count {
-    expect Clock.monotonic() < deadline
-    wait(10ms)
-  }
-}
-
 const speed = `TUNE_INT("speed", 1)`
 type Round = Int where 0 <= it < 14
 
@@ -707,7 +602,7 @@ test "after five spoiled builds in a row, each waits five seconds and names a fi
         0
       }
 
-      Exec.register_once("sh", Script { steps: [:sleep(1s)], code }, ["make"])
+      set_next_build(1s, exit_code: code)
     }
 
     var in_a_row = 0, blamed = List<Text>()
@@ -776,7 +671,7 @@ test "a save that's never closed counts after five seconds" {
 }
 
 test "no game is started while a save is under way" {
-  Exec.register_once("sh", Script { steps: [:sleep(1h)], ignores_signals: true }, ["./game"])
+  make_next_game_stubborn()
   while_playing(() => {
     save(player("4", "z"))
     wait(2m)  // The build has ended, and the old game is killed about 2 s from now.
@@ -825,7 +720,7 @@ test "a game that quits is started again by the next tuning" {
 
 test "a mark that can't be tuned gets a warning" {
   while_playing(() => save(`TUNE_INT("jump", 2 * 3)`, "b.c"))
-  expect Log.lines.filter(line => line.starts_with("warning")) == [
+  expect warnings() == [
     `warning: b.c: "jump" isn't tunable: TUNE_INT needs a whole number that fits an int`,
     "warning: player.c: jump isn't tunable: another mark has that name",
   ]
@@ -842,7 +737,7 @@ test "a link that appears later gets a warning, with advice if it leads outside"
     wait_for_build()
   })
 
-  expect Log.lines.filter(line => line.starts_with("warning")) == [
+  expect warnings() == [
     `warning: "engine" is a link that leads outside src: watch a folder that holds both ends,`
       + " or ignore it with --ignore /engine",
     "warning: link.c is a link, and links aren't followed",
@@ -909,13 +804,6 @@ fn use_two_files() {
   Fs.files["src/b.c"] = copy `g(TUNE_INT("b", 1));`.bytes
 }
 
-// Returns what's logged while `action` runs.
-fn logged(action: fn()) -> List<Text> {
-  start = Log.lines.size
-  action()
-  copy Log.lines[start..]
-}
-
 fn waiting_lines() -> List<Text> { Log.lines.filter(line => line.starts_with("waiting")) }
 
 test "a value that waits for a build is logged when it begins to wait" {
@@ -944,7 +832,7 @@ test "a value is logged again if it changes or waits anew, but not if its file i
 }
 
 test "nothing waits while no game is running" {
-  Exec.register("sh", Script { code: 2 }, ["make"])
+  set_builds(0s, exit_code: 2)
   while_playing(() => save(player("5", "z")))
   expect waiting_lines() == []
 }
@@ -983,8 +871,6 @@ fn while_holding(edits: concurrent fn()) {
   while_playing(edits)
 }
 
-fn offers() -> Int { Log.lines.count(line => line == "ready: type restart") }
-
 test "a held game runs on, and is only tuned in the files whose code it has" {
   while_holding(() => {
     save_a("h", 1)
@@ -1016,14 +902,6 @@ test "quitting a held game brings up its replacement, during the build or after 
 
   expect history() == "make() ./game(a 1\nb 1;b 9;) make() ./game(a 5\nb 9;)"
   expect offers() == if is_built { 1 } else { 0 }
-}
-
-// Types a line, and returns what's logged in the next second.
-fn enter(line: Str) -> List<Text> {
-  logged(() => {
-    Keyboard.press("{line}\n")
-    wait(1s)
-  })
 }
 
 test "spaces and empty lines are ignored, and holding goes on when the input ends" {
@@ -1064,7 +942,7 @@ test "the status follows the game and the build, and lists every waiting value" 
     expect enter("status") == ["status: game old, build running"] + lines_for_marks(12)
     wait_for_build()
     expect enter("status") == ["status: game old, build ready"] + lines_for_marks(12)
-    Exec.register_once("sh", Script { code: 2 }, ["make"])
+    set_next_build(0s, exit_code: 2)
     save("oops", "c.c")
     expect enter("status") == ["status: game old, build failed"]
     rename("c.c", ".c.c")
@@ -1159,10 +1037,6 @@ test "restart needs a build if the last was of other code, and the game can be t
   })
 
   expect history() == "make() ./game(a 1\nb 1;a 3;b 2;b 1;) make() make() ./game(a 3\nb 1;)"
-}
-
-fn fail_next_build() {
-  Exec.register_once("sh", Script { steps: [:sleep(10s)], code: 2 }, ["make"])
 }
 
 test "restart tries a failed build again, and is canceled if that fails too" {
@@ -1263,7 +1137,7 @@ test "asking again adds nothing, and a canceled request leaves the game held" {
 }
 
 test "it's too late to cancel once the old game has been told to stop, even after it has gone" {
-  Exec.register_once("sh", Script { steps: [:sleep(1h)], ignores_signals: true }, ["./game"])
+  make_next_game_stubborn()
   while_holding(() => {
     _ = enter("restart")
     expect enter("cancel\nrestart\nstatus")
@@ -1322,7 +1196,7 @@ test "a save and a restart just after it start one game, if the last has quit" {
 test "a cancel that's typed before the game is told to stop keeps it running" {
   delay = Duration.from_ms(each(-150, -50, 0, 50))  // from the build's end
   while_holding(() => {
-    Exec.register_once("sh", Script { steps: [:sleep(10s)] }, ["make"])
+    set_next_build(10s)
     write_slowly("a.c", `h(TUNE_INT("a", 1));`, 0s)
     Keyboard.press("restart\n")
     wait_for_line("building", 2)
@@ -1441,11 +1315,6 @@ fn use_window() {
   Fs.files["src/a.c"] = window("640").into_bytes()
 }
 
-// The batches that a command was sent, each with its lines sorted and joined by commas.
-fn batches_of(command: Int) -> List<Text> {
-  Exec.stdin_of(command).trim().split_text("\n\n").map(batch => batch.lines().sorted().join(", "))
-}
-
 fn restart_lines() -> List<Text> { Log.lines.filter(line => line.starts_with("restarting")) }
 
 test "a startup number restarts the game with no build, and so does undoing it" {
@@ -1489,7 +1358,7 @@ test "any startup number's name is logged as it's written" {
 
 test "saves made while the old game is stopping go to the new one, and add no restart" {
   (width, delay) = (each("900", "640"), each(1s, 2.9s, 3.05s, 3.099s))  // It's killed at 3.1 s.
-  Exec.register_once("sh", Script { steps: [:sleep(1h)], ignores_signals: true }, ["./game"])
+  make_next_game_stubborn()
   use_window()
   while_playing(() => {
     write_slowly("a.c", window("800", "600"), 0s)
@@ -1568,7 +1437,7 @@ test "the game stays if its startup numbers are back when the build ends, and th
 
 // The second build will be stopped, and the third will fail.
 fn fail_third_build() {
-  Exec.register_once("sh", Script { steps: [:sleep(2m)] }, ["make"])
+  set_next_build(usual_build_time)
   fail_next_build()
 }
 
@@ -1641,9 +1510,7 @@ test "however the saves fall, each restarts once at most, and the last game star
   actions: Actions,
   is_slow_to_stop: Bool,
 ) {
-  if is_slow_to_stop {
-    Exec.register("sh", Script { steps: [:sleep(2h)], ignores_signals: true }, ["./game"])
-  }
+  if is_slow_to_stop { make_games_stubborn() }
 
   var designer = Designer { name: "startup.jump" }
   first: Action = Action { change: :comment, way: :by_rename, pause: :whole_build }
@@ -1733,10 +1600,8 @@ test "builds and restarts for startup numbers are just those of a model" (moves:
         :width(_) | :height(_) => save(model.files.a_text(), "a.c")
         :logic(_) | :b(_) => save(model.files.b_text(), "b.c")
         :let_builds_end => wait(5m)
-        :builds_fail(they_do) => {
-          script = Script { steps: [:sleep(2m)], code: if they_do { 2 } else { 0 } }
-          Exec.register("sh", script, ["make"])
-        }
+        :builds_fail(they_do) =>
+          set_builds(usual_build_time, exit_code: if they_do { 2 } else { 0 })
       }
 
       wait(5s)  // for any pause after spoiled builds
@@ -1833,7 +1698,7 @@ fn Make.receive(edit self, delivery: Delivery) {
   at = if delivery.is_second_file { 1 } else { 0 }
   if delivery.copying is not :date_only { @sources[at] = delivery.logic else @sources[at] }
   code = if @sources[0] == broken_logic { 2 } else { 0 }
-  Exec.register("sh", Script { steps: [:sleep(2s)], code }, ["make"])
+  set_builds(2s, exit_code: code)
 
   file = compiled_files[at]
   written = if delivery.copying is :by_rename { ".new" } else { file }
@@ -1867,18 +1732,16 @@ test "every game has the folder's code, however files are copied in and dated" (
 }
 
 test "a file that's copied in with an old date gets a new one, even before the first build" {
-  code = tasks.cancel_when(
-    () => main(),
-    () => {
-      wait_for_line("watching", 1)
-      start = Clock.now()
-      write(player("4", "z"), :in_place)
-      set_date("src/player.c", start - 24h)
-      expect not is_building()
-      wait_for_build()
-      expect date_of("player.c") > start
-    },
-  )
+  code = run_during(() => {
+    wait_for_line("watching", 1)
+    start = Clock.now()
+    write(player("4", "z"), :in_place)
+    set_date("src/player.c", start - 24h)
+    expect not is_building()
+    wait_for_build()
+    expect date_of("player.c") > start
+  })
+
   expect code == 0 and commands_run() == ["make", "./game"]
 }
 
@@ -1973,20 +1836,17 @@ test "the watcher stops within ten seconds just if FOLDER no longer leads to its
   upheaval = each(Upheaval.all)
   delay = each(50ms, 1m, 120.05s, 3m)  // before the first build, during it, as it ends and after it
   if each(false, true) { Env.arguments.push("--hold") }
-  Exec.register("sh", Script { steps: [:sleep(1h)], ignores_signals: true }, ["./game"])
+  make_games_stubborn()
   lay_out_work("work")
   lay_out_work("copy")
   Env.arguments[0] = "work/now/src"
   start = Clock.monotonic()
-  code = tasks.cancel_when(
-    () => main(),
-    () => {
-      wait(delay)
-      upheaval.happen()
-      wait_for_build()
-      if not upheaval.is_lost { save(player("5"), "player.c", "work/now/src") }
-    },
-  )
+  code = run_during(() => {
+    wait(delay)
+    upheaval.happen()
+    wait_for_build()
+    if not upheaval.is_lost { save(player("5"), "player.c", "work/now/src") }
+  })
 
   if upheaval.is_lost {
     expect code == 1 and Clock.monotonic() - start < delay + 10s
@@ -2023,8 +1883,6 @@ fn cp932(text: Str) -> List<u8> {
 
   bytes
 }
-
-fn warnings() -> List<Text> { Log.lines.filter(line => line.starts_with("warning")) }
 
 test "a file that compilers may read differently gets one warning, and its edit is built" {
   (before, after) = each(
@@ -2167,7 +2025,7 @@ test "tuning by way of a .tmp file that lingers starts no build, and leaves a ru
   is_during_build = each(true, false)
   use_two_files()
   Fs.files["src/a.c"] = copy "f();".bytes
-  Exec.register("sh", Script { steps: [:sleep(2s)] }, ["make"])
+  set_builds(2s)
   while_playing(() => {
     if is_during_build { save("h();", "a.c") }
     save_by_way_of("b.c.tmp", "b.c", `g(TUNE_INT("b", 2));`, 300ms)
