@@ -4,55 +4,19 @@ import sim
 import system { Disk }
 import tasks
 import unix
+import ./scenes/helpers/saves {
+  Way, begin_save, close, date_of, finish_save, link, move, rename, save_and_wait, save_at_once,
+  save_slowly, save_without_closing, set_date, stat_of,
+}
 
 with main
 
-fn save(text: [u8], file: Str = "player.c", folder: Path = "src") {
-  io.save("{folder}/{file}", text) catch e { panic("the save failed: {e}") }
-  wait(1s)
-}
-
-type Way = in_place | by_rename | with_backup
-
-// Saves player.c as an editor does, and doesn't wait.
-fn write(text: Str, way: Way) {
-  {
-    if way is :by_rename { return io.save("src/player.c", text) }
-    if way is :with_backup { io.rename("src/player.c", "src/player.c~") }
-    file = io.open_to_write("src/player.c")
-    file.resize(0)
-    file.add(text)
-    close(file)
-  } catch e {
-    panic("the save failed: {e}")
-  }
-}
-
-// Just dropping a fake file doesn't wake the watcher.
-fn close(take file: io.File) { _ = Disk.close(file.into_handle()) }
-
-// Writes player.c, and only closes it after `meanwhile`.
-fn holding_open(text: Str, meanwhile: fn()) {
-  {
-    file = io.open_to_write("src/player.c")
-    file.write_at(0, text)
-    meanwhile()
-    close(file)
-  } catch e {
-    panic("the save failed: {e}")
-  }
-}
-
-fn stat_of_player() -> io.Stat? {
-  io.stat("src/player.c") catch e { panic("{e}") }
-}
-
 test "tuning and undoing go down the pipe, and comments and ignored files do nothing" {
   while_playing(() => {
-    save(player("5.5f"))
-    save("// higher\n\n" + player("5.5f"))
-    save("junk", "player.o")
-    save(player("4"))
+    save_and_wait("player.c", player("5.5f"))
+    save_and_wait("player.c", "// higher\n\n" + player("5.5f"))
+    save_and_wait("player.o", "junk")
+    save_and_wait("player.c", player("4"))
   })
 
   expect history() == "make() ./game(jump 4;jump 5.5;jump 4;)"
@@ -61,8 +25,8 @@ test "tuning and undoing go down the pipe, and comments and ignored files do not
 test "a header can be tuned, and spacing in it only rebuilds if it changes the meaning" {
   Fs.files["src/moves.h"] = copy `#define DASH(x) TUNE_INT("dash", 1)`.bytes
   while_playing(() => {
-    save(`#define  DASH( x ) TUNE_INT("dash", 2) // far`, "moves.h")
-    save(`#define DASH (x) TUNE_INT("dash", 2)`, "moves.h")
+    save_and_wait("moves.h", `#define  DASH( x ) TUNE_INT("dash", 2) // far`)
+    save_and_wait("moves.h", `#define DASH (x) TUNE_INT("dash", 2)`)
   })
 
   expect history() == "make() ./game(dash 1\njump 4;dash 2;) make()"
@@ -70,15 +34,15 @@ test "a header can be tuned, and spacing in it only rebuilds if it changes the m
 
 test "a space before an escape in a name rebuilds" {
   Fs.files["src/menu.c"] = copy `int caf\u00e9;`.bytes
-  while_playing(() => save(`int caf \u00e9;`, "menu.c"))
+  while_playing(() => save_and_wait("menu.c", `int caf \u00e9;`))
   expect history() == "make() ./game(jump 4;) make()"
 }
 
 test "a number with a misplaced ' isn't sent, but warns and rebuilds" {
   literal = each("9'U", "0x'1")
   while_playing(() => {
-    save(player("1'000"))
-    save(player(literal))
+    save_and_wait("player.c", player("1'000"))
+    save_and_wait("player.c", player(literal))
   })
 
   expect history() == "make() ./game(jump 4;jump 1000;) make()"
@@ -87,14 +51,14 @@ test "a number with a misplaced ' isn't sent, but warns and rebuilds" {
 
 test "a game with nothing to tune is sent an empty batch, so that it doesn't wait forever" {
   Fs.files["src/player.c"] = copy "y += 4;".bytes
-  while_playing(() => save("y += 4; // higher?"))
+  while_playing(() => save_and_wait("player.c", "y += 4; // higher?"))
   expect history() == "make() ./game(\n)"
 }
 
 test "a change of code rebuilds, and tuning during the build is replayed" {
   while_playing(() => {
-    save(player("4", "z"))
-    save(player("6", "z"))
+    save_and_wait("player.c", player("4", "z"))
+    save_and_wait("player.c", player("6", "z"))
     wait_for_build()
   })
 
@@ -104,9 +68,9 @@ test "a change of code rebuilds, and tuning during the build is replayed" {
 test "a change of code at any moment near the build's end makes it run again" {
   delay = each(1m, 118.95s, 119.05s, 119.099s, 119.15s)
   while_playing(() => {
-    save(player("4", "z"))
+    save_and_wait("player.c", player("4", "z"))
     wait(delay)
-    save(player("7", "w"))
+    save_and_wait("player.c", player("7", "w"))
     wait_for_build()
   })
 
@@ -117,10 +81,10 @@ test "an edit that's undone at once makes the build run again" {
   way = each(Way.all)
   gap = Duration.from_ms(each(0, 1, 2, 4, 6, 8, 50))
   while_playing(() => {
-    save(player("4", "z"))
-    write(player("4", "oops"), way)
+    save_and_wait("player.c", player("4", "z"))
+    save_at_once("player.c", player("4", "oops"), way)
     if gap > 0s { wait(gap) }
-    write(player("4", "z"), way)
+    save_at_once("player.c", player("4", "z"), way)
     wait_for_build()
   })
 
@@ -130,9 +94,9 @@ test "an edit that's undone at once makes the build run again" {
 test "quick tuning doesn't make the build run again" {
   way = each(Way.all)
   while_playing(() => {
-    save(player("4", "z"))
+    save_and_wait("player.c", player("4", "z"))
     for jump in ["5", "6", "5"] {
-      write(player(jump, "z"), way)
+      save_at_once("player.c", player(jump, "z"), way)
       wait(30ms)
     }
 
@@ -146,8 +110,8 @@ test "a build that fails is tried again if it may have read a half-saved file" {
   way = each(Way.all)
   while_playing(() => {
     fail_next_build()
-    save("new code", "enemy.c")
-    write(player("6"), way)
+    save_and_wait("enemy.c", "new code")
+    save_at_once("player.c", player("6"), way)
     wait_for_build()
   })
 
@@ -159,9 +123,9 @@ test "a build that fails is tried again if it may have read a half-saved file" {
 test "with no build running, an edit that's undone at once does nothing" {
   way = each(Way.all)
   while_playing(() => {
-    write(player("4", "oops"), way)
+    save_at_once("player.c", player("4", "oops"), way)
     wait(50ms)
-    write(player("4"), way)
+    save_at_once("player.c", player("4"), way)
     wait_for_build()
   })
 
@@ -171,9 +135,9 @@ test "with no build running, an edit that's undone at once does nothing" {
 test "the game outlives a failed build, and can be tuned once the edit is undone" {
   while_playing(() => {
     set_builds(0s, exit_code: 2)
-    save(player("5", "oops"))
-    save(player("6", "oops"))
-    save(player("7"))
+    save_and_wait("player.c", player("5", "oops"))
+    save_and_wait("player.c", player("6", "oops"))
+    save_and_wait("player.c", player("7"))
   })
 
   expect history() == "make() ./game(jump 4;jump 7;) make() make()"
@@ -184,8 +148,8 @@ test "after a failed build, tuning and comments in a file whose code the game ha
   way = each(Way.all)
   while_playing(() => {
     set_next_build(0s, exit_code: 2)
-    save("oops", "enemy.c")
-    write(player("5") + "// higher", way)
+    save_and_wait("enemy.c", "oops")
+    save_at_once("player.c", player("5") + "// higher", way)
     wait_for_build()
   })
 
@@ -202,9 +166,9 @@ test "mending the spacing, comment or number that broke a build gets it tried ag
   delay = each(5s, 1m)  // while the build is still running, or after it
   while_playing(() => {
     fail_next_build()
-    save(player("1'0", "z"))
+    save_and_wait("player.c", player("1'0", "z"))
     wait(delay)
-    write(mended, way)
+    save_at_once("player.c", mended, way)
     wait_for_build()
   })
 
@@ -250,7 +214,7 @@ fn Designer.act(edit self, action: Action) {
 
   if is_building() { @logic_seen[@logic_seen.size - 1].add(@logic) }
   @commands_before_last_save = Exec.calls.size
-  write(@text(), action.way)
+  save_at_once("player.c", @text(), action.way)
   if action.pause is not :no_time { wait(length_of(action.pause)) }
 }
 
@@ -318,23 +282,10 @@ test "tuning and comments never cause a build, if each save can be read" (action
   expect Exec.stdin_of(1).ends_with("jump {designer.jump}\n\n")
 }
 
-// Empties a file, and takes this long to write it again.
-fn write_slowly(file: Str, text: Str, time: Duration) {
-  {
-    opened = io.open_to_write("src/{file}")
-    opened.resize(0)
-    wait(time)
-    opened.add(text)
-    close(opened)
-  } catch e {
-    panic("the save failed: {e}")
-  }
-}
-
 test "a formatter that works for more than five seconds causes no build" {
   for n in 0..100 { Fs.files["src/{n}.c"] = copy "int a=1;".bytes }
   while_playing(() => {
-    for n in 0..100 { write_slowly("{n}.c", "int a = 1;", 70ms) }
+    for n in 0..100 { save_slowly("{n}.c", "int a = 1;", 70ms) }
     wait_for_build()
   })
 
@@ -345,31 +296,8 @@ test "a formatter that works for more than five seconds causes no build" {
 type Millis = Int where 20 <= it <= 90
 data SlowSave { file: Few, way: Way, step: Millis, pause: Millis }
 
-fn SlowSave.make(self, jump: Int) {
-  file = "{@file}.c"
-  text = "f(TUNE_INT(\"n{@file}\", {jump})); // {jump}"
-  step = Duration.from_ms(@step)
-  match @way {
-    :in_place => write_slowly(file, text, step)
-    :by_rename => {
-      write_slowly("sedAbC", text, step)
-      wait(step)
-      rename("sedAbC", file)
-    }
-    :with_backup => {
-      rename(file, "{file}~")
-      wait(step)
-      write_slowly(file, text, step)
-    }
-  }
-
-  wait(Duration.from_ms(@pause))
-}
-
-fn rename(from: Str, to: Str) { move("src/{from}", "src/{to}") }
-
 test "tuning and comments never cause a build, however long they go on" (
-  saves: [SlowSave; 3],
+  plan: [SlowSave; 3],
   is_during_build: Bool,
 ) {
   for n in 0..3 {
@@ -377,17 +305,19 @@ test "tuning and comments never cause a build, however long they go on" (
   }
 
   while_playing(() => {
-    if is_during_build { save(player("4", "z")) }
-    for jump in 0..150 { saves[jump % 3].make(jump) }
+    if is_during_build { save_and_wait("player.c", player("4", "z")) }
+    for jump in 0..150 {
+      SlowSave { file, way, step, pause } = plan[jump % 3]
+      text = "f(TUNE_INT(\"n{file}\", {jump})); // {jump}"
+      save_slowly("{file}.c", text, Duration.from_ms(step), way)
+      wait(Duration.from_ms(pause))
+    }
+
     wait_for_build()
   })
 
   expect commands_run().count(command => command == "make") == if is_during_build { 2 } else { 1 }
-  expect Exec.stdin_of(Exec.calls.size - 1).contains("n{saves[2].file} 149\n")
-}
-
-fn move(from: Path, to: Path) {
-  io.rename(from, to) catch e { panic("the move failed: {e}") }
+  expect Exec.stdin_of(Exec.calls.size - 1).contains("n{plan[2].file} 149\n")
 }
 
 test "a folder that's moved out and straight back causes no build, even as a long burst ends" {
@@ -398,7 +328,7 @@ test "a folder that's moved out and straight back causes no build, even as a lon
       wait(start + 20ms * jump - Clock.monotonic())
       if jump == 248 { move("src/ai", "ai") }  // at 4.96 s
       if jump == 252 { move("ai", "src/ai") }  // at 5.04 s
-      write(player("{jump}"), :by_rename)
+      save_at_once("player.c", player("{jump}"), :by_rename)
     }
 
     wait_for_build()
@@ -410,9 +340,9 @@ test "a folder that's moved out and straight back causes no build, even as a lon
 
 test "a file that never stops changing doesn't hold up the tuning of another" {
   while_playing(() => {
-    write(player("5"), :in_place)
+    save_at_once("player.c", player("5"))
     for n in 0..100 {
-      write_slowly("game.log", "frame {n}", 0s)
+      save_at_once("game.log", "frame {n}")
       wait(50ms)
     }
 
@@ -423,9 +353,9 @@ test "a file that never stops changing doesn't hold up the tuning of another" {
 test "tuning gets through while frames are being recorded" {
   while_playing(() => {
     for n in 0..600 {
-      if n == 20 { write(player("5"), :in_place) }
+      if n == 20 { save_at_once("player.c", player("5")) }
       if n == 210 { expect Exec.stdin_of(1).ends_with("jump 5\n\n") }
-      write_slowly("frame{n}.png", "", 50ms)
+      save_slowly("frame{n}.png", "", 50ms)
     }
   })
 }
@@ -439,33 +369,27 @@ fn fill_folder() {
 
 // Goes on for about 30 s, in a folder that has been filled.
 fn Bustle.keep_up(self) {
+  formatted = "int a = 1;"
   {
     var last: io.File? = none
     for n in 0..600 {
       match self {
-        :new_files => write_slowly("frame{n}.png", "", 0s)
+        :new_files => save_at_once("frame{n}.png", "")
         :new_folders => io.make_folders("src/take{n}")
         :removals => io.remove("src/old/{n}.c")
-        :one_log => write_slowly("game.log", "frame {n}", 0s)
-        :formatter => {
-          file = io.open_to_write("src/old/{n}.c")
-          file.resize(0)
-          if replace(edit last, file) is some(done) { finish_formatting(done) }
+        :one_log => save_at_once("game.log", "frame {n}")
+        :formatter => if replace(edit last, begin_save("old/{n}.c")) is some(done) {
+          finish_save(done, formatted)
         }
       }
 
       wait(50ms)
     }
 
-    if take last is some(done) { finish_formatting(done) }
+    if take last is some(done) { finish_save(done, formatted) }
   } catch e {
     panic("the change failed: {e}")
   }
-}
-
-fn finish_formatting(take file: io.File) {
-  file.add("int a = 1;")
-  close(file)
 }
 
 type Tenths = Int where 0 <= it <= 150
@@ -485,7 +409,7 @@ test "a finished save counts within ten seconds, however busy the folder is" (
       () => bustle.keep_up(),
       () => {
         wait(100ms * delay)
-        write(player("5").repeat(if is_code { 2 } else { 1 }), way)
+        save_at_once("player.c", player("5").repeat(if is_code { 2 } else { 1 }), way)
         wait(10s)
         if is_code {
           expect Log.lines.has("warning: player.c: jump isn't tunable: another mark has that name")
@@ -501,7 +425,7 @@ test "a finished save counts within ten seconds, however busy the folder is" (
 test "a formatter that always has a file half written causes no build" {
   fill_folder()
   while_playing(() => {
-    tasks.all(() => Bustle.formatter.keep_up(), () => save(player("5")))
+    tasks.all(() => Bustle.formatter.keep_up(), () => save_and_wait("player.c", player("5")))
     wait_for_build()
   })
 
@@ -515,7 +439,7 @@ test "new code reaches the game while a formatter is still at work" {
     tasks.all(
       () => Bustle.formatter.keep_up(),
       () => {
-        save(player("5", "z"))
+        save_and_wait("player.c", player("5", "z"))
         wait(20s)
         expect history() == "make() ./game(jump 4;) make() ./game(jump 5;)"
       },
@@ -530,11 +454,11 @@ test "a build that starts in a busy folder doesn't count if it met an edit that 
     tasks.all(
       () => Bustle.formatter.keep_up(),
       () => {
-        save("new code", "enemy.c")
+        save_and_wait("enemy.c", "new code")
         wait(3s)
-        write(player("4", "oops"), way)
+        save_at_once("player.c", player("4", "oops"), way)
         while not is_building() { wait(10ms) }
-        write(player("4"), way)
+        save_at_once("player.c", player("4"), way)
       },
     )
     wait_for_build()
@@ -545,7 +469,7 @@ test "a build that starts in a busy folder doesn't count if it met an edit that 
 
 test "an endless run of new files gets one warning" {
   while_playing(() => {
-    for n in 0..300 { write_slowly("frame{n}.png", "", 50ms) }
+    for n in 0..300 { save_slowly("frame{n}.png", "", 50ms) }
   })
 
   expect Log.lines.count(line => line.starts_with("warning: waiting for files such as frame")) == 1
@@ -562,16 +486,15 @@ table Mishap         | file: Str {
 
 fn Mishap.happen(self, round: Int) {
   match self {
-    :new_contents => write_slowly(@file, "{round}", 0s)
-    :undone_edit => for text in ["half", "whole"] { write_slowly(@file, text, 10ms) }
+    :new_contents => save_at_once(@file, "{round}")
+    :undone_edit => for text in ["half", "whole"] { save_slowly(@file, text, 10ms) }
     :passing_source => {
-      write_slowly(@file, "int a;", 10ms)
+      save_slowly(@file, "int a;", 10ms)
       io.remove("src/{@file}") catch e { panic("{e}") }
     }
     // That changes enemy.c's code too, but ignoring enemy.c wouldn't help.
-    :shared_name =>
-      write_slowly(@file, if Fs.files["src/{@file}"].is_empty() { speed } else { "" }, 0s)
-    :number_and_failure => write_slowly(@file, "TUNE_INT(\"version\", {round + 1})", 10ms)
+    :shared_name => save_at_once(@file, if Fs.files["src/{@file}"].is_empty() { speed } else { "" })
+    :number_and_failure => save_slowly(@file, "TUNE_INT(\"version\", {round + 1})", 10ms)
   }
 }
 
@@ -608,9 +531,9 @@ test "after five spoiled builds in a row, each waits five seconds and names a fi
     var in_a_row = 0, blamed = List<Text>()
     for round, mishap in mishaps {
       start = Clock.monotonic()
-      if in_a_row == 0 { write_slowly("story.txt", "{round}", 0s) }
+      if in_a_row == 0 { save_at_once("story.txt", "{round}") }
       if in_a_row >= 5 {
-        save(player("1{round}"))
+        save_and_wait("player.c", player("1{round}"))
         expect history().contains("jump 1{round};")
       }
 
@@ -642,9 +565,9 @@ test "an asset that's emptied as it's being read is waited for" {
   Fs.files["src/art.pak"] = copy "art".bytes
   while_playing(() => {
     Disk.read_at_yielding.answer_next(:failed(:busy))  // as when the file has become shorter
-    write_slowly("art.pak", "art", 0s)
+    save_at_once("art.pak", "art")
     wait(1s)
-    write_slowly("art.pak", "art", 1s)
+    save_slowly("art.pak", "art", 1s)
     wait_for_build()
   })
 
@@ -662,20 +585,24 @@ test "a save whose events were lost is found" {
 }
 
 test "a save that's never closed counts after five seconds" {
-  while_playing(() => holding_open(player("8"), () => {
+  while_playing(() => {
+    opened = save_without_closing("player.c", player("8"))
     wait(4.5s)
     expect history() == "make() ./game(jump 4;)"
     wait(1s)
     expect history() == "make() ./game(jump 4;jump 8;)"
-  }))
+    close(opened)
+  })
 }
 
 test "no game is started while a save is under way" {
   make_next_game_stubborn()
   while_playing(() => {
-    save(player("4", "z"))
+    save_and_wait("player.c", player("4", "z"))
     wait(2m)  // The build has ended, and the old game is killed about 2 s from now.
-    holding_open(player("4", "w"), () => wait(4s))
+    opened = save_without_closing("player.c", player("4", "w"))
+    wait(4s)
+    close(opened)
     wait_for_build()
   })
 
@@ -684,13 +611,12 @@ test "no game is started while a save is under way" {
 
 test "a build's end gives a save that's under way its full time again" {
   while_playing(() => {
-    save(player("4", "z"))
+    save_and_wait("player.c", player("4", "z"))
     wait(115s)  // The build ends in about 4 s.
-    holding_open(player("5", "z"), () => {
-      wait(7s)
-      expect is_building()
-    })
-
+    opened = save_without_closing("player.c", player("5", "z"))
+    wait(7s)
+    expect is_building()
+    close(opened)
     wait(1s)
   })
 
@@ -699,35 +625,31 @@ test "a build's end gives a save that's under way its full time again" {
 
 test "tuning during a build that succeeds leaves the file's time alone" {
   while_playing(() => {
-    save(player("4", "z"))
-    write(player("5", "z"), :in_place)
-    saved = stat_of_player()
+    save_and_wait("player.c", player("4", "z"))
+    save_at_once("player.c", player("5", "z"))
+    saved = stat_of("player.c")
     wait_for_build()
-    expect stat_of_player() == saved
+    expect stat_of("player.c") == saved
   })
 }
 
 test "a game that quits is started again by the next tuning" {
   Exec.register_once("sh", Script { steps: [:read_until("\n\n")] }, ["./game"])
   while_playing(() => {
-    save(player("4") + "// again?")
+    save_and_wait("player.c", player("4") + "// again?")
     expect commands_run() == ["make", "./game"]
-    save(player("5"))
+    save_and_wait("player.c", player("5"))
   })
 
   expect history() == "make() ./game(jump 4;) ./game(jump 5;)"
 }
 
 test "a mark that can't be tuned gets a warning" {
-  while_playing(() => save(`TUNE_INT("jump", 2 * 3)`, "b.c"))
+  while_playing(() => save_and_wait("b.c", `TUNE_INT("jump", 2 * 3)`))
   expect warnings() == [
     `warning: b.c: "jump" isn't tunable: TUNE_INT needs a whole number that fits an int`,
     "warning: player.c: jump isn't tunable: another mark has that name",
   ]
-}
-
-fn link(target: Path, at: Path) {
-  file_details.make_symlink(target, at) catch e { panic("the link failed: {e}") }
 }
 
 test "a link that appears later gets a warning, with advice if it leads outside" {
@@ -747,7 +669,7 @@ test "a link that appears later gets a warning, with advice if it leads outside"
 test "a new link doesn't delay tuning" {
   while_playing(() => {
     link("player.c", "src/b.txt")
-    save(player("5"))
+    save_and_wait("player.c", player("5"))
     expect Exec.stdin_of(1).ends_with("jump 5\n\n")
   })
 }
@@ -770,7 +692,7 @@ test "tuning only waits for a file that's being written, whatever else is made" 
     (each(Entry.all), each(false, true), each(false, true))
   Fs.files["src/art.pak"] = copy "art".bytes
   while_playing(() => {
-    if is_during_build { save("new code", "enemy.c") }
+    if is_during_build { save_and_wait("enemy.c", "new code") }
     {
       if is_in_new_folder { io.make_folders("src/ai") }
       entry.make(if is_in_new_folder { "src/ai/new" } else { "src/new" })
@@ -778,7 +700,7 @@ test "tuning only waits for a file that's being written, whatever else is made" 
       panic("{e}")
     }
 
-    write(player("5"), :in_place)
+    save_at_once("player.c", player("5"))
     wait(200ms)
     expect Exec.stdin_of(1).ends_with("jump 5\n\n")
   })
@@ -795,8 +717,11 @@ test "a missing folder is reported" {
   expect main() == 1 and history() == ""
 }
 
-fn save_a(function: Str, number: Int) { save("{function}(TUNE_INT(\"a\", {number}));", "a.c") }
-fn save_b(number: Int) { save("g(TUNE_INT(\"b\", {number}));", "b.c") }
+fn save_a_and_wait(function: Str, number: Int) {
+  save_and_wait("a.c", "{function}(TUNE_INT(\"a\", {number}));")
+}
+
+fn save_b_and_wait(number: Int) { save_and_wait("b.c", "g(TUNE_INT(\"b\", {number}));") }
 
 fn use_two_files() {
   Fs.files.clear()
@@ -809,11 +734,11 @@ fn waiting_lines() -> List<Text> { Log.lines.filter(line => line.starts_with("wa
 test "a value that waits for a build is logged when it begins to wait" {
   use_two_files()
   while_playing(() => {
-    save_a("h", 1)
-    expect logged(() => save_a("h", 5)) == ["waiting: a = 5 in a.c"]
-    expect logged(() => save_a("h", 1)) == []
-    expect logged(() => save_a("h", 6)) == ["waiting: a = 6 in a.c"]
-    expect logged(() => save_b(1)) == []
+    save_a_and_wait("h", 1)
+    expect logged(() => save_a_and_wait("h", 5)) == ["waiting: a = 5 in a.c"]
+    expect logged(() => save_a_and_wait("h", 1)) == []
+    expect logged(() => save_a_and_wait("h", 6)) == ["waiting: a = 6 in a.c"]
+    expect logged(() => save_b_and_wait(1)) == []
     wait_for_build()
   })
 
@@ -823,7 +748,7 @@ test "a value that waits for a build is logged when it begins to wait" {
 test "a value is logged again if it changes or waits anew, but not if its file is renamed" {
   use_two_files()
   while_playing(() => {
-    for number in [5, 6, 1, 6] { save_a("h", number) }
+    for number in [5, 6, 1, 6] { save_a_and_wait("h", number) }
     rename("a.c", "c.c")
     wait(1s)
   })
@@ -833,14 +758,14 @@ test "a value is logged again if it changes or waits anew, but not if its file i
 
 test "nothing waits while no game is running" {
   set_builds(0s, exit_code: 2)
-  while_playing(() => save(player("5", "z")))
+  while_playing(() => save_and_wait("player.c", player("5", "z")))
   expect waiting_lines() == []
 }
 
 test "a waiting value is written as it's sent, whatever its name and file" {
   name = "long.".repeat(20)
   while_playing(() => {
-    save("TUNE_FLOAT(\"{name}\", 1e30f)", "my file.c")
+    save_and_wait("my file.c", "TUNE_FLOAT(\"{name}\", 1e30f)")
     wait_for_build()
   })
 
@@ -859,7 +784,7 @@ fn lines_for_marks(count: Int) -> List<Text> {
 
 test "waiting values are sorted by name, and more than ten at once are only counted" {
   while_playing(() => {
-    for count in [10, 21, 22] { save(many_marks(count), "c.c") }
+    for count in [10, 21, 22] { save_and_wait("c.c", many_marks(count)) }
   })
 
   expect waiting_lines() == lines_for_marks(10) + ["waiting: 11 values", "waiting: n21 = 21 in c.c"]
@@ -873,12 +798,12 @@ fn while_holding(edits: concurrent fn()) {
 
 test "a held game runs on, and is only tuned in the files whose code it has" {
   while_holding(() => {
-    save_a("h", 1)
+    save_a_and_wait("h", 1)
     expect logged(wait_for_build) == ["the build finished", "ready: type restart"]
-    expect logged(() => save_b(2)) == ["sent b = 2"]
-    expect logged(() => save_a("h", 5)) == ["waiting: a = 5 in a.c"]
-    expect logged(() => save(`h(TUNE_INT("a", 5)); // higher`, "a.c")) == []
-    save_a("k", 5)
+    expect logged(() => save_b_and_wait(2)) == ["sent b = 2"]
+    expect logged(() => save_a_and_wait("h", 5)) == ["waiting: a = 5 in a.c"]
+    expect logged(() => save_and_wait("a.c", `h(TUNE_INT("a", 5)); // higher`)) == []
+    save_a_and_wait("k", 5)
     expect logged(wait_for_build) == ["the build finished", "ready: type restart"]
   })
 
@@ -894,9 +819,9 @@ test "quitting a held game brings up its replacement, during the build or after 
   is_built = each(false, true)
   let_game_quit()
   while_holding(() => {
-    save_a("h", 5)
+    save_a_and_wait("h", 5)
     if is_built { wait_for_build() }
-    save_b(9)
+    save_b_and_wait(9)
     if not is_built { wait_for_build() }
   })
 
@@ -916,8 +841,8 @@ test "spaces and empty lines are ignored, and holding goes on when the input end
     }) == ["status: game current, build ready"]
 
     reads = Stdin.read.calls.size
-    save_a("f", 2)
-    save_a("h", 2)
+    save_a_and_wait("f", 2)
+    save_a_and_wait("h", 2)
     wait_for_build()
     expect Stdin.read.calls.size == reads
   })
@@ -928,7 +853,7 @@ test "spaces and empty lines are ignored, and holding goes on when the input end
 test "an input that can't be read gets one warning, and holding goes on" {
   Stdin.read.answer_next(:failed(:denied))
   while_holding(() => {
-    save_a("h", 1)
+    save_a_and_wait("h", 1)
     wait_for_build()
   })
 
@@ -938,12 +863,12 @@ test "an input that can't be read gets one warning, and holding goes on" {
 
 test "the status follows the game and the build, and lists every waiting value" {
   while_holding(() => {
-    save(many_marks(12), "c.c")
+    save_and_wait("c.c", many_marks(12))
     expect enter("status") == ["status: game old, build running"] + lines_for_marks(12)
     wait_for_build()
     expect enter("status") == ["status: game old, build ready"] + lines_for_marks(12)
     set_next_build(0s, exit_code: 2)
-    save("oops", "c.c")
+    save_and_wait("c.c", "oops")
     expect enter("status") == ["status: game old, build failed"]
     rename("c.c", ".c.c")
     expect enter("status") == ["code changed in c.c", "status: game current, build needed"]
@@ -954,7 +879,7 @@ test "a command comes after a save that was finished just before it" {
   way = each(Way.all)
   Env.arguments.push("--hold")
   while_playing(() => {
-    write(player("5", "z"), way)
+    save_at_once("player.c", player("5", "z"), way)
     expect enter("status").last_items(2)
       == ["status: game old, build running", "waiting: jump = 5 in player.c"]
   })
@@ -973,7 +898,7 @@ test "in a busy folder, a command still comes after an earlier save, and within 
       () => bustle.keep_up(),
       () => {
         wait(100ms * delay)
-        write(player("5", "z"), way)
+        save_at_once("player.c", player("5", "z"), way)
         Keyboard.press("status\n")
         wait(10s)
         at = Log.lines.find_where(line => line.starts_with("status")) else panic("no answer")
@@ -986,7 +911,7 @@ test "in a busy folder, a command still comes after an earlier save, and within 
 test "asking for the status again and again holds up neither the answers nor the tuning" {
   while_holding(() => {
     for n in 0..40 {
-      if n == 10 { write_slowly("b.c", `g(TUNE_INT("b", 2));`, 0s) }
+      if n == 10 { save_at_once("b.c", `g(TUNE_INT("b", 2));`) }
       Keyboard.press("status\n")
       wait(30ms)
       if n == 14 { expect history().ends_with("b 2;)") }
@@ -999,10 +924,10 @@ test "asking for the status again and again holds up neither the answers nor the
 
 test "restart replaces a held game with no further build" {
   while_holding(() => {
-    save_a("h", 1)
+    save_a_and_wait("h", 1)
     wait_for_build()
-    save_b(2)
-    save_a("h", 5)
+    save_b_and_wait(2)
+    save_a_and_wait("h", 5)
     expect enter("status") == ["status: game old, build ready", "waiting: a = 5 in a.c"]
     _ = enter("restart")
     expect enter("status") == ["status: game current, build ready"]
@@ -1016,7 +941,7 @@ test "restart replaces a current game, and the new one has a value that was save
   way = each(Way.all)
   Env.arguments.push("--hold")
   while_playing(() => {
-    write(player("20"), way)
+    save_at_once("player.c", player("20"), way)
     _ = enter("restart")
   })
 
@@ -1025,12 +950,12 @@ test "restart replaces a current game, and the new one has a value that was save
 
 test "restart needs a build if the last was of other code, and the game can be tuned meanwhile" {
   while_holding(() => {
-    save_a("h", 1)
+    save_a_and_wait("h", 1)
     wait_for_build()
-    expect logged(() => save_a("f", 3)) == ["code changed in a.c", "sent a = 3"]
+    expect logged(() => save_a_and_wait("f", 3)) == ["code changed in a.c", "sent a = 3"]
     expect enter("status") == ["status: game current, build needed"]
     expect enter("restart") == ["building"]
-    for number in [2, 1] { save_b(number) }
+    for number in [2, 1] { save_b_and_wait(number) }
     wait(110s)
     expect enter("status") == ["status: game current, build running, restart asked"]
     wait_for_build()
@@ -1042,13 +967,13 @@ test "restart needs a build if the last was of other code, and the game can be t
 test "restart tries a failed build again, and is canceled if that fails too" {
   while_holding(() => {
     for _ in 0..2 { fail_next_build() }
-    save_a("h", 1)
+    save_a_and_wait("h", 1)
     wait_for_build()
     expect enter("status") == ["status: game old, build failed"]
     expect enter("restart") == ["building"]
     expect logged(wait_for_build)
       == ["the build failed with exit code 2", "restart canceled: the build failed"]
-    save_a("k", 1)
+    save_a_and_wait("k", 1)
     expect logged(wait_for_build) == ["the build finished", "ready: type restart"]
   })
 
@@ -1058,9 +983,9 @@ test "restart tries a failed build again, and is canceled if that fails too" {
 test "a request outlasts a failure that's tried again at once" {
   while_holding(() => {
     fail_next_build()
-    save_a("h", 1)
+    save_a_and_wait("h", 1)
     _ = enter("restart")
-    save_a("h", 2)
+    save_a_and_wait("h", 2)
     wait_for_build()
   })
 
@@ -1070,9 +995,9 @@ test "a request outlasts a failure that's tried again at once" {
 
 test "a request outlasts spoiled builds, and doesn't skip their pause" {
   while_holding(() => {
-    save_a("h", 1)
+    save_a_and_wait("h", 1)
     _ = enter("restart")
-    for n in 0..5 { save_a("h{n}", 1) }
+    for n in 0..5 { save_a_and_wait("h{n}", 1) }
     expect enter("restart\nstatus") == ["status: game old, build needed, restart asked"]
     wait_for_build()
   })
@@ -1084,9 +1009,9 @@ test "restart starts a game that has quit" {
   let_game_quit()
   Exec.register_once("sh", Script { steps: [:sleep(10s)] }, ["./game"])
   while_holding(() => {
-    save_a("h", 1)
+    save_a_and_wait("h", 1)
     wait_for_build()
-    save_b(9)
+    save_b_and_wait(9)
     expect commands_run() == ["make", "./game", "make", "./game"]
     wait(1m)
     expect enter("status") == ["status: game none, build ready"]
@@ -1101,15 +1026,15 @@ test "the build that restart starts doesn't skip a file that the failed one may 
   Env.arguments.push("--hold")
   while_playing(() => {
     for _ in 0..4 { fail_next_build() }
-    save("oops", "enemy.c")
+    save_and_wait("enemy.c", "oops")
     for _ in 0..4 {
-      write(player("4"), :in_place)
+      save_at_once("player.c", player("4"))
       wait(10s)
     }
 
     expect enter("status") == ["status: game old, build failed"]
-    saved = stat_of_player()
-    expect enter("restart") == ["building"] and stat_of_player() != saved
+    saved = stat_of("player.c")
+    expect enter("restart") == ["building"] and stat_of("player.c") != saved
   })
 }
 
@@ -1120,14 +1045,14 @@ test "without --hold, nothing is read" {
 
 test "asking again adds nothing, and a canceled request leaves the game held" {
   while_holding(() => {
-    save_a("h", 1)
+    save_a_and_wait("h", 1)
     for _ in 0..3 { expect enter("restart") == [] }
     expect enter("status") == ["status: game old, build running, restart asked"]
-    save_a("k", 1)
+    save_a_and_wait("k", 1)
     wait_for_build()
     expect commands_run() == ["make", "./game", "make", "make", "./game"] and offers() == 0
 
-    save_a("m", 1)
+    save_a_and_wait("m", 1)
     expect enter("restart\ncancel\ncancel") == ["restart canceled", "nothing to cancel"]
     expect logged(wait_for_build) == ["the build finished", "ready: type restart"]
     expect enter("status") == ["status: game old, build ready"]
@@ -1142,7 +1067,7 @@ test "it's too late to cancel once the old game has been told to stop, even afte
     _ = enter("restart")
     expect enter("cancel\nrestart\nstatus")
       == ["nothing to cancel", "status: game none, build ready, restart asked"]
-    save_a("h", 1)
+    save_a_and_wait("h", 1)
     wait(5s)
     expect enter("cancel\nstatus")
       == ["nothing to cancel", "status: game none, build running, restart asked"]
@@ -1155,8 +1080,8 @@ test "it's too late to cancel once the old game has been told to stop, even afte
 test "a game that had quit stays closed if its restart is canceled, and the build goes on" {
   let_game_quit()
   while_holding(() => {
-    for function in ["h", "f"] { save_a(function, 1) }
-    save_b(9)
+    for function in ["h", "f"] { save_a_and_wait(function, 1) }
+    save_b_and_wait(9)
     expect enter("restart") == ["building"]
     expect enter("cancel") == ["restart canceled"]
     expect logged(wait_for_build) == ["the build finished"]
@@ -1169,7 +1094,7 @@ test "requests that are typed in quick succession start one game" {
   has_quit = each(false, true)
   let_game_quit()
   while_holding(() => {
-    if has_quit { save_b(9) }
+    if has_quit { save_b_and_wait(9) }
     for _ in 0..3 {
       Keyboard.press("restart\n")
       if gap > 0s { wait(gap) }
@@ -1184,8 +1109,8 @@ test "requests that are typed in quick succession start one game" {
 test "a save and a restart just after it start one game, if the last has quit" {
   let_game_quit()
   while_holding(() => {
-    save_b(9)
-    write_slowly("b.c", `g(TUNE_INT("b", 2));`, 0s)
+    save_b_and_wait(9)
+    save_at_once("b.c", `g(TUNE_INT("b", 2));`)
     wait(Duration.from_ms(each(0, 50)))
     _ = enter("restart")
   })
@@ -1197,7 +1122,7 @@ test "a cancel that's typed before the game is told to stop keeps it running" {
   delay = Duration.from_ms(each(-150, -50, 0, 50))  // from the build's end
   while_holding(() => {
     set_next_build(10s)
-    write_slowly("a.c", `h(TUNE_INT("a", 1));`, 0s)
+    save_at_once("a.c", `h(TUNE_INT("a", 1));`)
     Keyboard.press("restart\n")
     wait_for_line("building", 2)
     wait(10s + delay)
@@ -1211,7 +1136,7 @@ test "a cancel that's typed before the game is told to stop keeps it running" {
 test "a restart that's typed just before a build fails ends with it" {
   while_holding(() => {
     fail_next_build()
-    write_slowly("a.c", `h(TUNE_INT("a", 1));`, 0s)
+    save_at_once("a.c", `h(TUNE_INT("a", 1));`)
     wait_for_line("building", 2)
     wait(9.95s)
     expect enter("restart")
@@ -1232,10 +1157,10 @@ test "a request is fulfilled even if it's repeated without end" {
 
 test "a canceled restart's build isn't said to be tried again, if the game has the code" {
   while_holding(() => {
-    for function in ["h", "f"] { save_a(function, 1) }
+    for function in ["h", "f"] { save_a_and_wait(function, 1) }
     fail_next_build()
     _ = enter("restart\ncancel")
-    write_slowly("b.c", `g(TUNE_INT("b", 1));`, 0s)
+    save_at_once("b.c", `g(TUNE_INT("b", 1));`)
     expect logged(wait_for_build) == ["the build failed with exit code 2"]
     expect enter("status") == ["status: game current, build needed"]
   })
@@ -1308,7 +1233,9 @@ fn window(width: Str, height: Str = "480") -> Text {
   "f(TUNE_INT(\"startup.w\", {width}), TUNE_INT(\"startup.h\", {height}));"
 }
 
-fn save_window(width: Str, height: Str = "480") { save(window(width, height), "a.c") }
+fn save_window_and_wait(width: Str, height: Str = "480") {
+  save_and_wait("a.c", window(width, height))
+}
 
 fn use_window() {
   use_two_files()
@@ -1320,11 +1247,11 @@ fn restart_lines() -> List<Text> { Log.lines.filter(line => line.starts_with("re
 test "a startup number restarts the game with no build, and so does undoing it" {
   use_window()
   while_playing(() => {
-    expect logged(() => save_window("800")).first_items(3)
+    expect logged(() => save_window_and_wait("800")).first_items(3)
       == ["restarting for startup.w", "the game was stopped", "starting the game"]
-    save_b(2)
-    expect logged(() => save(window("0x320") + " // wider", "a.c")) == []
-    save_window("640")
+    save_b_and_wait(2)
+    expect logged(() => save_and_wait("a.c", window("0x320") + " // wider")) == []
+    save_window_and_wait("640")
   })
 
   expect commands_run() == ["make", "./game", "./game", "./game"]
@@ -1341,7 +1268,8 @@ test "a name that only looks like a startup number's is tuned as usual" {
   while_playing(() => {
     for at, name in names {
       edited = marks.first_items(at + 1).map(mark => mark.replace("1", "2"))
-      expect logged(() => save((edited + marks[at + 1..]).join(" "), "b.c")) == ["sent {name} = 2"]
+      expect logged(() => save_and_wait("b.c", (edited + marks[at + 1..]).join(" ")))
+        == ["sent {name} = 2"]
     }
   })
 
@@ -1352,7 +1280,7 @@ test "a name that only looks like a startup number's is tuned as usual" {
 test "any startup number's name is logged as it's written" {
   name = each("startup.", "startup.ui/menu:x-1", "startup.".repeat(20)[..])
   Fs.files["src/a.c"] = "TUNE_FLOAT(\"{name}\", 1)".into_bytes()
-  while_playing(() => save("TUNE_FLOAT(\"{name}\", 1.5)", "a.c"))
+  while_playing(() => save_and_wait("a.c", "TUNE_FLOAT(\"{name}\", 1.5)"))
   expect restart_lines() == ["restarting for {name}"]
 }
 
@@ -1361,9 +1289,9 @@ test "saves made while the old game is stopping go to the new one, and add no re
   make_next_game_stubborn()
   use_window()
   while_playing(() => {
-    write_slowly("a.c", window("800", "600"), 0s)
+    save_at_once("a.c", window("800", "600"))
     wait(delay)
-    save_window(width, "600")
+    save_window_and_wait(width, "600")
     wait(1m)
   })
 
@@ -1373,13 +1301,13 @@ test "saves made while the old game is stopping go to the new one, and add no re
 }
 
 // Changes the function that b.c calls.
-fn save_b_code(function: Str) { save("{function}(TUNE_INT(\"b\", 1));", "b.c") }
+fn save_b_code_and_wait(function: Str) { save_and_wait("b.c", "{function}(TUNE_INT(\"b\", 1));") }
 
 test "a startup number adds nothing while the game lacks the current code" {
   use_window()
   while_playing(() => {
-    save_b_code("k")
-    expect logged(() => save_window("800")) == ["sent startup.w = 800"]
+    save_b_code_and_wait("k")
+    expect logged(() => save_window_and_wait("800")) == ["sent startup.w = 800"]
     wait_for_build()
   })
 
@@ -1391,7 +1319,7 @@ test "a held game isn't stopped for a startup number until restart is typed" {
   use_window()
   Env.arguments.push("--hold")
   while_playing(() => {
-    expect logged(() => save_window("800")) == ["sent startup.w = 800"]
+    expect logged(() => save_window_and_wait("800")) == ["sent startup.w = 800"]
     expect logged(wait_for_build) == []
     _ = enter("restart")
   })
@@ -1402,9 +1330,9 @@ test "a held game isn't stopped for a startup number until restart is typed" {
 
 // Leaves the first game with the current code and an old startup.w, a second into the third build.
 fn widen_during_undone_build() {
-  save_b_code("k")
-  save_window("800")
-  expect logged(() => save_b_code("g"))
+  save_b_code_and_wait("k")
+  save_window_and_wait("800")
+  expect logged(() => save_b_code_and_wait("g"))
     == ["code changed in b.c", "the build was stopped", "building"]
 }
 
@@ -1412,7 +1340,7 @@ test "a startup number's restart waits for a build if another has started, and t
   use_window()
   while_playing(() => {
     widen_during_undone_build()
-    expect logged(() => save_b(2)) == ["sent b = 2"]
+    expect logged(() => save_b_and_wait(2)) == ["sent b = 2"]
     expect logged(wait_for_build).first_items(2)
       == ["the build finished", "restarting for startup.w"]
   })
@@ -1425,11 +1353,11 @@ test "the game stays if its startup numbers are back when the build ends, and th
   use_window()
   while_playing(() => {
     widen_during_undone_build()
-    save_b(2)
-    save_window("640")
+    save_b_and_wait(2)
+    save_window_and_wait("640")
     expect logged(wait_for_build) == ["the build finished"]
     expect batches_of(1)[1..] == ["startup.w 800", "b 2", "startup.w 640"]
-    save_window("900")
+    save_window_and_wait("900")
   })
 
   expect commands_run() == ["make", "./game", "make", "make", "./game"]
@@ -1447,9 +1375,9 @@ test "after the restart's build has failed, only a change of a startup number tr
     fail_third_build()
     widen_during_undone_build()
     expect logged(wait_for_build) == ["the build failed with exit code 2"]
-    expect logged(() => save_b(2)) == ["sent b = 2"]
-    expect logged(() => save(window("0x320") + " // wider", "a.c")) == []
-    expect logged(() => save_window("900")) == ["building", "sent startup.w = 900"]
+    expect logged(() => save_b_and_wait(2)) == ["sent b = 2"]
+    expect logged(() => save_and_wait("a.c", window("0x320") + " // wider")) == []
+    expect logged(() => save_window_and_wait("900")) == ["building", "sent startup.w = 900"]
     wait_for_build()
   })
 
@@ -1463,9 +1391,9 @@ test "a startup number only tries a failed build again if a restart is still nee
     fail_third_build()
     widen_during_undone_build()
     wait_for_build()
-    expect logged(() => save_window("640")) == ["sent startup.w = 640"]
-    expect logged(() => save_window("800", "600")).first() == "building"
-    expect logged(() => save_window("800")) == ["sent startup.h = 480"]
+    expect logged(() => save_window_and_wait("640")) == ["sent startup.w = 640"]
+    expect logged(() => save_window_and_wait("800", "600")).first() == "building"
+    expect logged(() => save_window_and_wait("800")) == ["sent startup.h = 480"]
     wait_for_build()
   })
 
@@ -1476,11 +1404,11 @@ test "undoing one of two startup numbers tries a failed build again, for the oth
   use_window()
   while_playing(() => {
     for _ in 0..2 { fail_next_build() }
-    save_b_code("k")
-    save_window("800", "600")
-    save_b_code("g")
+    save_b_code_and_wait("k")
+    save_window_and_wait("800", "600")
+    save_b_code_and_wait("g")
     wait_for_build()
-    expect logged(() => save_window("800")) == ["building", "sent startup.h = 480"]
+    expect logged(() => save_window_and_wait("800")) == ["building", "sent startup.h = 480"]
   })
 }
 
@@ -1488,9 +1416,9 @@ test "a startup number doesn't try a failed build of new code again" {
   use_window()
   while_playing(() => {
     fail_next_build()
-    save_b_code("k")
+    save_b_code_and_wait("k")
     wait_for_build()
-    expect logged(() => save_window("800")) == ["sent startup.w = 800"]
+    expect logged(() => save_window_and_wait("800")) == ["sent startup.w = 800"]
   })
 }
 
@@ -1499,7 +1427,7 @@ test "quitting during the build for a startup number doesn't call off the new ga
   use_window()
   while_playing(() => {
     widen_during_undone_build()
-    save_b(9)
+    save_b_and_wait(9)
     expect logged(wait_for_build).first_items(2) == ["the build finished", "starting the game"]
   })
 
@@ -1597,8 +1525,8 @@ test "builds and restarts for startup numbers are just those of a model" (moves:
     for move in moves + [:let_builds_end] {
       model.play(move)
       match move {
-        :width(_) | :height(_) => save(model.files.a_text(), "a.c")
-        :logic(_) | :b(_) => save(model.files.b_text(), "b.c")
+        :width(_) | :height(_) => save_and_wait("a.c", model.files.a_text())
+        :logic(_) | :b(_) => save_and_wait("b.c", model.files.b_text())
         :let_builds_end => wait(5m)
         :builds_fail(they_do) =>
           set_builds(usual_build_time, exit_code: if they_do { 2 } else { 0 })
@@ -1620,16 +1548,6 @@ const compiled_files: List<Text> = ["a.c", "b.c"]
 const broken_logic = 2
 
 fn text_of(logic: Few) -> Text { "f{logic}();" }
-
-fn date_of(file: Str) -> Moment {
-  stat = io.stat("src/{file}") catch e { panic("{e}") }
-  stat?.modified.moment() else panic("{file} is missing")
-}
-
-fn set_date(path: Path, date: Moment) {
-  time = system.FileTime.of(date)
-  file_details.set_times(path, time, time) catch e { panic("{e}") }
-}
 
 data Object { logic: Few = 0, date: Moment }
 
@@ -1702,8 +1620,8 @@ fn Make.receive(edit self, delivery: Delivery) {
 
   file = compiled_files[at]
   written = if delivery.copying is :by_rename { ".new" } else { file }
-  if delivery.copying is not :date_only { write_slowly(written, text_of(@sources[at]), 0s) }
-  set_date("src/{written}", Clock.now() - delivery.date.age)
+  if delivery.copying is not :date_only { save_at_once(written, text_of(@sources[at])) }
+  set_date("{written}", Clock.now() - delivery.date.age)
   if written != file { rename(written, file) }
   @run_for(tick * delivery.pause)
 }
@@ -1735,8 +1653,8 @@ test "a file that's copied in with an old date gets a new one, even before the f
   code = run_during(() => {
     wait_for_line("watching", 1)
     start = Clock.now()
-    write(player("4", "z"), :in_place)
-    set_date("src/player.c", start - 24h)
+    save_at_once("player.c", player("4", "z"))
+    set_date("player.c", start - 24h)
     expect not is_building()
     wait_for_build()
     expect date_of("player.c") > start
@@ -1748,13 +1666,13 @@ test "a file that's copied in with an old date gets a new one, even before the f
 test "new code only gets a new time once, however many of its builds fail" {
   while_playing(() => {
     for _ in 0..2 { fail_next_build() }
-    write(player("4", "z"), :in_place)
-    set_date("src/player.c", Clock.now() - 24h)
+    save_at_once("player.c", player("4", "z"))
+    set_date("player.c", Clock.now() - 24h)
     wait(1s)
     mended = date_of("player.c")
     for text in ["oops", "mended"] {
       wait(1m)
-      save(text, "enemy.c")
+      save_and_wait("enemy.c", text)
     }
 
     wait_for_build()
@@ -1764,11 +1682,11 @@ test "new code only gets a new time once, however many of its builds fail" {
 
 test "once a file's code has been built, an old date is left on it and spoils nothing" {
   while_playing(() => {
-    save(player("4", "z"))
+    save_and_wait("player.c", player("4", "z"))
     wait_for_build()
-    save("new code", "enemy.c")
+    save_and_wait("enemy.c", "new code")
     yesterday = Clock.now() - 24h
-    set_date("src/player.c", yesterday)
+    set_date("player.c", yesterday)
     wait_for_build()
     expect date_of("player.c") == yesterday
   })
@@ -1845,7 +1763,10 @@ test "the watcher stops within ten seconds just if FOLDER no longer leads to its
     wait(delay)
     upheaval.happen()
     wait_for_build()
-    if not upheaval.is_lost { save(player("5"), "player.c", "work/now/src") }
+    if not upheaval.is_lost {
+      io.save("work/now/src/player.c", player("5")) catch e { panic("the save failed: {e}") }
+      wait(1s)
+    }
   })
 
   if upheaval.is_lost {
@@ -1893,7 +1814,7 @@ test "a file that compilers may read differently gets one warning, and its edit 
   Fs.files["src/a.c"] = cp932(before)
   while_playing(() => {
     at_start = warnings()
-    save(cp932(after), "a.c")
+    save_and_wait("a.c", cp932(after))
     expect commands_run() == ["make", "./game", "make"]
     expect at_start is [only] and only.starts_with("warning: a.c: ") and warnings() == at_start
   })
@@ -1905,10 +1826,10 @@ test "a Shift-JIS file can be tuned and commented until a line ends in the byte 
   use_two_files()
   Fs.files["src/b.c"] = cp932(b_with(1, "// 機能の説明"))
   while_playing(() => {
-    expect logged(() => save(cp932(b_with(2, "// 機能の説明")), "b.c")) == ["sent b = 2"]
-    expect logged(() => save(cp932(b_with(2, "// 機能の紹介")), "b.c")) == []
+    expect logged(() => save_and_wait("b.c", cp932(b_with(2, "// 機能の説明")))) == ["sent b = 2"]
+    expect logged(() => save_and_wait("b.c", cp932(b_with(2, "// 機能の紹介")))) == []
     expect warnings() == []
-    save(cp932(b_with(2, "// 機能")), "b.c")
+    save_and_wait("b.c", cp932(b_with(2, "// 機能")))
   })
 
   expect commands_run() == ["make", "./game", "make"] and warnings().size == 1
@@ -1918,7 +1839,7 @@ test "a UTF-8 file can be tuned, whatever comes before its backslashes" {
   rest = "// 機能\n" + `puts("é\"");`
   Fs.files["src/b.c"] = b_with(1, rest).into_bytes()
   while_playing(() => {
-    expect logged(() => save(b_with(2, rest), "b.c")) == ["sent b = 2"]
+    expect logged(() => save_and_wait("b.c", b_with(2, rest))) == ["sent b = 2"]
   })
 
   expect warnings() == []
@@ -1934,7 +1855,7 @@ test "a doubtful file is compared byte for byte, and only warned of again if it 
       ("5", "?? /", 1),
       ("5", "??/ ", 2),
     ] {
-      write(player(jump) + "// {comment}.", way)
+      save_at_once("player.c", player(jump) + "// {comment}.", way)
       wait_for_build()
       expect commands_run().count(command => command == "make") == at + 2
       expect warnings().size == warning_count
@@ -1951,7 +1872,7 @@ test "a mark that only some compilers find in a doubtful file doesn't get anothe
   Fs.files["src/a.c"] = cp932(
     each("// 機能\n" + player("9"), "// 機能\n#define KNOB TUNE_INT\n// 機能\nKNOB(\"jump\", 9);")
   )
-  while_playing(() => save(player("5")))
+  while_playing(() => save_and_wait("player.c", player("5")))
   expect history() == "make() ./game(\n) make()"
 }
 
@@ -1979,7 +1900,7 @@ test "whatever times the watcher sets, their events don't pile up, and none meet
         fail_next_build()
         move("art", "src/art")
         wait(1m)
-        for n in 0..1100 { set_date("src/art/{n}.png", Clock.now() - 24h) }
+        for n in 0..1100 { set_date("art/{n}.png", Clock.now() - 24h) }
         wait(1m)
         Keyboard.press("restart\n")
       }
@@ -2001,7 +1922,7 @@ test "a loss of events starts a build over once, and gives no untouched file a n
   Fs.files["src/b.c"] = copy "think();".bytes
   while_playing(() => {
     dates = ["player.c", "b.c"].map(date_of)
-    save("new code", "enemy.c")
+    save_and_wait("enemy.c", "new code")
     for losses in 1..=6 {
       Watch.emit(-1, :events_lost, false, 0, [])
       wait(10s)
@@ -2015,10 +1936,10 @@ test "a loss of events starts a build over once, and gives no untouched file a n
   expect warnings().size == 2 and not Log.lines.any(line => line.contains("--ignore"))
 }
 
-fn save_by_way_of(temporary: Str, file: Str, text: Str, lingering: Duration) {
-  write_slowly(temporary, text, 0s)
+fn tune_b_by_way_of(temporary: Str, lingering: Duration) {
+  save_at_once(temporary, `g(TUNE_INT("b", 2));`)
   wait(lingering)
-  rename(temporary, file)
+  rename(temporary, "b.c")
 }
 
 test "tuning by way of a .tmp file that lingers starts no build, and leaves a running one alone" {
@@ -2027,8 +1948,8 @@ test "tuning by way of a .tmp file that lingers starts no build, and leaves a ru
   Fs.files["src/a.c"] = copy "f();".bytes
   set_builds(2s)
   while_playing(() => {
-    if is_during_build { save("h();", "a.c") }
-    save_by_way_of("b.c.tmp", "b.c", `g(TUNE_INT("b", 2));`, 300ms)
+    if is_during_build { save_and_wait("a.c", "h();") }
+    tune_b_by_way_of("b.c.tmp", 300ms)
     wait_for_build()
   })
 
@@ -2053,9 +1974,9 @@ test "a temporary file that lingers counts as code just if it isn't ignored by d
 ) {
   use_two_files()
   while_playing(() => {
-    if is_during_build { save_a("h", 1) }
+    if is_during_build { save_a_and_wait("h", 1) }
     before = commands_run()
-    save_by_way_of(temporary.file, "b.c", `g(TUNE_INT("b", 2));`, 200ms + 100ms * lingering)
+    tune_b_by_way_of(temporary.file, 200ms + 100ms * lingering)
     wait(1s)
     expect (commands_run() == before) == temporary.is_ignored
     expect Exec.stdin_of(1).ends_with("b 2\n\n")
