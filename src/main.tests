@@ -6,7 +6,7 @@ import tasks
 import unix
 import ./scenes/helpers/saves {
   Way, begin_save, close, date_of, finish_save, link, move, rename, save_and_wait, save_at_once,
-  save_slowly, save_without_closing, set_date, stat_of,
+  save_slowly, save_with_date, save_without_closing, set_date, stat_of,
 }
 
 with main
@@ -177,17 +177,27 @@ test "mending the spacing, comment or number that broke a build gets it tried ag
 
 type Few = Int where 0 <= it <= 2
 type Edit = logic(Few) | jump(Few) | comment
-type Pause = no_time | instant | moment | second | whole_build
+
+table Pause   | length: Duration {
+  no_time     | 0s
+  instant     | 3ms
+  moment      | 50ms
+  second      | 1s
+  whole_build | 5m
+}
+
+fn Pause.pass(self) {
+  if self is not :no_time { wait(@length) }
+}
+
 data Action { change: Edit, way: Way, pause: Pause }
 type Actions = List<Action> where it.size <= 6
 
-table length_of(pause: Pause) -> Duration {
-  :no_time     => 0s
-  :instant     => 3ms
-  :moment      => 50ms
-  :second      => 1s
-  :whole_build => 5m
-}
+type Word = restart | cancel | status | restrat
+type Turn = save(Action) | enter(Word, Pause)
+type Turns = List<Turn> where it.size <= 10
+
+fn as_turns(actions: [Action]) -> List<Turn> { actions.map(action => Turn.save(action)) }
 
 data Designer {
   name: Text = "jump",  // of the mark
@@ -204,7 +214,7 @@ fn Designer.text(self) -> Text {
 
 fn Designer.look(edit self) { @logic_seen.grow_to(Exec.calls.size, Set.of([@logic])) }
 
-fn Designer.act(edit self, action: Action) {
+fn Designer.save(edit self, action: Action) {
   @look()
   match action.change {
     :logic(logic) => @logic = logic
@@ -215,19 +225,29 @@ fn Designer.act(edit self, action: Action) {
   if is_building() { @logic_seen[@logic_seen.size - 1].add(@logic) }
   @commands_before_last_save = Exec.calls.size
   save_at_once("player.c", @text(), action.way)
-  if action.pause is not :no_time { wait(length_of(action.pause)) }
+  action.pause.pass()
 }
 
-// Takes the actions from a second into the first build, and lets the watcher settle.
-fn Designer.work(edit self, actions: [Action]) {
+fn Designer.take_turn(edit self, turn: Turn) {
+  match turn {
+    :save(action) => @save(action)
+    :enter(word, pause) => {
+      Keyboard.press("{word.name}\n")
+      pause.pass()
+    }
+  }
+}
+
+// Takes the turns from a second into the first build, and lets the watcher settle.
+fn Designer.work(edit self, turns: [Turn], settling_time: Duration = 10m) {
   Fs.files["src/player.c"] = @text().into_bytes()
   code = tasks.cancel_when_with(
     edit self,
-    () => main(),
+    () => run_main(),
     (edit designer) => {
       wait(1s)
-      for action in actions { designer.act(action) }
-      wait(10m)
+      for turn in turns { designer.take_turn(turn) }
+      wait(settling_time)
       designer.look()
     },
   )
@@ -236,7 +256,7 @@ fn Designer.work(edit self, actions: [Action]) {
 
 test "however the saves fall, the game ends up with what's in the file" (actions: Actions) {
   var designer = Designer {}
-  simulate(only: [], () => designer.work(actions))
+  simulate(only: [], () => designer.work(as_turns(actions)))
 
   commands = commands_run()
   for at, command in commands {
@@ -260,7 +280,7 @@ test "the game only lacks the code if a build of the last save failed" (
   }
 
   var designer = Designer {}
-  designer.work(actions)
+  designer.work(as_turns(actions))
 
   commands = commands_run()
   game = commands.find_last_where(command => command == "./game")
@@ -277,7 +297,7 @@ test "tuning and comments never cause a build, if each save can be read" (action
   }
 
   var designer = Designer {}
-  designer.work(readable)
+  designer.work(as_turns(readable))
   expect commands_run() == ["make", "./game"]
   expect Exec.stdin_of(1).ends_with("jump {designer.jump}\n\n")
 }
@@ -1166,40 +1186,13 @@ test "a canceled restart's build isn't said to be tried again, if the game has t
   })
 }
 
-type Word = restart | cancel | status | restrat
-type Turn = save(Action) | enter(Word, Pause)
-type Turns = List<Turn> where it.size <= 10
-
-// Like `work`, and ends with a restart once the watcher has settled.
-fn Designer.work_and_type(edit self, turns: [Turn]) {
-  Fs.files["src/player.c"] = @text().into_bytes()
-  Env.arguments.push("--hold")
-  code = tasks.cancel_when_with(
-    edit self,
-    () => main(),
-    (edit designer) => {
-      wait(1s)
-      for turn in turns + [:enter(:status, :whole_build), :enter(:restart, :whole_build)] {
-        match turn {
-          :save(action) => designer.act(action)
-          :enter(word, pause) => {
-            Keyboard.press("{word.name}\n")
-            if pause is not :no_time { wait(length_of(pause)) }
-          }
-        }
-      }
-
-      designer.look()
-    },
-  )
-  expect code == 0
-}
-
 test "whatever is saved and typed, games are only stopped on request, and come from good builds" (
   turns: Turns,
 ) {
   var designer = Designer {}
-  simulate(only: [], () => designer.work_and_type(turns))
+  Env.arguments.push("--hold")
+  last_turns: List<Turn> = [:enter(:status, :whole_build), :enter(:restart, :no_time)]
+  simulate(only: [], () => designer.work(turns + last_turns, settling_time: 5m))
 
   commands = commands_run()
   for at, command in commands {
@@ -1442,7 +1435,7 @@ test "however the saves fall, each restarts once at most, and the last game star
 
   var designer = Designer { name: "startup.jump" }
   first: Action = Action { change: :comment, way: :by_rename, pause: :whole_build }
-  simulate(only: [], () => designer.work([first] + actions))
+  simulate(only: [], () => designer.work(as_turns([first] + actions)))
 
   commands = commands_run()
   game = commands.find_last_where(command => command == "./game") else panic("no game started")
@@ -1459,7 +1452,7 @@ type Move = width(Few) | height(Few) | logic(Few) | b(Few) | let_builds_end | bu
 type Moves = List<Move> where it.size <= 16
 type Program = unbuilt | building(will_fail: Bool) | built | broken
 
-// What the ticket says of startup numbers, for saves that are made one at a time and by rename.
+// The rules for startup numbers, for saves that are made one at a time and by rename.
 data Model {
   files: Knobs = Knobs {},
   game: Knobs = Knobs {},  // as it started
@@ -1551,6 +1544,17 @@ fn text_of(logic: Few) -> Text { "f{logic}();" }
 
 data Object { logic: Few = 0, date: Moment }
 
+const tick = 50ms
+const ticks_per_file = 20
+const ticks_per_build = 2 * ticks_per_file
+
+// Within a file's turn, the compiler reads it at the one tick and writes its object at the other.
+const reading_tick = 2
+const writing_tick = 17
+
+// The first build and the first game have started before `Make` begins.
+const first_commands = 2
+
 // Does what make would do during each fake build. It takes a second for each file in turn, and only
 // compiles one that's newer than its object.
 data Make {
@@ -1558,14 +1562,12 @@ data Make {
   // A copy that's made just as a game starts comes too late for it, so the game is held to these.
   sources_at_last_tick: [Few; 2] = [0, 0],
   objects: [Object; 2],
-  commands_seen: Size = 2,
-  signals_seen: Size = 0,  // Any more than these have stopped the build.
-  ticks: Size = 40,        // since the last build started
+  commands_seen: Size = first_commands,
+  signals_seen: Size = 0,         // Any more than these have stopped the build.
+  ticks: Size = ticks_per_build,  // since the last build started
   compiling: Few? = none,
   game: [Few; 2] = [0, 0],
 }
-
-const tick = 50ms
 
 fn Make.run_for(edit self, time: Duration) {
   for _ in 0..time.ms() / tick.ms() {
@@ -1573,7 +1575,7 @@ fn Make.run_for(edit self, time: Duration) {
     @ticks += 1
     if Exec.calls.size > @commands_seen { @see_new_command() }
     @sources_at_last_tick = @sources
-    is_running = @ticks < 40 and Exec.signals.size == @signals_seen
+    is_running = @ticks < ticks_per_build and Exec.signals.size == @signals_seen
     if is_running and @sources[0] != broken_logic { @work() }
   }
 }
@@ -1591,10 +1593,10 @@ fn Make.see_new_command(edit self) {
 }
 
 fn Make.work(edit self) {
-  at = @ticks / 20
-  if @ticks % 20 == 2 and date_of(compiled_files[at]) > @objects[at].date {
+  (at, file_tick) = (@ticks / ticks_per_file, @ticks % ticks_per_file)
+  if file_tick == reading_tick and date_of(compiled_files[at]) > @objects[at].date {
     @compiling = @sources[at]
-  } else if @ticks % 20 == 17 and @compiling.take() is some(logic) {
+  } else if file_tick == writing_tick and @compiling.take() is some(logic) {
     @objects[at] = Object { logic, date: Clock.now() }
   }
 }
@@ -1606,23 +1608,31 @@ table Date  | age: Duration {
   tomorrow  | -24h
 }
 
-type Copying = in_place | by_rename | date_only
 type Ticks = Int where 0 <= it <= 70
-data Delivery { is_second_file: Bool, logic: Few?, date: Date, copying: Copying, pause: Ticks }
+
+data Delivery {
+  is_second_file: Bool,
+  logic: Few?,  // With none, the file is copied again as it is.
+  date: Date,
+  way: Way?,  // With none, only its date is set.
+  pause: Ticks,
+}
+
 type Deliveries = List<Delivery> where it.size <= 6
 
-// With no logic, the file is copied again as it is.
 fn Make.receive(edit self, delivery: Delivery) {
   at = if delivery.is_second_file { 1 } else { 0 }
-  if delivery.copying is not :date_only { @sources[at] = delivery.logic else @sources[at] }
+  if delivery.way is not none { @sources[at] = delivery.logic else @sources[at] }
   code = if @sources[0] == broken_logic { 2 } else { 0 }
-  set_builds(2s, exit_code: code)
+  set_builds(tick * ticks_per_build, exit_code: code)
 
   file = compiled_files[at]
-  written = if delivery.copying is :by_rename { ".new" } else { file }
-  if delivery.copying is not :date_only { save_at_once(written, text_of(@sources[at])) }
-  set_date("{written}", Clock.now() - delivery.date.age)
-  if written != file { rename(written, file) }
+  date = Clock.now() - delivery.date.age
+  match delivery.way {
+    some(way) => save_with_date(file, text_of(@sources[at]), date, way)
+    none => set_date(file, date)
+  }
+
   @run_for(tick * delivery.pause)
 }
 
@@ -1639,7 +1649,7 @@ test "every game has the folder's code, however files are copied in and dated" (
         is_second_file: false,
         logic: 1,
         date: :yesterday,
-        copying: :in_place,
+        way: :in_place,
         pause: 0,
       })
     }
@@ -1653,8 +1663,7 @@ test "a file that's copied in with an old date gets a new one, even before the f
   code = run_during(() => {
     wait_for_line("watching", 1)
     start = Clock.now()
-    save_at_once("player.c", player("4", "z"))
-    set_date("player.c", start - 24h)
+    save_with_date("player.c", player("4", "z"), start - 24h)
     expect not is_building()
     wait_for_build()
     expect date_of("player.c") > start
@@ -1666,8 +1675,7 @@ test "a file that's copied in with an old date gets a new one, even before the f
 test "new code only gets a new time once, however many of its builds fail" {
   while_playing(() => {
     for _ in 0..2 { fail_next_build() }
-    save_at_once("player.c", player("4", "z"))
-    set_date("player.c", Clock.now() - 24h)
+    save_with_date("player.c", player("4", "z"), Clock.now() - 24h)
     wait(1s)
     mended = date_of("player.c")
     for text in ["oops", "mended"] {

@@ -207,7 +207,7 @@ test "in any order of events, the game ends up with what's in the files" (events
 
 type HeldEvent = code(Few) | jump(Few) | speed(Few) | succeed | fail_build | quit | restart | cancel
 
-// What the ticket says of a held game, with none of the session's states. The game stops at once.
+// The rules for a held game, with none of the session's states. The game stops at once.
 data HeldStudio {
   session: Session,
   project: Project = Project {},

@@ -42,6 +42,17 @@ pub fn save_slowly(file: Str, text: [u8], step: Duration, way: Way = :in_place) 
   }
 }
 
+// Copies a file in as `cp -p` does, or by rename as rsync does.
+pub fn save_with_date(file: Str, text: [u8], date: Moment, way: Way = :in_place) {
+  if way is :by_rename {
+    save_with_date(".new", text, date)
+    return rename(".new", file)
+  }
+
+  save_at_once(file, text, way)
+  set_date(file, date)
+}
+
 // Empties the file, and leaves it open.
 pub fn begin_save(file: Str) -> io.File {
   {
