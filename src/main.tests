@@ -1,12 +1,17 @@
 // These run the real main on the machine in main.fakes.
 import exec { Script }
-import sim
 import system { Disk }
 import tasks
 import unix
+import ./scenes/helpers/bustle { Bustle, Tenths, fill_folder }
+import ./scenes/helpers/designer { Action, Actions, Designer, Few, Turn, Turns, Word, as_turns }
+import ./scenes/helpers/projects {
+  let_game_quit, lines_for_marks, many_marks, save_a_and_wait, save_b_and_wait,
+  save_b_code_and_wait, use_two_files, while_holding,
+}
 import ./scenes/helpers/saves {
-  Way, begin_save, close, date_of, finish_save, link, move, rename, save_and_wait, save_at_once,
-  save_slowly, save_with_date, save_without_closing, set_date, stat_of,
+  Way, close, date_of, link, move, rename, save_and_wait, save_at_once, save_slowly, save_with_date,
+  save_without_closing, set_date, stat_of,
 }
 
 with main
@@ -175,85 +180,6 @@ test "mending the spacing, comment or number that broke a build gets it tried ag
   expect history() == "make() ./game(jump 4;) make() make() ./game(jump {jump};)"
 }
 
-type Few = Int where 0 <= it <= 2
-type Edit = logic(Few) | jump(Few) | comment
-
-table Pause   | length: Duration {
-  no_time     | 0s
-  instant     | 3ms
-  moment      | 50ms
-  second      | 1s
-  whole_build | 5m
-}
-
-fn Pause.pass(self) {
-  if self is not :no_time { wait(@length) }
-}
-
-data Action { change: Edit, way: Way, pause: Pause }
-type Actions = List<Action> where it.size <= 6
-
-type Word = restart | cancel | status | restrat
-type Turn = save(Action) | enter(Word, Pause)
-type Turns = List<Turn> where it.size <= 10
-
-fn as_turns(actions: [Action]) -> List<Turn> { actions.map(action => Turn.save(action)) }
-
-data Designer {
-  name: Text = "jump",  // of the mark
-  logic: Few = 0,
-  jump: Few = 0,
-  comments: Size = 0,
-  logic_seen: List<Set<Few>> = [],  // for each command, what player.c had while it was running
-  commands_before_last_save: Size = 0,
-}
-
-fn Designer.text(self) -> Text {
-  "// …\n".repeat(@comments) + player("{@jump}", "y{@logic}").replace("jump", @name)
-}
-
-fn Designer.look(edit self) { @logic_seen.grow_to(Exec.calls.size, Set.of([@logic])) }
-
-fn Designer.save(edit self, action: Action) {
-  @look()
-  match action.change {
-    :logic(logic) => @logic = logic
-    :jump(jump) => @jump = jump
-    :comment => @comments += 1
-  }
-
-  if is_building() { @logic_seen[@logic_seen.size - 1].add(@logic) }
-  @commands_before_last_save = Exec.calls.size
-  save_at_once("player.c", @text(), action.way)
-  action.pause.pass()
-}
-
-fn Designer.take_turn(edit self, turn: Turn) {
-  match turn {
-    :save(action) => @save(action)
-    :enter(word, pause) => {
-      Keyboard.press("{word.name}\n")
-      pause.pass()
-    }
-  }
-}
-
-// Takes the turns from a second into the first build, and lets the watcher settle.
-fn Designer.work(edit self, turns: [Turn], settling_time: Duration = 10m) {
-  Fs.files["src/player.c"] = @text().into_bytes()
-  code = tasks.cancel_when_with(
-    edit self,
-    () => run_main(),
-    (edit designer) => {
-      wait(1s)
-      for turn in turns { designer.take_turn(turn) }
-      wait(settling_time)
-      designer.look()
-    },
-  )
-  expect code == 0
-}
-
 test "however the saves fall, the game ends up with what's in the file" (actions: Actions) {
   var designer = Designer {}
   simulate(only: [], () => designer.work(as_turns(actions)))
@@ -379,40 +305,6 @@ test "tuning gets through while frames are being recorded" {
     }
   })
 }
-
-// Ways to keep the folder from ever being quiet. The formatter always has some file half written.
-type Bustle = new_files | new_folders | removals | one_log | formatter
-
-fn fill_folder() {
-  for n in 0..600 { Fs.files["src/old/{n}.c"] = copy "int a=1;".bytes }
-}
-
-// Goes on for about 30 s, in a folder that has been filled.
-fn Bustle.keep_up(self) {
-  formatted = "int a = 1;"
-  {
-    var last: io.File? = none
-    for n in 0..600 {
-      match self {
-        :new_files => save_at_once("frame{n}.png", "")
-        :new_folders => io.make_folders("src/take{n}")
-        :removals => io.remove("src/old/{n}.c")
-        :one_log => save_at_once("game.log", "frame {n}")
-        :formatter => if replace(edit last, begin_save("old/{n}.c")) is some(done) {
-          finish_save(done, formatted)
-        }
-      }
-
-      wait(50ms)
-    }
-
-    if take last is some(done) { finish_save(done, formatted) }
-  } catch e {
-    panic("the change failed: {e}")
-  }
-}
-
-type Tenths = Int where 0 <= it <= 150
 
 test "a finished save counts within ten seconds, however busy the folder is" (
   bustle: Bustle,
@@ -737,18 +629,6 @@ test "a missing folder is reported" {
   expect main() == 1 and history() == ""
 }
 
-fn save_a_and_wait(function: Str, number: Int) {
-  save_and_wait("a.c", "{function}(TUNE_INT(\"a\", {number}));")
-}
-
-fn save_b_and_wait(number: Int) { save_and_wait("b.c", "g(TUNE_INT(\"b\", {number}));") }
-
-fn use_two_files() {
-  Fs.files.clear()
-  Fs.files["src/a.c"] = copy `f(TUNE_INT("a", 1));`.bytes
-  Fs.files["src/b.c"] = copy `g(TUNE_INT("b", 1));`.bytes
-}
-
 fn waiting_lines() -> List<Text> { Log.lines.filter(line => line.starts_with("waiting")) }
 
 test "a value that waits for a build is logged when it begins to wait" {
@@ -793,27 +673,12 @@ test "a waiting value is written as it's sent, whatever its name and file" {
   expect history().contains("{name} 1e+30")
 }
 
-// Marks named n00, n01 and so on, last first.
-fn many_marks(count: Int) -> Text {
-  List.filled_by(count, n => "TUNE_INT(\"n{n.zero_pad(2)}\", {n})").reversed().join(" ")
-}
-
-fn lines_for_marks(count: Int) -> List<Text> {
-  List.filled_by(count, n => "waiting: n{n.zero_pad(2)} = {n} in c.c")
-}
-
 test "waiting values are sorted by name, and more than ten at once are only counted" {
   while_playing(() => {
     for count in [10, 21, 22] { save_and_wait("c.c", many_marks(count)) }
   })
 
   expect waiting_lines() == lines_for_marks(10) + ["waiting: 11 values", "waiting: n21 = 21 in c.c"]
-}
-
-fn while_holding(edits: concurrent fn()) {
-  use_two_files()
-  Env.arguments.push("--hold")
-  while_playing(edits)
 }
 
 test "a held game runs on, and is only tuned in the files whose code it has" {
@@ -828,11 +693,6 @@ test "a held game runs on, and is only tuned in the files whose code it has" {
   })
 
   expect history() == "make() ./game(a 1\nb 1;b 2;) make() make()"
-}
-
-// The next game that starts will quit when it's sent `b 9`.
-fn let_game_quit() {
-  Exec.register_once("sh", Script { steps: [:read_until("b 9\n\n")] }, ["./game"])
 }
 
 test "quitting a held game brings up its replacement, during the build or after it" {
@@ -1292,9 +1152,6 @@ test "saves made while the old game is stopping go to the new one, and add no re
   expect commands_run() == ["make", "./game", "./game"]
   expect batches_of(2) == ["b 1, startup.h 600, startup.w {width}"]
 }
-
-// Changes the function that b.c calls.
-fn save_b_code_and_wait(function: Str) { save_and_wait("b.c", "{function}(TUNE_INT(\"b\", 1));") }
 
 test "a startup number adds nothing while the game lacks the current code" {
   use_window()
