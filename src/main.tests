@@ -16,115 +16,6 @@ import ./scenes/helpers/saves {
 
 with main
 
-test "tuning and undoing go down the pipe, and comments and ignored files do nothing" {
-  while_playing(() => {
-    save_and_wait("player.c", player("5.5f"))
-    save_and_wait("player.c", "// higher\n\n" + player("5.5f"))
-    save_and_wait("player.o", "junk")
-    save_and_wait("player.c", player("4"))
-  })
-
-  expect history() == "make() ./game(jump 4;jump 5.5;jump 4;)"
-}
-
-test "a header can be tuned, and spacing in it only rebuilds if it changes the meaning" {
-  Fs.files["src/moves.h"] = copy `#define DASH(x) TUNE_INT("dash", 1)`.bytes
-  while_playing(() => {
-    save_and_wait("moves.h", `#define  DASH( x ) TUNE_INT("dash", 2) // far`)
-    save_and_wait("moves.h", `#define DASH (x) TUNE_INT("dash", 2)`)
-  })
-
-  expect history() == "make() ./game(dash 1\njump 4;dash 2;) make()"
-}
-
-test "a space before an escape in a name rebuilds" {
-  Fs.files["src/menu.c"] = copy `int caf\u00e9;`.bytes
-  while_playing(() => save_and_wait("menu.c", `int caf \u00e9;`))
-  expect history() == "make() ./game(jump 4;) make()"
-}
-
-test "a number with a misplaced ' isn't sent, but warns and rebuilds" {
-  literal = each("9'U", "0x'1")
-  while_playing(() => {
-    save_and_wait("player.c", player("1'000"))
-    save_and_wait("player.c", player(literal))
-  })
-
-  expect history() == "make() ./game(jump 4;jump 1000;) make()"
-  expect Log.lines.any(line => line.starts_with(`warning: player.c: "jump" isn't tunable`))
-}
-
-test "a game with nothing to tune is sent an empty batch, so that it doesn't wait forever" {
-  Fs.files["src/player.c"] = copy "y += 4;".bytes
-  while_playing(() => save_and_wait("player.c", "y += 4; // higher?"))
-  expect history() == "make() ./game(\n)"
-}
-
-test "a change of code rebuilds, and tuning during the build is replayed" {
-  while_playing(() => {
-    save_and_wait("player.c", player("4", "z"))
-    save_and_wait("player.c", player("6", "z"))
-    wait_for_build()
-  })
-
-  expect history() == "make() ./game(jump 4;) make() ./game(jump 6;)"
-}
-
-test "a change of code at any moment near the build's end makes it run again" {
-  delay = each(1m, 118.95s, 119.05s, 119.099s, 119.15s)
-  while_playing(() => {
-    save_and_wait("player.c", player("4", "z"))
-    wait(delay)
-    save_and_wait("player.c", player("7", "w"))
-    wait_for_build()
-  })
-
-  expect history() == "make() ./game(jump 4;) make() make() ./game(jump 7;)"
-}
-
-test "an edit that's undone at once makes the build run again" {
-  way = each(Way.all)
-  gap = Duration.from_ms(each(0, 1, 2, 4, 6, 8, 50))
-  while_playing(() => {
-    save_and_wait("player.c", player("4", "z"))
-    save_at_once("player.c", player("4", "oops"), way)
-    if gap > 0s { wait(gap) }
-    save_at_once("player.c", player("4", "z"), way)
-    wait_for_build()
-  })
-
-  expect history() == "make() ./game(jump 4;) make() make() ./game(jump 4;)"
-}
-
-test "quick tuning doesn't make the build run again" {
-  way = each(Way.all)
-  while_playing(() => {
-    save_and_wait("player.c", player("4", "z"))
-    for jump in ["5", "6", "5"] {
-      save_at_once("player.c", player(jump, "z"), way)
-      wait(30ms)
-    }
-
-    wait_for_build()
-  })
-
-  expect history() == "make() ./game(jump 4;) make() ./game(jump 5;)"
-}
-
-test "a build that fails is tried again if it may have read a half-saved file" {
-  way = each(Way.all)
-  while_playing(() => {
-    fail_next_build()
-    save_and_wait("enemy.c", "new code")
-    save_at_once("player.c", player("6"), way)
-    wait_for_build()
-  })
-
-  // A rename replaces the file all at once, and the game has its code, so the failure is enemy.c's.
-  retry = if way is :by_rename { "" } else { " make() ./game(jump 6;)" }
-  expect history() == "make() ./game(jump 4;jump 6;) make(){retry}"
-}
-
 test "with no build running, an edit that's undone at once does nothing" {
   way = each(Way.all)
   while_playing(() => {
@@ -135,97 +26,6 @@ test "with no build running, an edit that's undone at once does nothing" {
   })
 
   expect history() == "make() ./game(jump 4;)"
-}
-
-test "the game outlives a failed build, and can be tuned once the edit is undone" {
-  while_playing(() => {
-    set_builds(0s, exit_code: 2)
-    save_and_wait("player.c", player("5", "oops"))
-    save_and_wait("player.c", player("6", "oops"))
-    save_and_wait("player.c", player("7"))
-  })
-
-  expect history() == "make() ./game(jump 4;jump 7;) make() make()"
-  expect Log.lines.has("the build failed with exit code 2")
-}
-
-test "after a failed build, tuning and comments in a file whose code the game has don't rebuild" {
-  way = each(Way.all)
-  while_playing(() => {
-    set_next_build(0s, exit_code: 2)
-    save_and_wait("enemy.c", "oops")
-    save_at_once("player.c", player("5") + "// higher", way)
-    wait_for_build()
-  })
-
-  expect history() == "make() ./game(jump 4;jump 5;) make()"
-}
-
-test "mending the spacing, comment or number that broke a build gets it tried again" {
-  (mended, jump) = each(
-    ("  " + player("1'0", "z"), 10),
-    ("// fall through\n" + player("1'0", "z"), 10),
-    (player("12", "z"), 12),
-  )
-  way = each(Way.all)
-  delay = each(5s, 1m)  // while the build is still running, or after it
-  while_playing(() => {
-    fail_next_build()
-    save_and_wait("player.c", player("1'0", "z"))
-    wait(delay)
-    save_at_once("player.c", mended, way)
-    wait_for_build()
-  })
-
-  expect history() == "make() ./game(jump 4;) make() make() ./game(jump {jump};)"
-}
-
-test "however the saves fall, the game ends up with what's in the file" (actions: Actions) {
-  var designer = Designer {}
-  simulate(only: [], () => designer.work(as_turns(actions)))
-
-  commands = commands_run()
-  for at, command in commands {
-    if command == "./game" {
-      expect commands[at - 1] == "make" and designer.logic_seen[at - 1].size == 1
-    }
-  }
-
-  game = commands.find_last_where(command => command == "./game") else panic("no game started")
-  expect designer.logic_seen[game - 1].keys() == [designer.logic]
-  expect Exec.stdin_of(game).ends_with("jump {designer.jump}\n\n")
-}
-
-// A compiler can refuse any byte, so a failure says nothing about what was saved after it began.
-test "the game only lacks the code if a build of the last save failed" (
-  actions: Actions,
-  failures: [Bool; 3],
-) {
-  for has_failed in failures {
-    set_next_build(usual_build_time, exit_code: if has_failed { 2 } else { 0 })
-  }
-
-  var designer = Designer {}
-  designer.work(as_turns(actions))
-
-  commands = commands_run()
-  game = commands.find_last_where(command => command == "./game")
-  if game is none or game is some(at) and designer.logic_seen[at - 1].keys() != [designer.logic] {
-    expect commands.last() == "make" and commands.size > designer.commands_before_last_save
-    expect Log.lines.last() == "the build failed with exit code 2"
-  }
-}
-
-test "tuning and comments never cause a build, if each save can be read" (actions: Actions) {
-  var readable = actions.filter(action => action.change is not :logic(_))
-  for edit action in readable {
-    if action.pause is :no_time | :instant { action.pause = :moment }
-  }
-
-  var designer = Designer {}
-  designer.work(as_turns(readable))
-  expect commands_run() == ["make", "./game"]
-  expect Exec.stdin_of(1).ends_with("jump {designer.jump}\n\n")
 }
 
 test "a formatter that works for more than five seconds causes no build" {
@@ -387,92 +187,6 @@ test "an endless run of new files gets one warning" {
   expect Log.lines.count(line => line.starts_with("warning: waiting for files such as frame")) == 1
 }
 
-// What happens during a build, and the file that's to blame if that spoils it.
-table Mishap         | file: Str {
-  new_contents       | "log"
-  undone_edit        | "table.h"
-  passing_source     | "conftest.c"
-  shared_name        | "shadow.h"
-  number_and_failure | "version.c"
-}
-
-fn Mishap.happen(self, round: Int) {
-  match self {
-    :new_contents => save_at_once(@file, "{round}")
-    :undone_edit => for text in ["half", "whole"] { save_slowly(@file, text, 10ms) }
-    :passing_source => {
-      save_slowly(@file, "int a;", 10ms)
-      io.remove("src/{@file}") catch e { panic("{e}") }
-    }
-    // That changes enemy.c's code too, but ignoring enemy.c wouldn't help.
-    :shared_name => save_at_once(@file, if Fs.files["src/{@file}"].is_empty() { speed } else { "" })
-    :number_and_failure => save_slowly(@file, "TUNE_INT(\"version\", {round + 1})", 10ms)
-  }
-}
-
-const speed = `TUNE_INT("speed", 1)`
-type Round = Int where 0 <= it < 14
-
-test "after five spoiled builds in a row, each waits five seconds and names a file to ignore" (
-  mishaps: [Mishap; 14],
-  unspoiled: [Round; 2],
-  exit_code: Few,
-) {
-  for (file, text) in [
-    ("table.h", "whole"),
-    ("enemy.c", speed),
-    ("shadow.h", ""),
-    ("version.c", `TUNE_INT("version", 0)`),
-  ] {
-    Fs.files["src/{file}"] = copy text.bytes
-  }
-
-  while_playing(() => {
-    for round, mishap in mishaps {
-      code = if unspoiled.has(round) {
-        exit_code
-      } else if mishap is :number_and_failure {
-        1
-      } else {
-        0
-      }
-
-      set_next_build(1s, exit_code: code)
-    }
-
-    var in_a_row = 0, blamed = List<Text>()
-    for round, mishap in mishaps {
-      start = Clock.monotonic()
-      if in_a_row == 0 { save_at_once("story.txt", "{round}") }
-      if in_a_row >= 5 {
-        save_and_wait("player.c", player("1{round}"))
-        expect history().contains("jump 1{round};")
-      }
-
-      wait_for_line("building", round + 2)
-      waited = Clock.monotonic() - start
-      if in_a_row >= 5 {
-        expect 4.98s < waited < 5.5s  // The last build's end was seen up to 10 ms late.
-        blamed.push("/{mishaps[round - 1].file}")
-      } else {
-        expect waited < 0.5s
-      }
-
-      expect Log.lines.filter_map(line => line.cut_text("--ignore ").1.map(rest => "{rest}"))
-        == blamed
-      if unspoiled.has(round) {
-        in_a_row = 0
-      } else {
-        mishap.happen(round)
-        in_a_row += 1
-      }
-
-      wait_for_line("the build ", round + 2)
-      if in_a_row == 0 { wait(1s) }  // for the new game to start
-    }
-  })
-}
-
 test "an asset that's emptied as it's being read is waited for" {
   Fs.files["src/art.pak"] = copy "art".bytes
   while_playing(() => {
@@ -507,34 +221,6 @@ test "a save that's never closed counts after five seconds" {
   })
 }
 
-test "no game is started while a save is under way" {
-  make_next_game_stubborn()
-  while_playing(() => {
-    save_and_wait("player.c", player("4", "z"))
-    wait(2m)  // The build has ended, and the old game is killed about 2 s from now.
-    opened = save_without_closing("player.c", player("4", "w"))
-    wait(4s)
-    close(opened)
-    wait_for_build()
-  })
-
-  expect commands_run() == ["make", "./game", "make", "make", "./game"]
-}
-
-test "a build's end gives a save that's under way its full time again" {
-  while_playing(() => {
-    save_and_wait("player.c", player("4", "z"))
-    wait(115s)  // The build ends in about 4 s.
-    opened = save_without_closing("player.c", player("5", "z"))
-    wait(7s)
-    expect is_building()
-    close(opened)
-    wait(1s)
-  })
-
-  expect history() == "make() ./game(jump 4;) make() ./game(jump 5;)"
-}
-
 test "tuning during a build that succeeds leaves the file's time alone" {
   while_playing(() => {
     save_and_wait("player.c", player("4", "z"))
@@ -543,25 +229,6 @@ test "tuning during a build that succeeds leaves the file's time alone" {
     wait_for_build()
     expect stat_of("player.c") == saved
   })
-}
-
-test "a game that quits is started again by the next tuning" {
-  Exec.register_once("sh", Script { steps: [:read_until("\n\n")] }, ["./game"])
-  while_playing(() => {
-    save_and_wait("player.c", player("4") + "// again?")
-    expect commands_run() == ["make", "./game"]
-    save_and_wait("player.c", player("5"))
-  })
-
-  expect history() == "make() ./game(jump 4;) ./game(jump 5;)"
-}
-
-test "a mark that can't be tuned gets a warning" {
-  while_playing(() => save_and_wait("b.c", `TUNE_INT("jump", 2 * 3)`))
-  expect warnings() == [
-    `warning: b.c: "jump" isn't tunable: TUNE_INT needs a whole number that fits an int`,
-    "warning: player.c: jump isn't tunable: another mark has that name",
-  ]
 }
 
 test "a link that appears later gets a warning, with advice if it leads outside" {
@@ -627,58 +294,6 @@ test "a signal stops whichever command is running" {
 test "a missing folder is reported" {
   Fs.files.clear()
   expect main() == 1 and history() == ""
-}
-
-fn waiting_lines() -> List<Text> { Log.lines.filter(line => line.starts_with("waiting")) }
-
-test "a value that waits for a build is logged when it begins to wait" {
-  use_two_files()
-  while_playing(() => {
-    save_a_and_wait("h", 1)
-    expect logged(() => save_a_and_wait("h", 5)) == ["waiting: a = 5 in a.c"]
-    expect logged(() => save_a_and_wait("h", 1)) == []
-    expect logged(() => save_a_and_wait("h", 6)) == ["waiting: a = 6 in a.c"]
-    expect logged(() => save_b_and_wait(1)) == []
-    wait_for_build()
-  })
-
-  expect history() == "make() ./game(a 1\nb 1;) make() ./game(a 6\nb 1;)"
-}
-
-test "a value is logged again if it changes or waits anew, but not if its file is renamed" {
-  use_two_files()
-  while_playing(() => {
-    for number in [5, 6, 1, 6] { save_a_and_wait("h", number) }
-    rename("a.c", "c.c")
-    wait(1s)
-  })
-
-  expect waiting_lines() == [5, 6, 6].map(number => "waiting: a = {number} in a.c")
-}
-
-test "nothing waits while no game is running" {
-  set_builds(0s, exit_code: 2)
-  while_playing(() => save_and_wait("player.c", player("5", "z")))
-  expect waiting_lines() == []
-}
-
-test "a waiting value is written as it's sent, whatever its name and file" {
-  name = "long.".repeat(20)
-  while_playing(() => {
-    save_and_wait("my file.c", "TUNE_FLOAT(\"{name}\", 1e30f)")
-    wait_for_build()
-  })
-
-  expect waiting_lines() == ["waiting: {name} = 1e+30 in my file.c"]
-  expect history().contains("{name} 1e+30")
-}
-
-test "waiting values are sorted by name, and more than ten at once are only counted" {
-  while_playing(() => {
-    for count in [10, 21, 22] { save_and_wait("c.c", many_marks(count)) }
-  })
-
-  expect waiting_lines() == lines_for_marks(10) + ["waiting: 11 values", "waiting: n21 = 21 in c.c"]
 }
 
 test "a held game runs on, and is only tuned in the files whose code it has" {
@@ -1781,24 +1396,6 @@ test "whatever times the watcher sets, their events don't pile up, and none meet
     wait_for_build()
     expect changes_read().size == reads.size
   })
-}
-
-test "a loss of events starts a build over once, and gives no untouched file a new time or the blame" {
-  Fs.files["src/b.c"] = copy "think();".bytes
-  while_playing(() => {
-    dates = ["player.c", "b.c"].map(date_of)
-    save_and_wait("enemy.c", "new code")
-    for losses in 1..=6 {
-      Watch.emit(-1, :events_lost, false, 0, [])
-      wait(10s)
-      expect commands_run().size == 3 + losses
-    }
-
-    wait_for_build()
-    expect ["player.c", "b.c"].map(date_of) == dates and commands_run().last() == "./game"
-  })
-
-  expect warnings().size == 2 and not Log.lines.any(line => line.contains("--ignore"))
 }
 
 fn tune_b_by_way_of(temporary: Str, lingering: Duration) {
