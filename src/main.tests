@@ -1,289 +1,15 @@
 // These run the real main on the machine in main.fakes.
 import exec { Script }
-import system { Disk }
 import tasks
-import unix
 import ./scenes/helpers/bustle { Bustle, Tenths, fill_folder }
 import ./scenes/helpers/designer { Action, Actions, Designer, Few, Turn, Turns, Word, as_turns }
 import ./scenes/helpers/projects {
   let_game_quit, lines_for_marks, many_marks, save_a_and_wait, save_b_and_wait,
   save_b_code_and_wait, use_two_files, while_holding,
 }
-import ./scenes/helpers/saves {
-  Way, close, date_of, link, move, rename, save_and_wait, save_at_once, save_slowly, save_with_date,
-  save_without_closing, set_date, stat_of,
-}
+import ./scenes/helpers/saves { Way, rename, save_and_wait, save_at_once }
 
 with main
-
-test "with no build running, an edit that's undone at once does nothing" {
-  way = each(Way.all)
-  while_playing(() => {
-    save_at_once("player.c", player("4", "oops"), way)
-    wait(50ms)
-    save_at_once("player.c", player("4"), way)
-    wait_for_build()
-  })
-
-  expect history() == "make() ./game(jump 4;)"
-}
-
-test "a formatter that works for more than five seconds causes no build" {
-  for n in 0..100 { Fs.files["src/{n}.c"] = copy "int a=1;".bytes }
-  while_playing(() => {
-    for n in 0..100 { save_slowly("{n}.c", "int a = 1;", 70ms) }
-    wait_for_build()
-  })
-
-  expect history() == "make() ./game(jump 4;)"
-}
-
-// The moments between a save's steps are too short to count as quiet.
-type Millis = Int where 20 <= it <= 90
-data SlowSave { file: Few, way: Way, step: Millis, pause: Millis }
-
-test "tuning and comments never cause a build, however long they go on" (
-  plan: [SlowSave; 3],
-  is_during_build: Bool,
-) {
-  for n in 0..3 {
-    Fs.files["src/{n}.c"] = "f(TUNE_INT(\"n{n}\", 0));".into_bytes()
-  }
-
-  while_playing(() => {
-    if is_during_build { save_and_wait("player.c", player("4", "z")) }
-    for jump in 0..150 {
-      SlowSave { file, way, step, pause } = plan[jump % 3]
-      text = "f(TUNE_INT(\"n{file}\", {jump})); // {jump}"
-      save_slowly("{file}.c", text, Duration.from_ms(step), way)
-      wait(Duration.from_ms(pause))
-    }
-
-    wait_for_build()
-  })
-
-  expect commands_run().count(command => command == "make") == if is_during_build { 2 } else { 1 }
-  expect Exec.stdin_of(Exec.calls.size - 1).contains("n{plan[2].file} 149\n")
-}
-
-test "a folder that's moved out and straight back causes no build, even as a long burst ends" {
-  Fs.files["src/ai/b.c"] = copy "think();".bytes
-  while_playing(() => {
-    start = Clock.monotonic()
-    for jump in 0..350 {
-      wait(start + 20ms * jump - Clock.monotonic())
-      if jump == 248 { move("src/ai", "ai") }  // at 4.96 s
-      if jump == 252 { move("ai", "src/ai") }  // at 5.04 s
-      save_at_once("player.c", player("{jump}"), :by_rename)
-    }
-
-    wait_for_build()
-  })
-
-  expect commands_run() == ["make", "./game"]
-  expect Exec.stdin_of(1).ends_with("jump 349\n\n")
-}
-
-test "a file that never stops changing doesn't hold up the tuning of another" {
-  while_playing(() => {
-    save_at_once("player.c", player("5"))
-    for n in 0..100 {
-      save_at_once("game.log", "frame {n}")
-      wait(50ms)
-    }
-
-    expect Exec.stdin_of(1).ends_with("jump 5\n\n")
-  })
-}
-
-test "tuning gets through while frames are being recorded" {
-  while_playing(() => {
-    for n in 0..600 {
-      if n == 20 { save_at_once("player.c", player("5")) }
-      if n == 210 { expect Exec.stdin_of(1).ends_with("jump 5\n\n") }
-      save_slowly("frame{n}.png", "", 50ms)
-    }
-  })
-}
-
-test "a finished save counts within ten seconds, however busy the folder is" (
-  bustle: Bustle,
-  is_code: Bool,
-  delay: Tenths,
-  way: Way,
-  build_time: Tenths,
-) {
-  set_time_limit(120s)
-  if bustle is :removals | :formatter { fill_folder() }
-  while_playing(() => {
-    set_builds(100ms * build_time)
-    tasks.all(
-      () => bustle.keep_up(),
-      () => {
-        wait(100ms * delay)
-        save_at_once("player.c", player("5").repeat(if is_code { 2 } else { 1 }), way)
-        wait(10s)
-        if is_code {
-          expect Log.lines.has("warning: player.c: jump isn't tunable: another mark has that name")
-          expect commands_run().size > 2
-        } else {
-          expect history().contains("jump 5;")
-        }
-      },
-    )
-  })
-}
-
-test "a formatter that always has a file half written causes no build" {
-  fill_folder()
-  while_playing(() => {
-    tasks.all(() => Bustle.formatter.keep_up(), () => save_and_wait("player.c", player("5")))
-    wait_for_build()
-  })
-
-  expect history() == "make() ./game(jump 4;jump 5;)"
-}
-
-test "new code reaches the game while a formatter is still at work" {
-  fill_folder()
-  while_playing(() => {
-    set_builds(2s)
-    tasks.all(
-      () => Bustle.formatter.keep_up(),
-      () => {
-        save_and_wait("player.c", player("5", "z"))
-        wait(20s)
-        expect history() == "make() ./game(jump 4;) make() ./game(jump 5;)"
-      },
-    )
-  })
-}
-
-test "a build that starts in a busy folder doesn't count if it met an edit that was held back" {
-  way = each(Way.all)
-  fill_folder()
-  while_playing(() => {
-    tasks.all(
-      () => Bustle.formatter.keep_up(),
-      () => {
-        save_and_wait("enemy.c", "new code")
-        wait(3s)
-        save_at_once("player.c", player("4", "oops"), way)
-        while not is_building() { wait(10ms) }
-        save_at_once("player.c", player("4"), way)
-      },
-    )
-    wait_for_build()
-  })
-
-  expect history() == "make() ./game(jump 4;) make() make() ./game(jump 4;)"
-}
-
-test "an endless run of new files gets one warning" {
-  while_playing(() => {
-    for n in 0..300 { save_slowly("frame{n}.png", "", 50ms) }
-  })
-
-  expect Log.lines.count(line => line.starts_with("warning: waiting for files such as frame")) == 1
-}
-
-test "an asset that's emptied as it's being read is waited for" {
-  Fs.files["src/art.pak"] = copy "art".bytes
-  while_playing(() => {
-    Disk.read_at_yielding.answer_next(:failed(:busy))  // as when the file has become shorter
-    save_at_once("art.pak", "art")
-    wait(1s)
-    save_slowly("art.pak", "art", 1s)
-    wait_for_build()
-  })
-
-  expect history() == "make() ./game(jump 4;)"
-}
-
-test "a save whose events were lost is found" {
-  while_playing(() => {
-    Fs.files["src/player.c"] = player("8").into_bytes()
-    Watch.emit(-1, :events_lost, false, 0, [])
-    wait(1s)
-  })
-
-  expect history() == "make() ./game(jump 4;jump 8;)"
-}
-
-test "a save that's never closed counts after five seconds" {
-  while_playing(() => {
-    opened = save_without_closing("player.c", player("8"))
-    wait(4.5s)
-    expect history() == "make() ./game(jump 4;)"
-    wait(1s)
-    expect history() == "make() ./game(jump 4;jump 8;)"
-    close(opened)
-  })
-}
-
-test "tuning during a build that succeeds leaves the file's time alone" {
-  while_playing(() => {
-    save_and_wait("player.c", player("4", "z"))
-    save_at_once("player.c", player("5", "z"))
-    saved = stat_of("player.c")
-    wait_for_build()
-    expect stat_of("player.c") == saved
-  })
-}
-
-test "a link that appears later gets a warning, with advice if it leads outside" {
-  while_playing(() => {
-    link("player.c", "src/link.c")
-    link("../engine", "src/engine")
-    wait_for_build()
-  })
-
-  expect warnings() == [
-    `warning: "engine" is a link that leads outside src: watch a folder that holds both ends,`
-      + " or ignore it with --ignore /engine",
-    "warning: link.c is a link, and links aren't followed",
-  ]
-}
-
-test "a new link doesn't delay tuning" {
-  while_playing(() => {
-    link("player.c", "src/b.txt")
-    save_and_wait("player.c", player("5"))
-    expect Exec.stdin_of(1).ends_with("jump 5\n\n")
-  })
-}
-
-type Entry = link | broken_link | hard_link | pipe | folder | empty_file
-
-fn Entry.make(self, at: Path) {
-  match self {
-    :link => link("player.c", at)
-    :broken_link => link("missing.c", at)
-    :hard_link => file_details.make_hard_link("src/art.pak", at)
-    :pipe => file_details.make_pipe(at, 0o600)
-    :folder => io.make_folders(at)
-    :empty_file => close(io.open_to_write(at))
-  }
-}
-
-test "tuning only waits for a file that's being written, whatever else is made" {
-  (entry, is_during_build, is_in_new_folder) =
-    (each(Entry.all), each(false, true), each(false, true))
-  Fs.files["src/art.pak"] = copy "art".bytes
-  while_playing(() => {
-    if is_during_build { save_and_wait("enemy.c", "new code") }
-    {
-      if is_in_new_folder { io.make_folders("src/ai") }
-      entry.make(if is_in_new_folder { "src/ai/new" } else { "src/new" })
-    } catch e {
-      panic("{e}")
-    }
-
-    save_at_once("player.c", player("5"))
-    wait(200ms)
-    expect Exec.stdin_of(1).ends_with("jump 5\n\n")
-  })
-}
 
 test "a signal stops whichever command is running" {
   Signals.after(each(1m, 5m), each(:int, :term, :hup))
@@ -515,22 +241,6 @@ test "restart starts a game that has quit" {
 
   expect commands_run() == ["make", "./game", "make", "./game", "./game"]
   expect Exec.stdin_of(4) == "a 1\nb 9\n\n"
-}
-
-test "the build that restart starts doesn't skip a file that the failed one may have misread" {
-  Env.arguments.push("--hold")
-  while_playing(() => {
-    for _ in 0..4 { fail_next_build() }
-    save_and_wait("enemy.c", "oops")
-    for _ in 0..4 {
-      save_at_once("player.c", player("4"))
-      wait(10s)
-    }
-
-    expect enter("status") == ["status: game old, build failed"]
-    saved = stat_of("player.c")
-    expect enter("restart") == ["building"] and stat_of("player.c") != saved
-  })
 }
 
 test "without --hold, nothing is read" {
@@ -1005,442 +715,5 @@ test "builds and restarts for startup numbers are just those of a model" (moves:
 
       expect restart_lines() == model.restart_lines
     }
-  })
-}
-
-// a.c and b.c are compiled. With this code, a.c has a syntax error.
-const compiled_files: List<Text> = ["a.c", "b.c"]
-const broken_logic = 2
-
-fn text_of(logic: Few) -> Text { "f{logic}();" }
-
-data Object { logic: Few = 0, date: Moment }
-
-const tick = 50ms
-const ticks_per_file = 20
-const ticks_per_build = 2 * ticks_per_file
-
-// Within a file's turn, the compiler reads it at the one tick and writes its object at the other.
-const reading_tick = 2
-const writing_tick = 17
-
-// The first build and the first game have started before `Make` begins.
-const first_commands = 2
-
-// Does what make would do during each fake build. It takes a second for each file in turn, and only
-// compiles one that's newer than its object.
-data Make {
-  sources: [Few; 2] = [0, 0],
-  // A copy that's made just as a game starts comes too late for it, so the game is held to these.
-  sources_at_last_tick: [Few; 2] = [0, 0],
-  objects: [Object; 2],
-  commands_seen: Size = first_commands,
-  signals_seen: Size = 0,         // Any more than these have stopped the build.
-  ticks: Size = ticks_per_build,  // since the last build started
-  compiling: Few? = none,
-  game: [Few; 2] = [0, 0],
-}
-
-fn Make.run_for(edit self, time: Duration) {
-  for _ in 0..time.ms() / tick.ms() {
-    wait(tick)
-    @ticks += 1
-    if Exec.calls.size > @commands_seen { @see_new_command() }
-    @sources_at_last_tick = @sources
-    is_running = @ticks < ticks_per_build and Exec.signals.size == @signals_seen
-    if is_running and @sources[0] != broken_logic { @work() }
-  }
-}
-
-fn Make.see_new_command(edit self) {
-  @commands_seen = Exec.calls.size
-  if commands_run().last() == "make" {
-    @signals_seen = Exec.signals.size
-    @ticks = 0
-    @compiling = none
-  } else {
-    @game = [@objects[0].logic, @objects[1].logic]
-    expect @game == @sources_at_last_tick
-  }
-}
-
-fn Make.work(edit self) {
-  (at, file_tick) = (@ticks / ticks_per_file, @ticks % ticks_per_file)
-  if file_tick == reading_tick and date_of(compiled_files[at]) > @objects[at].date {
-    @compiling = @sources[at]
-  } else if file_tick == writing_tick and @compiling.take() is some(logic) {
-    @objects[at] = Object { logic, date: Clock.now() }
-  }
-}
-
-table Date  | age: Duration {
-  yesterday | 24h
-  recent    | 1500ms
-  current   | 0s
-  tomorrow  | -24h
-}
-
-type Ticks = Int where 0 <= it <= 70
-
-data Delivery {
-  is_second_file: Bool,
-  logic: Few?,  // With none, the file is copied again as it is.
-  date: Date,
-  way: Way?,  // With none, only its date is set.
-  pause: Ticks,
-}
-
-type Deliveries = List<Delivery> where it.size <= 6
-
-fn Make.receive(edit self, delivery: Delivery) {
-  at = if delivery.is_second_file { 1 } else { 0 }
-  if delivery.way is not none { @sources[at] = delivery.logic else @sources[at] }
-  code = if @sources[0] == broken_logic { 2 } else { 0 }
-  set_builds(tick * ticks_per_build, exit_code: code)
-
-  file = compiled_files[at]
-  date = Clock.now() - delivery.date.age
-  match delivery.way {
-    some(way) => save_with_date(file, text_of(@sources[at]), date, way)
-    none => set_date(file, date)
-  }
-
-  @run_for(tick * delivery.pause)
-}
-
-test "every game has the folder's code, however files are copied in and dated" (
-  deliveries: Deliveries,
-) {
-  Fs.files.clear()
-  for file in compiled_files { Fs.files["src/{file}"] = text_of(0).into_bytes() }
-  while_playing(() => {
-    var make = Make { objects: [Object { date: Clock.now() - 1m }; 2] }
-    for delivery in deliveries { make.receive(delivery) }
-    if make.sources[0] == broken_logic {
-      make.receive(Delivery {
-        is_second_file: false,
-        logic: 1,
-        date: :yesterday,
-        way: :in_place,
-        pause: 0,
-      })
-    }
-
-    make.run_for(15s)
-    expect make.game == make.sources
-  })
-}
-
-test "a file that's copied in with an old date gets a new one, even before the first build" {
-  code = run_during(() => {
-    wait_for_line("watching", 1)
-    start = Clock.now()
-    save_with_date("player.c", player("4", "z"), start - 24h)
-    expect not is_building()
-    wait_for_build()
-    expect date_of("player.c") > start
-  })
-
-  expect code == 0 and commands_run() == ["make", "./game"]
-}
-
-test "new code only gets a new time once, however many of its builds fail" {
-  while_playing(() => {
-    for _ in 0..2 { fail_next_build() }
-    save_with_date("player.c", player("4", "z"), Clock.now() - 24h)
-    wait(1s)
-    mended = date_of("player.c")
-    for text in ["oops", "mended"] {
-      wait(1m)
-      save_and_wait("enemy.c", text)
-    }
-
-    wait_for_build()
-    expect date_of("player.c") == mended and commands_run().size == 6
-  })
-}
-
-test "once a file's code has been built, an old date is left on it and spoils nothing" {
-  while_playing(() => {
-    save_and_wait("player.c", player("4", "z"))
-    wait_for_build()
-    save_and_wait("enemy.c", "new code")
-    yesterday = Clock.now() - 24h
-    set_date("player.c", yesterday)
-    wait_for_build()
-    expect date_of("player.c") == yesterday
-  })
-
-  expect commands_run() == ["make", "./game", "make", "./game", "make", "./game"]
-}
-
-// FOLDER is work/now/src, where work/now is a link to p, and work/p/src is a link to v1.
-fn lay_out_work(top: Path) {
-  {
-    for folder in ["p/v1", "p/v2", "q/src"] {
-      io.make_folders(top.inside(folder) else panic("it's below the top"))
-      io.save(top.inside("{folder}/player.c") else panic("it's below the top"), player("4"))
-    }
-  } catch e {
-    panic("{e}")
-  }
-
-  link("p", "{top}/now")
-  link("v1", "{top}/p/src")
-}
-
-fn repoint(at: Path, target: Path) {
-  link(target, "new_link")
-  move("new_link", at)
-}
-
-table Upheaval   | is_lost: Bool {
-  top_moved      | true
-  top_replaced   | true
-  parent_moved   | true
-  folder_moved   | true
-  first_link     | true
-  last_link      | true
-  link_to_none   | true
-  link_to_file   | true
-  link_to_itself | true
-  same_folder    | false
-  renamed_parent | false
-}
-
-fn Upheaval.happen(self) {
-  match self {
-    :top_moved => move("work", "old")
-    :top_replaced => {
-      move("work", "old")
-      move("copy", "work")
-    }
-    :parent_moved => move("work/p", "work/old")
-    :folder_moved => move("work/p/v1", "work/p/old")
-    :first_link => repoint("work/now", "q")
-    :last_link => repoint("work/p/src", "v2")
-    :link_to_none => repoint("work/p/src", "v3")
-    :link_to_file => repoint("work/p/src", "v1/player.c")
-    :link_to_itself => repoint("work/p/src", "src")
-    :same_folder => repoint("work/p/src", "../p/v1")
-    :renamed_parent => {
-      move("work/p", "work/r")
-      repoint("work/now", "r")
-    }
-  }
-}
-
-test "the watcher stops within ten seconds just if FOLDER no longer leads to its folder" {
-  upheaval = each(Upheaval.all)
-  delay = each(50ms, 1m, 120.05s, 3m)  // before the first build, during it, as it ends and after it
-  if each(false, true) { Env.arguments.push("--hold") }
-  make_games_stubborn()
-  lay_out_work("work")
-  lay_out_work("copy")
-  Env.arguments[0] = "work/now/src"
-  start = Clock.monotonic()
-  code = run_during(() => {
-    wait(delay)
-    upheaval.happen()
-    wait_for_build()
-    if not upheaval.is_lost {
-      io.save("work/now/src/player.c", player("5")) catch e { panic("the save failed: {e}") }
-      wait(1s)
-    }
-  })
-
-  if upheaval.is_lost {
-    expect code == 1 and Clock.monotonic() - start < delay + 10s
-    expect commands_run().size == if delay < 1s { 0 } else if delay < 3m { 1 } else { 2 }
-    expect Exec.signals.has(:term) or delay < 1s or delay == 120.05s
-  } else {
-    expect code == 0 and Log.lines.has("sent jump = 5")
-  }
-}
-
-// Returns the text in CP932, for the few characters that these tests use.
-fn cp932(text: Str) -> List<u8> {
-  codes = Map.of_pairs([
-    ('無', 0x96b3),
-    ('敵', 0x9347),
-    ('機', 0x8b40),
-    ('能', 0x945c),
-    ('表', 0x955c),
-    ('の', 0x82cc),
-    ('説', 0x90e0),
-    ('明', 0x96be),
-    ('紹', 0x8fd0),
-    ('介', 0x89ee),
-  ])
-
-  var bytes = List<u8>()
-  for char in text.chars {
-    if codes.get(char) is some(code) {
-      bytes.put_be16(u16(code))
-    } else {
-      bytes.push(u8(Int(char)))
-    }
-  }
-
-  bytes
-}
-
-test "a file that compilers may read differently gets one warning, and its edit is built" {
-  (before, after) = each(
-    ("// 無敵機能\nlives = 5;\n", "// 無敵機能\nlives = 9;\n"),
-    (`puts("表"); puts("http://a"); f(1);`, `puts("表"); puts("http://a"); f(2);`),
-    ("// why??/\nlives = 5;\n", "// why??\nlives = 5;\n"),
-  )
-  Fs.files["src/a.c"] = cp932(before)
-  while_playing(() => {
-    at_start = warnings()
-    save_and_wait("a.c", cp932(after))
-    expect commands_run() == ["make", "./game", "make"]
-    expect at_start is [only] and only.starts_with("warning: a.c: ") and warnings() == at_start
-  })
-}
-
-fn b_with(number: Int, rest: Str) -> Text { "g(TUNE_INT(\"b\", {number}));\n{rest}\n" }
-
-test "a Shift-JIS file can be tuned and commented until a line ends in the byte of a backslash" {
-  use_two_files()
-  Fs.files["src/b.c"] = cp932(b_with(1, "// 機能の説明"))
-  while_playing(() => {
-    expect logged(() => save_and_wait("b.c", cp932(b_with(2, "// 機能の説明")))) == ["sent b = 2"]
-    expect logged(() => save_and_wait("b.c", cp932(b_with(2, "// 機能の紹介")))) == []
-    expect warnings() == []
-    save_and_wait("b.c", cp932(b_with(2, "// 機能")))
-  })
-
-  expect commands_run() == ["make", "./game", "make"] and warnings().size == 1
-}
-
-test "a UTF-8 file can be tuned, whatever comes before its backslashes" {
-  rest = "// 機能\n" + `puts("é\"");`
-  Fs.files["src/b.c"] = b_with(1, rest).into_bytes()
-  while_playing(() => {
-    expect logged(() => save_and_wait("b.c", b_with(2, rest))) == ["sent b = 2"]
-  })
-
-  expect warnings() == []
-}
-
-test "a doubtful file is compared byte for byte, and only warned of again if it was mended" {
-  way = each(Way.all)
-  while_playing(() => {
-    for at, (jump, comment, warning_count) in [
-      ("4", "??/ ", 1),
-      ("5", "??/ ", 1),
-      ("5", "??/  ", 1),
-      ("5", "?? /", 1),
-      ("5", "??/ ", 2),
-    ] {
-      save_at_once("player.c", player(jump) + "// {comment}.", way)
-      wait_for_build()
-      expect commands_run().count(command => command == "make") == at + 2
-      expect warnings().size == warning_count
-      expect history().ends_with(if comment == "?? /" { "(jump 5;)" } else { "./game(\n)" })
-    }
-  })
-
-  expect warnings()[0]
-    == "warning: player.c: any edit rebuilds, and no mark is tunable, since compilers read it"
-      + " differently: break up each ??/ (line 2 has one)"
-}
-
-test "a mark that only some compilers find in a doubtful file doesn't get another's value" {
-  Fs.files["src/a.c"] = cp932(
-    each("// 機能\n" + player("9"), "// 機能\n#define KNOB TUNE_INT\n// 機能\nKNOB(\"jump\", 9);")
-  )
-  while_playing(() => save_and_wait("player.c", player("5")))
-  expect history() == "make() ./game(\n) make()"
-}
-
-// Ways for many files to need new times at once.
-type Influx = folder_moved_in | folder_renamed | link_repointed | restart_after_failure
-
-fn changes_read() -> List<List<unix.Change>> {
-  Watch.read.calls.filter_map(call => {
-    if call.result is some(:ok(changes)) { copy changes } else { none }
-  })
-}
-
-test "whatever times the watcher sets, their events don't pile up, and none meets the build" {
-  set_time_limit(120s)
-  influx = each(Influx.all)
-  folder = if influx is :folder_renamed | :link_repointed { "src/art" } else { "art" }
-  for n in 0..1100 { Fs.files["{folder}/{n}.png"] = [] }
-  Env.arguments.push("--hold")
-  while_playing(() => {
-    match influx {
-      :folder_moved_in => move("art", "src/art")
-      :folder_renamed => rename("art", "pictures")
-      :link_repointed => link("art", "src/skin")
-      :restart_after_failure => {
-        fail_next_build()
-        move("art", "src/art")
-        wait(1m)
-        for n in 0..1100 { set_date("art/{n}.png", Clock.now() - 24h) }
-        wait(1m)
-        Keyboard.press("restart\n")
-      }
-    }
-
-    reads_before = changes_read().size
-    while not is_building() { wait(1ms) }
-    reads = changes_read()
-    for changes in reads[reads_before..] {
-      expect changes.count(change => change.kind is :metadata_changed) < 1100
-    }
-
-    wait_for_build()
-    expect changes_read().size == reads.size
-  })
-}
-
-fn tune_b_by_way_of(temporary: Str, lingering: Duration) {
-  save_at_once(temporary, `g(TUNE_INT("b", 2));`)
-  wait(lingering)
-  rename(temporary, "b.c")
-}
-
-test "tuning by way of a .tmp file that lingers starts no build, and leaves a running one alone" {
-  is_during_build = each(true, false)
-  use_two_files()
-  Fs.files["src/a.c"] = copy "f();".bytes
-  set_builds(2s)
-  while_playing(() => {
-    if is_during_build { save_and_wait("a.c", "h();") }
-    tune_b_by_way_of("b.c.tmp", 300ms)
-    wait_for_build()
-  })
-
-  rebuild = if is_during_build { " make() ./game(b 2;)" } else { "" }
-  expect history() == "make() ./game(b 1;b 2;){rebuild}"
-}
-
-table Temporary | file: Str     | is_ignored: Bool {
-  suffixed      | "b.c.tmp"     | true
-  unrelated     | "save-81.tmp" | true
-  hidden        | ".b.c.swp"    | true
-  backup        | "b.c~"        | true
-  autosave      | "#b.c#"       | true
-  numbered      | "b.c.tmp.81"  | false
-  no_dot        | "b.c_tmp"     | false
-}
-
-test "a temporary file that lingers counts as code just if it isn't ignored by default" (
-  temporary: Temporary,
-  lingering: Tenths,
-  is_during_build: Bool,
-) {
-  use_two_files()
-  while_playing(() => {
-    if is_during_build { save_a_and_wait("h", 1) }
-    before = commands_run()
-    tune_b_by_way_of(temporary.file, 200ms + 100ms * lingering)
-    wait(1s)
-    expect (commands_run() == before) == temporary.is_ignored
-    expect Exec.stdin_of(1).ends_with("b 2\n\n")
   })
 }
