@@ -1,4 +1,5 @@
 // How the program starts and ends. Its other rules are tested in scenes/, with a file for each.
+import ./scenes/helpers/projects { use_two_files }
 
 with main
 
@@ -11,4 +12,11 @@ test "a signal stops whichever command is running" {
 test "a missing folder is reported" {
   Fs.files.clear()
   expect main() == 1 and history() == ""
+}
+
+test "a FOLDER that's a file is reported" {
+  use_two_files("f();")
+  Env.arguments[0] = "src/a.c"
+  expect main() == 1 and history() == ""
+  expect Log.lines == [`retune: "src/a.c": it isn't a folder`]
 }

@@ -1,7 +1,9 @@
 // A C or C++ file that compilers may read differently is compared byte for byte.
-import /src/main { commands_run, history, logged, player, wait_for_build, warnings, while_playing }
+import /src/main {
+  commands_run, history, logged, player, wait, wait_for_build, warnings, while_playing,
+}
 import ./helpers/projects { use_two_files }
-import ./helpers/saves { Way, save_and_wait, save_at_once }
+import ./helpers/saves { Way, move, save_and_wait, save_at_once }
 
 with main
 
@@ -93,6 +95,23 @@ test "a doubtful file is compared byte for byte, and only warned of again if it 
   expect warnings()[0]
     == "warning: player.c: any edit rebuilds, and no mark is tunable, since compilers read it"
       + " differently: break up each ??/ (line 2 has one)"
+}
+
+test "only a C file is doubtful, and it's warned of again if it goes and comes back" {
+  use_two_files("f();")
+  for file in ["c.c", "d.inc"] { Fs.files["src/{file}"] = copy "// why??/\n".bytes }
+  while_playing(() => {
+    at_start = warnings()
+    expect at_start is [only] and only.starts_with("warning: c.c: ")
+    save_and_wait("c.c", "// why??/\n\n")
+    expect warnings() == at_start
+
+    move("src/c.c", "c.c")
+    wait(1s)
+    move("c.c", "src/c.c")
+    wait_for_build()
+    expect warnings() == at_start + at_start
+  })
 }
 
 test "a mark that only some compilers find in a doubtful file doesn't get another's value" {

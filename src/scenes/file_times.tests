@@ -1,9 +1,10 @@
 // New code is kept newer than its object, so that make doesn't skip it.
 import unix
 import /src/main {
-  Keyboard, commands_run, enter, fail_next_build, is_building, player, run_during, wait,
-  wait_for_build, wait_for_line, while_playing,
+  Keyboard, commands_run, enter, fail_next_build, is_building, logged, player, run_during,
+  set_builds, wait, wait_for_build, wait_for_line, while_playing,
 }
+import ./helpers/projects { use_two_files }
 import ./helpers/saves {
   date_of, link, move, rename, save_and_wait, save_at_once, save_with_date, set_date, stat_of,
 }
@@ -37,6 +38,29 @@ test "new code only gets a new time once, however many of its builds fail" {
     wait_for_build()
     expect date_of("player.c") == mended and commands_run().size == 6
   })
+}
+
+test "an old date on new code starts its build over, and the file gets a new one" {
+  use_two_files("f();")
+  set_builds(2s)
+  while_playing(() => {
+    save_and_wait("a.c", "h();")
+    yesterday = Clock.now() - 24h
+    expect logged(() => {
+      set_date("a.c", yesterday)
+      wait_for_build()
+    }).first_items(4)
+      == [
+        "the build may skip a.c, since it was given an old date",
+        "the build was stopped",
+        "building",
+        "the build finished",
+      ]
+
+    expect date_of("a.c") > yesterday + 24h
+  })
+
+  expect commands_run() == ["make", "./game", "make", "make", "./game"]
 }
 
 test "once a file's code has been built, an old date is left on it and spoils nothing" {

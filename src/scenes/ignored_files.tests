@@ -1,5 +1,5 @@
 // Which files aren't watched.
-import /src/main { commands_run, history, set_builds, wait, wait_for_build, while_playing }
+import /src/main { commands_run, history, logged, set_builds, wait, wait_for_build, while_playing }
 import ./helpers/bustle { Tenths }
 import ./helpers/projects { save_a_and_wait, use_two_files }
 import ./helpers/saves { rename, save_and_wait, save_at_once }
@@ -14,8 +14,7 @@ fn tune_b_by_way_of(temporary: Str, lingering: Duration) {
 
 test "tuning by way of a .tmp file that lingers starts no build, and leaves a running one alone" {
   is_during_build = each(true, false)
-  use_two_files()
-  Fs.files["src/a.c"] = copy "f();".bytes
+  use_two_files("f();")
   set_builds(2s)
   while_playing(() => {
     if is_during_build { save_and_wait("a.c", "h();") }
@@ -51,4 +50,19 @@ test "a temporary file that lingers counts as code just if it isn't ignored by d
     expect (commands_run() == before) == temporary.is_ignored
     expect Exec.stdin_of(1).ends_with("b 2\n\n")
   })
+}
+
+test "a folder that ends in .tmp is ignored too, and a pattern with ! brings a file back" {
+  use_two_files("f();")
+  Fs.files["src/cache.tmp/c.c"] = copy "h();".bytes
+  Fs.files["src/keep.tmp"] = copy "one".bytes
+  Env.arguments.append(["--ignore", "!keep.tmp"])
+  while_playing(() => {
+    expect logged(() => save_and_wait("cache.tmp/c.c", "k();")) == []
+    expect logged(() => save_and_wait("keep.tmp", "two"))
+      == ["code changed in keep.tmp", "building"]
+    wait_for_build()
+  })
+
+  expect commands_run() == ["make", "./game", "make", "./game"]
 }

@@ -1,10 +1,11 @@
 // A game only comes of a build whose code didn't change while it ran.
 import /src/main {
-  commands_run, history, is_building, make_next_game_stubborn, player, wait, wait_for_build,
+  commands_run, history, is_building, logged, make_next_game_stubborn, player, wait, wait_for_build,
   while_playing,
 }
 import ./helpers/designer { Actions, Designer, as_turns }
-import ./helpers/saves { Way, close, save_and_wait, save_at_once, save_without_closing }
+import ./helpers/projects { use_two_files }
+import ./helpers/saves { Way, close, rename, save_and_wait, save_at_once, save_without_closing }
 
 with main
 
@@ -16,6 +17,19 @@ test "a change of code rebuilds, and tuning during the build is replayed" {
   })
 
   expect history() == "make() ./game(jump 4;) make() ./game(jump 6;)"
+}
+
+test "renaming a folder changes each file under both names, and takes one build" {
+  use_two_files("f();")
+  for file in ["c.c", "d.c"] { Fs.files["src/ai/{file}"] = copy "think();".bytes }
+  while_playing(() => {
+    expect logged(() => {
+      rename("ai", "brain")
+      wait_for_build()
+    }).first() == "code changed in ai/c.c and 3 more"
+  })
+
+  expect commands_run() == ["make", "./game", "make", "./game"]
 }
 
 test "a change of code at any moment near the build's end makes it run again" {

@@ -18,10 +18,7 @@ fn save_window_and_wait(width: Str, height: Str = "480") {
   save_and_wait("a.c", window(width, height))
 }
 
-fn use_window() {
-  use_two_files()
-  Fs.files["src/a.c"] = window("640").into_bytes()
-}
+fn use_window() { use_two_files(window("640")) }
 
 fn restart_lines() -> List<Text> { Log.lines.filter(line => line.starts_with("restarting")) }
 

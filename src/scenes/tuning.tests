@@ -1,7 +1,8 @@
 // Tunable numbers are sent, comments and spacing do nothing, and any other edit rebuilds.
 import exec { Script }
-import /src/main { commands_run, history, player, warnings, while_playing }
+import /src/main { commands_run, history, logged, player, warnings, while_playing }
 import ./helpers/designer { Actions, Designer, as_turns }
+import ./helpers/projects { save_b_and_wait, use_two_files }
 import ./helpers/saves { save_and_wait }
 
 with main
@@ -67,6 +68,33 @@ test "a game that quits is started again by the next tuning" {
   })
 
   expect history() == "make() ./game(jump 4;) ./game(jump 5;)"
+}
+
+test "a game that fails is only started again by tuning, with no build" {
+  use_two_files("f();")
+  Exec.register("sh", Script { steps: [:read_until("\n")], code: 3 }, ["./game"])
+  failure = "the game failed with exit code 3"
+  while_playing(() => {
+    expect Log.lines.last() == failure and commands_run() == ["make", "./game"]
+    expect logged(() => save_b_and_wait(2)) == ["starting the game", "sent b = 2", failure]
+  })
+
+  expect commands_run() == ["make", "./game", "./game"]
+}
+
+// Marks named n0, n1 and so on.
+fn marks_with(values: [Int]) -> Text {
+  List.filled_by(values.size, n => "TUNE_INT(\"n{n}\", {values[n]})").join(" ")
+}
+
+test "ten values that are sent together are listed, and more are only counted" {
+  use_two_files("f();")
+  Fs.files["src/c.c"] = marks_with([1; 11]).into_bytes()
+  while_playing(() => {
+    expect logged(() => save_and_wait("c.c", marks_with(List.filled(10, 2) + [1]))).sorted()
+      == List.filled_by(10, n => "sent n{n} = 2")
+    expect logged(() => save_and_wait("c.c", marks_with([3; 11]))) == ["sent 11 values"]
+  })
 }
 
 test "tuning and comments never cause a build, if each save can be read" (actions: Actions) {

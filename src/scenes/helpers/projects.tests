@@ -5,9 +5,9 @@ import ./saves { save_and_wait }
 
 with main
 
-pub fn use_two_files() {
+pub fn use_two_files(a_text: Str = `f(TUNE_INT("a", 1));`) {
   Fs.files.clear()
-  Fs.files["src/a.c"] = copy `f(TUNE_INT("a", 1));`.bytes
+  Fs.files["src/a.c"] = copy a_text.bytes
   Fs.files["src/b.c"] = copy `g(TUNE_INT("b", 1));`.bytes
 }
 
