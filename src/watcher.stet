@@ -10,6 +10,7 @@ import unix { ChangeKind }
 import ./anchor { Anchor }
 import ./burst { Burst }
 import ./commands { Commands }
+import ./file_times { FileTimes }
 import ./input { Input }
 import ./overlap { Overlap, Reading }
 import ./session { Session, Step }
@@ -35,13 +36,8 @@ type Watcher {
   overlap: Overlap? = none,  // from a build's start until the session is told of its end
   // How the build ended. The session isn't told until the saves from before then have been read.
   build_status: exec.ExitStatus? = none,
-  last_build_start: Moment,
-  last_build_end: Moment,     // or when the watcher started, since a build may have ended just then
-  edited: Set<Text> = Set(),  // files whose times have to be mended before the next build
-  // The time that each of those has to stay newer than from then on, until a build succeeds.
-  time_floors: Map<Text, Moment> = Map(),
-  backdated: Text? = none,  // a file that has fallen to its floor, and hasn't been mended yet
-  spoiler: Text? = none,    // to blame for the last spoiled build, unless events were lost
+  times: FileTimes,
+  spoiler: Text? = none,  // to blame for the last spoiled build, unless events were lost
   pause_end: MonotonicTime? = none,
   doubtful: Set<Text> = Set(),          // as last reported
   waiting: Map<Text, Setting> = Map(),  // as last reported for this game
@@ -63,8 +59,7 @@ pub fn run(take files: Tree, take runner: Commands, holds: Bool) {
     commands: runner,
     input: Input.new(is_open: holds),
     session: Session.new(Snapshot.of(Map()), holds),
-    last_build_start: Clock.now(),
-    last_build_end: Clock.now(),
+    times: FileTimes.new(Clock.now()),
   }
 
   // The folder is checked in a task of its own, since the loop may be reading a huge file.
@@ -89,8 +84,10 @@ fn Watcher.watch(edit self, anchor: Anchor) {
   @refuse_outside_links()
   @burst = Burst.new(Clock.monotonic())
   Log.line("watching {@tree.top.display()}")
-  @observe(Snapshot.of(@tree.files))
-  @edited.clear()  // Nothing says that these have changed since they were last built.
+
+  // Nothing says that these files have changed since they were last built, so they keep their
+  // times.
+  _ = @observe(Snapshot.of(@tree.files))
 
   while not tasks.is_canceled() {
     time_left = min(time_until(@burst?.due()), time_until(@pause_end))
@@ -187,7 +184,7 @@ fn Watcher.read_changes(edit self, changes: [unix.Change]) {
 
   paths.retain(path => not current.open_files.has(path))
   replaced = @reread(paths)
-  @check_file_times(replaced.keys())
+  @times.check_floors(replaced.keys(), @tree)
 
   now = Clock.monotonic()
   for file, before in replaced {
@@ -238,7 +235,7 @@ fn Watcher.collect_exits(edit self) {
       }
       :build => {
         @build_status = status
-        @last_build_end = Clock.now()
+        @times.build_exited(Clock.now())
         now = Clock.monotonic()
         if edit @burst is some(current) { current.restart(now) } else { @burst = Burst.new(now) }
       }
@@ -253,14 +250,15 @@ fn Watcher.count_saves(edit self) -> MonotonicTime {
   now = Clock.monotonic()
   released = current.release(now)
   unclosed = @tree.refresh(released.unclosed)
-  @check_file_times(unclosed.keys())
-  @observe(
+  @times.check_floors(unclosed.keys(), @tree)
+  changed = @observe(
     if released.is_last {
       Snapshot.of(@tree.files)
     } else {
       Snapshot.of(current.undo_held(@tree.files))
     }
   )
+  @times.note_new_code(changed)
   for file in released.saved { @session.note_save(file) }
   @report_waiting()
 
@@ -269,7 +267,7 @@ fn Watcher.count_saves(edit self) -> MonotonicTime {
     @spoil_build(file)
   }
 
-  if @session.build is :running and @backdated is some(file) {
+  if @session.build is :running and @times.backdated is some(file) {
     Log.line("the build may skip {file}, since it was given an old date")
     @spoil_build(file)
   }
@@ -287,7 +285,7 @@ fn Watcher.count_saves(edit self) -> MonotonicTime {
   }
 
   if not released.is_last { @burst = current }
-  if @session.build is :needed { @mend_file_times() }
+  @renew_file_times()
   released.complete_until
 }
 
@@ -299,14 +297,13 @@ fn Watcher.spoil_build(edit self, take spoiler: Text?) {
 fn Watcher.end_build(edit self, status: exec.ExitStatus) {
   Log.line("the build {commands.describe(status)}")
   saves = @overlap.take() else panic("a build that ends has started")
-  @edited.add_all(saves.suspects.union(saves.disturbed))
-  if saves.has_lost_events { @edited.extend(@tree.files_changed_since(@last_build_start)) }
+  @times.note_misread(saves, @tree)
   was_current = @session.build is :running
   mended = saves.saved().filter(file => @session.awaits_build(file))
   disturbed = (saves.disturbed.keys() + mended).min()
   was_asked = @session.request is not :absent
   @session.build_ended(status is :exited(0), was_disturbed: disturbed is not none)
-  if @session.build is :succeeded { @time_floors.clear() }
+  if @session.build is :succeeded { @times.build_succeeded() }
   if was_asked and @session.request is :absent { Log.line("restart canceled: the build failed") }
   if was_current and @session.build is :needed and disturbed is some(file) {
     @spoiler = file
@@ -318,28 +315,16 @@ fn Watcher.end_build(edit self, status: exec.ExitStatus) {
   }
 }
 
-// Make skips a file that's older than its object. New code can be, if it was saved while the old
-// code was being compiled, or was restored from a backup, or is behind a link that was pointed
-// elsewhere. The rebuild would then leave it out.
-fn Watcher.mend_file_times(edit self) {
-  @backdated = none
-  files = @tree.with_linked_files(replace(edit @edited, Set())).keys()
+// Does nothing unless a build is needed.
+fn Watcher.renew_file_times(edit self) {
+  if @session.build is not :needed { return }
+  files = @times.take_due(@tree)
   for batch in files.chunks(max_own_events) {
-    touched = batch.filter(file => @mend_file_time(file))
+    touched = batch.filter(file => @times.renew(file, @tree))
     @take_own_events(Set.of(touched))
 
     // Linux merges like events, so one of those may have stood for someone else's too.
-    @check_file_times(touched)
-  }
-}
-
-// Returns whether the file's time was set.
-fn Watcher.mend_file_time(edit self, file: Str) -> Bool {
-  @time_floors[file] = @last_build_end
-  @tree.make_newer_than(file, @last_build_end) catch e {
-    Log.line("warning: the build may skip a file whose time can't be set: {e}")
-    _ = @time_floors.swap_remove(file)
-    false
+    @times.check_floors(touched, @tree)
   }
 }
 
@@ -362,19 +347,9 @@ fn Watcher.take_own_events(edit self, take touched: Set<Text>) {
   if not others.is_empty() { @read_changes(others) }
 }
 
-// A file that's copied in again may get its old date back, with no change of code.
-fn Watcher.check_file_times(edit self, files: [Text]) {
-  for file in files {
-    if @time_floors.get(file) is some(floor) and @tree.is_as_old_as(file, floor) {
-      @edited.add(file)
-      @backdated = file
-    }
-  }
-}
-
-fn Watcher.observe(edit self, take latest: Snapshot) {
+// Returns the files whose code has changed.
+fn Watcher.observe(edit self, take latest: Snapshot) -> List<Text> {
   changed = snapshots.changed_files(@session.sources.code, latest.code)
-  @edited.extend(changed)
   if @session.build is :running and changed.first() is some(first) {
     // A file's code also changes when another takes one of its names, but it isn't to blame.
     @spoiler = changed.first_where(
@@ -411,6 +386,7 @@ fn Watcher.observe(edit self, take latest: Snapshot) {
   }
 
   @session.observe(latest)
+  changed
 }
 
 fn Watcher.report_doubt(edit self, file: Str) {
@@ -447,7 +423,7 @@ fn Watcher.take_step(edit self, step: Step) {
     :start_build => {
       Log.line("building")
       @overlap = @saves_under_way()
-      @last_build_start = Clock.now()
+      @times.build_started(Clock.now())
       @commands.start(:build)
     }
     :start_game => {
@@ -509,7 +485,7 @@ fn Watcher.obey_commands(edit self, read_by: MonotonicTime) {
     match command {
       :restart => {
         @session.ask_restart()
-        if @session.build is :needed { @mend_file_times() }
+        @renew_file_times()
         @act()
       }
       :cancel => {
