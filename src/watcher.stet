@@ -13,8 +13,9 @@ import ./commands { Commands }
 import ./file_times { FileTimes }
 import ./input { Input }
 import ./overlap { Overlap, Reading }
+import ./reporter { Reporter }
 import ./session { Session, Step }
-import ./snapshots { Setting, Snapshot }
+import ./snapshots { Snapshot }
 import ./sources { Source }
 import ./tree { Tree }
 
@@ -39,8 +40,7 @@ type Watcher {
   times: FileTimes,
   spoiler: Text? = none,  // to blame for the last spoiled build, unless events were lost
   pause_end: MonotonicTime? = none,
-  doubtful: Set<Text> = Set(),          // as last reported
-  waiting: Map<Text, Setting> = Map(),  // as last reported for this game
+  reports: Reporter,
 }
 
 // Runs until the task is canceled, or the folder can't be watched any more.
@@ -60,6 +60,7 @@ pub fn run(take files: Tree, take runner: Commands, holds: Bool) {
     input: Input.new(is_open: holds),
     session: Session.new(Snapshot.of(Map()), holds),
     times: FileTimes.new(Clock.now()),
+    reports: Reporter.new(),
   }
 
   // The folder is checked in a task of its own, since the loop may be reading a huge file.
@@ -139,16 +140,10 @@ fn Watcher.act(edit self) {
 // No edit behind such a link would be seen.
 fn Watcher.refuse_outside_links(self) {
   refused = @tree.links.filter((_, destination) => destination is :outside)
-  for link, _ in refused { Log.line(@describe_outside_link(link)) }
+  for link, _ in refused { Log.line(reporter.describe_outside_link(link, @tree)) }
   if not refused.is_empty() {
     fail error.other("not starting, since a link leads outside the folder")
   }
-}
-
-fn Watcher.describe_outside_link(self, link: Str) -> LogLine {
-  advice: LogLine =
-    "watch a folder that holds both ends, or ignore it with {tree.ignore_option(link)}"
-  "{link} is a link that leads outside {@tree.top.display()}: {advice}"
 }
 
 fn time_until(time: MonotonicTime?) -> Duration {
@@ -260,7 +255,7 @@ fn Watcher.count_saves(edit self) -> MonotonicTime {
   )
   @times.note_new_code(changed)
   for file in released.saved { @session.note_save(file) }
-  @report_waiting()
+  @reports.log_newly_waiting(@session.waiting())
 
   if @session.build is :running and @overlap?.suspects.keys().min() is some(file) {
     Log.line("code may have changed in {file} while it was being built")
@@ -357,49 +352,10 @@ fn Watcher.observe(edit self, take latest: Snapshot) -> List<Text> {
     ) else first
   }
 
-  if not @session.sources.code.is_empty() {
-    match changed {
-      [] => {}
-      [file] => Log.line("code changed in {file}")
-      [file, ..] => Log.line("code changed in {file} and {changed.size - 1} more")
-    }
-  }
-
-  reason: LogLine = if snapshots.has_wrapper(@tree.files) {
-    "another mark has that name, or a macro may make one of the same string"
-  } else {
-    "another mark has that name"
-  }
-
-  for file in changed {
-    @report_doubt(file)
-    code = latest.code.get(file) else continue
-    match @tree.links.get(file) {
-      some(:outside) => Log.line("warning: {@describe_outside_link(file)}")
-      some(_) => Log.line("warning: {file} is a link, and links aren't followed")
-      none => {}
-    }
-
-    for name in Set.of(code.clashing.map(mark => mark.name)) {
-      Log.line("warning: {file}: {name} isn't tunable: {reason}")
-    }
-  }
-
+  if not @session.sources.code.is_empty() { reporter.log_code_change(changed) }
+  @reports.warn_of_files(changed, latest, @tree)
   @session.observe(latest)
   changed
-}
-
-fn Watcher.report_doubt(edit self, file: Str) {
-  some(advice) = @tree.files.get(file)?.doubt else {
-    @doubtful.swap_remove(file)
-    return
-  }
-
-  if @doubtful.add(file) {
-    effect: LogLine =
-      "any edit rebuilds, and no mark is tunable, since compilers read it differently"
-    Log.line("warning: {file}: {effect}: {system.unquoted_line(advice)}")
-  }
 }
 
 fn Watcher.take_step(edit self, step: Step) {
@@ -429,7 +385,7 @@ fn Watcher.take_step(edit self, step: Step) {
     :start_game => {
       Log.line("starting the game")
       @commands.start(:game)
-      @waiting.clear()
+      @reports.game_started()
 
       // The game waits for its first batch, even if it has nothing to tune.
       if @session.unsent().is_empty() { _ = @commands.send(Map()) }
@@ -456,28 +412,12 @@ fn Watcher.saves_under_way(self) -> Overlap {
   saves
 }
 
-const max_values_to_list = 10
-
 fn Watcher.send_values(edit self) {
   values = @session.unsent()
   if values.is_empty() or not @commands.send(values) { return }
 
   @session.sent(values)
-  if values.size > max_values_to_list { return Log.line("sent {values.size} values") }
-  for name, value in values { Log.line("sent {name} = {value}") }
-}
-
-// Only a save can make a number begin to wait.
-fn Watcher.report_waiting(edit self) {
-  before = replace(edit @waiting, @session.waiting())
-  names = @waiting.keys().filter(name => before.get(name)?.value != @waiting[name].value)
-  if names.size > max_values_to_list { return Log.line("waiting: {names.size} values") }
-  for name in names.sorted() { log_waiting(name, @waiting[name]) }
-}
-
-// The log would put a value such as 1e+30 in quotes, and it has to read as it's sent.
-fn log_waiting(name: Str, setting: Setting) {
-  Log.line(system.unquoted_line("waiting: {name} = {setting.value} in {setting.file}"))
+  reporter.log_sent(values)
 }
 
 fn Watcher.obey_commands(edit self, read_by: MonotonicTime) {
@@ -492,18 +432,8 @@ fn Watcher.obey_commands(edit self, read_by: MonotonicTime) {
         Log.line(if @session.cancel_restart() { "restart canceled" } else { "nothing to cancel" })
         @act()
       }
-      :status => @report_status()
+      :status => reporter.log_status(@session)
       :unknown => Log.line("commands: restart, cancel, status")
     }
   }
-}
-
-fn Watcher.report_status(self) {
-  var line: LogLine =
-    "status: game {@session.game_status().word}, build {@session.build_status().name}"
-  if @session.request is not :absent { line.add(", restart asked") }
-  Log.line(line)
-
-  waiting = @session.waiting()
-  for name in waiting.keys().sorted() { log_waiting(name, waiting[name]) }
 }
