@@ -94,13 +94,11 @@ fn Burst.limit_for(self, times: [MonotonicTime]) -> MonotonicTime {
 // Returns when to call `release`.
 pub fn Burst.due(self) -> MonotonicTime { min(@end(), @next_release) }
 
-// Returns whether the saves that were under way at the last restart have had their time.
-pub fn Burst.has_outlasted_restart(self, now: MonotonicTime) -> Bool { now >= @limit_for([]) }
-
 pub data Release {
   is_last: Bool,        // The burst has ended, and holds nothing back.
   unclosed: Set<Text>,  // files to read as they are
   saved: Set<Text>,
+  covers_restart: Bool,  // The saves that were under way at the last restart have had their time.
   complete_until: MonotonicTime,  // No save that had finished by then is unread or held back.
 }
 
@@ -115,7 +113,8 @@ pub fn Burst.release(edit self, now: MonotonicTime) -> Release {
   saved = @saved.filter(file => not @altered.has(file))
   @saved.retain(file => not saved.has(file))
   complete_until = now - quiet_time - if is_last { 0s } else { longest_wait }
-  Release { is_last, unclosed, saved, complete_until }
+  covers_restart = is_last or now >= @limit_for([])
+  Release { is_last, unclosed, saved, covers_restart, complete_until }
 }
 
 // Acting on a release takes time in a large project. Events wait meanwhile, so that wasn't quiet,

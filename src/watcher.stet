@@ -8,7 +8,8 @@ import system
 import tasks
 import unix { ChangeKind }
 import ./anchor { Anchor }
-import ./burst { Burst }
+import ./blame
+import ./burst { Burst, Release }
 import ./commands { Commands }
 import ./file_times { FileTimes }
 import ./input { Input }
@@ -36,9 +37,9 @@ type Watcher {
   burst: Burst? = none,
   overlap: Overlap? = none,  // from a build's start until the session is told of its end
   // How the build ended. The session isn't told until the saves from before then have been read.
-  build_status: exec.ExitStatus? = none,
+  build_exit: exec.ExitStatus? = none,
   times: FileTimes,
-  spoiler: Text? = none,  // to blame for the last spoiled build, unless events were lost
+  blamed: Text? = none,  // for the last spoiled build, unless events were lost
   pause_end: MonotonicTime? = none,
   reports: Reporter,
 }
@@ -114,7 +115,7 @@ fn Watcher.watch(edit self, anchor: Anchor) {
     }
 
     is_due = time_until(@burst?.due()) <= 0s
-    counted_until = if is_due { @count_saves() } else { none }
+    counted_until = if is_due { @catch_up() } else { none }
     if (is_due or @burst is none) and not tasks.is_canceled() {
       @act()
       if counted_until is some(time) { @obey_commands(time) }
@@ -229,7 +230,7 @@ fn Watcher.collect_exits(edit self) {
         @session.game_ended()
       }
       :build => {
-        @build_status = status
+        @build_exit = status
         @times.build_exited(Clock.now())
         now = Clock.monotonic()
         if edit @burst is some(current) { current.restart(now) } else { @burst = Burst.new(now) }
@@ -238,12 +239,24 @@ fn Watcher.collect_exits(edit self) {
   }
 }
 
-// Tells the session of all that the burst no longer holds back. Returns the time up to which it now
-// knows of every save.
-fn Watcher.count_saves(edit self) -> MonotonicTime {
+// Tells the session of the saves, and then of what became of the build. Returns the time up to
+// which it now knows of every save.
+fn Watcher.catch_up(edit self) -> MonotonicTime {
+  released = @count_saves()
+  @outdate_build_if_in_doubt()
+  if released.covers_restart and @build_exit.take() is some(status) {
+    @obey_commands(released.complete_until)  // They were typed before the build's end was known.
+    @end_build(status)
+  }
+
+  @renew_file_times()
+  released.complete_until
+}
+
+// Tells the session of the saves that the burst no longer holds back.
+fn Watcher.count_saves(edit self) -> Release {
   var current = @burst.take() else panic("only a burst can be due")
-  now = Clock.monotonic()
-  released = current.release(now)
+  released = current.release(Clock.monotonic())
   unclosed = @tree.refresh(released.unclosed)
   @times.check_floors(unclosed.keys(), @tree)
   changed = @observe(
@@ -256,37 +269,30 @@ fn Watcher.count_saves(edit self) -> MonotonicTime {
   @times.note_new_code(changed)
   for file in released.saved { @session.note_save(file) }
   @reports.log_newly_waiting(@session.waiting())
-
-  if @session.build is :running and @overlap?.suspects.keys().min() is some(file) {
-    Log.line("code may have changed in {file} while it was being built")
-    @spoil_build(file)
-  }
-
-  if @session.build is :running and @times.backdated is some(file) {
-    Log.line("the build may skip {file}, since it was given an old date")
-    @spoil_build(file)
-  }
-
-  if @session.build is :running and @overlap?.has_lost_events == true {
-    Log.line("code may have changed while it was being built, since the system lost events")
-    @spoil_build(none)
-  }
-
-  if released.is_last or current.has_outlasted_restart(now) {
-    if @build_status.take() is some(status) {
-      @obey_commands(released.complete_until)  // They were typed before the build's end was known.
-      @end_build(status)
-    }
-  }
-
   if not released.is_last { @burst = current }
-  @renew_file_times()
-  released.complete_until
+  released
 }
 
-fn Watcher.spoil_build(edit self, take spoiler: Text?) {
+// Returns the files whose code has changed.
+fn Watcher.observe(edit self, take latest: Snapshot) -> List<Text> {
+  changed = snapshots.changed_files(@session.sources.code, latest.code)
+  if @session.build is :running and not changed.is_empty() {
+    @blamed = blame.for_code_change(changed, @session.sources, latest)
+  }
+
+  if not @session.sources.code.is_empty() { reporter.log_code_change(changed) }
+  @reports.warn_of_files(changed, latest, @tree)
+  @session.observe(latest)
+  changed
+}
+
+fn Watcher.outdate_build_if_in_doubt(edit self) {
+  if @session.build is not :running { return }
+  saves = @overlap else panic("a build that's running has started")
+  misgiving = blame.first_misgiving(saves, @times) else return
+  Log.line(misgiving.message())
+  @blamed = misgiving.file()
   @session.outdate_build()
-  @spoiler = spoiler
 }
 
 fn Watcher.end_build(edit self, status: exec.ExitStatus) {
@@ -301,7 +307,7 @@ fn Watcher.end_build(edit self, status: exec.ExitStatus) {
   if @session.build is :succeeded { @times.build_succeeded() }
   if was_asked and @session.request is :absent { Log.line("restart canceled: the build failed") }
   if was_current and @session.build is :needed and disturbed is some(file) {
-    @spoiler = file
+    @blamed = file
 
     // A build whose restart was canceled may not be wanted any more.
     if @session.next_step() is not none {
@@ -342,22 +348,6 @@ fn Watcher.take_own_events(edit self, take touched: Set<Text>) {
   if not others.is_empty() { @read_changes(others) }
 }
 
-// Returns the files whose code has changed.
-fn Watcher.observe(edit self, take latest: Snapshot) -> List<Text> {
-  changed = snapshots.changed_files(@session.sources.code, latest.code)
-  if @session.build is :running and changed.first() is some(first) {
-    // A file's code also changes when another takes one of its names, but it isn't to blame.
-    @spoiler = changed.first_where(
-      file => @session.sources.code.get(file)?.digest != latest.code.get(file)?.digest
-    ) else first
-  }
-
-  if not @session.sources.code.is_empty() { reporter.log_code_change(changed) }
-  @reports.warn_of_files(changed, latest, @tree)
-  @session.observe(latest)
-  changed
-}
-
 fn Watcher.take_step(edit self, step: Step) {
   if step is :stop_game and @session.stale_number() is some(name) {
     Log.line(system.unquoted_line("restarting for {name}"))
@@ -366,13 +356,7 @@ fn Watcher.take_step(edit self, step: Step) {
   @session.begin(step)
   match step {
     :start_pause => {
-      advice: LogLine = if @spoiler is some(file) {
-        "if the build or the game writes {file}, add {tree.ignore_option(file)}"
-      } else {
-        "too many files are changing at once"
-      }
-
-      count = @session.spoiled
+      (count, advice) = (@session.spoiled, blame.advice(@blamed))
       Log.line("warning: waiting {pause_length}, since changes spoiled {count} builds: {advice}")
       @pause_end = Clock.monotonic() + pause_length
     }
