@@ -2,7 +2,6 @@
 // and does what the session decides.
 import error
 import exec
-import file_watch
 import io
 import system
 import tasks
@@ -11,6 +10,7 @@ import ./anchor { Anchor }
 import ./blame
 import ./burst { Burst, Release }
 import ./commands { Commands }
+import ./events { Events }
 import ./file_times { FileTimes }
 import ./input { Input }
 import ./overlap { Overlap, Reading }
@@ -22,15 +22,9 @@ import ./tree { Tree }
 
 const pause_length = 5s
 
-// This is well below the 16,384 events that Linux queues by default.
-const max_own_events = 1000
-
-// They come at once, unless the file is in a folder that has only just arrived and isn't watched.
-const own_event_wait = 100ms
-
 type Watcher {
   tree: Tree,
-  events: file_watch.TreeWatch,
+  events: Events,
   commands: Commands,
   input: Input,
   session: Session,
@@ -49,14 +43,10 @@ pub fn run(take files: Tree, take runner: Commands, holds: Bool) {
   anchor = Anchor.new(files.top)
 
   // The watch begins before the first read, so that no save can fall between them.
-  events = file_watch.watch_tree_filtered(
-    files.top,
-    [],
-    (path, is_folder) => skips(files, path, is_folder),
-  )
+  watch = Events.new(files)
   var watcher = Watcher {
     tree: files,
-    events,
+    events: watch,
     commands: runner,
     input: Input.new(is_open: holds),
     session: Session.new(Snapshot.of(Map()), holds),
@@ -82,30 +72,9 @@ fn Watcher.lost_folder(self) -> error.Error {
 
 // Returns when the task is canceled, or the folder is lost.
 fn Watcher.watch(edit self, anchor: Anchor) {
-  _ = @tree.refresh(Set.of([""]))
-  @refuse_outside_links()
-  @burst = Burst.new(Clock.monotonic())
-  Log.line("watching {@tree.top.display()}")
-
-  // Nothing says that these files have changed since they were last built, so they keep their
-  // times.
-  _ = @observe(Snapshot.of(@tree.files))
-
+  @read_folder()
   while not tasks.is_canceled() {
-    time_left = min(time_until(@burst?.due()), time_until(@pause_end))
-    changes = tasks.limit_waits(
-      time_left,
-      () => tasks.cancel_when_with(
-        edit @input,
-        () => tasks.cancel_when_with(
-          edit @commands,
-          () => next_changes(edit @events, @tree),
-          (edit running) => running.wait(),
-        ),
-        (edit typed) => typed.wait(),
-      ),
-    )
-
+    changes = @wait()
     if not anchor.holds() { return }
     if changes is some(list) { @read_changes(list) }
     @collect_exits()
@@ -127,15 +96,15 @@ fn Watcher.watch(edit self, anchor: Anchor) {
   }
 }
 
-fn Watcher.act(edit self) {
-  match @session.next_step() {
-    // These depend on the request, so they wait for what has been typed, but not for more.
-    some(:start_game | :stop_game | :offer_restart) if @input.may_change_request() => @input.pause()
-    some(step) => @take_step(step)
-    none => {}
-  }
+fn Watcher.read_folder(edit self) {
+  _ = @tree.refresh(Set.of([""]))
+  @refuse_outside_links()
+  @burst = Burst.new(Clock.monotonic())
+  Log.line("watching {@tree.top.display()}")
 
-  @send_values()
+  // Nothing says that these files have changed since they were last built, so they keep their
+  // times.
+  _ = @observe(Snapshot.of(@tree.files))
 }
 
 // No edit behind such a link would be seen.
@@ -147,16 +116,25 @@ fn Watcher.refuse_outside_links(self) {
   }
 }
 
+// Returns when files have changed, a command has ended, something has been typed or a time is up.
+fn Watcher.wait(edit self) -> List<unix.Change>? {
+  time_left = min(time_until(@burst?.due()), time_until(@pause_end))
+  tasks.limit_waits(
+    time_left,
+    () => tasks.cancel_when_with(
+      edit @input,
+      () => tasks.cancel_when_with(
+        edit @commands,
+        () => @events.next(@tree),
+        (edit running) => running.wait(),
+      ),
+      (edit typed) => typed.wait(),
+    ),
+  )
+}
+
 fn time_until(time: MonotonicTime?) -> Duration {
   if time is some(moment) { moment - Clock.monotonic() } else { forever }
-}
-
-fn next_changes(edit events: file_watch.TreeWatch, files: Tree) -> List<unix.Change>? {
-  events.next_skipping((path, is_folder) => skips(files, path, is_folder))
-}
-
-fn skips(files: Tree, path: [u8], is_folder: Bool) -> Bool {
-  files.skips(system.decode_file_name(path), is_folder)
 }
 
 // Files are read at once, but the session only sees them when the burst releases them. By then a
@@ -320,32 +298,25 @@ fn Watcher.end_build(edit self, status: exec.ExitStatus) {
 fn Watcher.renew_file_times(edit self) {
   if @session.build is not :needed { return }
   files = @times.take_due(@tree)
-  for batch in files.chunks(max_own_events) {
+  for batch in files.chunks(events.max_own) {
     touched = batch.filter(file => @times.renew(file, @tree))
-    @take_own_events(Set.of(touched))
+    others = @events.take_own(Set.of(touched), @tree)
+    if not others.is_empty() { @read_changes(others) }
 
     // Linux merges like events, so one of those may have stood for someone else's too.
     @times.check_floors(touched, @tree)
   }
 }
 
-// Setting a file's time makes an event. If those piled up, the system would lose some, and that
-// would spoil the build. So this takes at least as many as were made, and reads any others as
-// usual.
-fn Watcher.take_own_events(edit self, take touched: Set<Text>) {
-  var others = List<unix.Change>(), left = touched.size
-  while left > 0 {
-    changes = tasks.limit_waits(own_event_wait, () => next_changes(edit @events, @tree)) else break
-    left -= changes.size
-    for change in take changes {
-      name = system.decode_file_name(change.name)
-      if not (change.kind is :metadata_changed and touched.swap_remove(name)) {
-        others.push(change)
-      }
-    }
+fn Watcher.act(edit self) {
+  match @session.next_step() {
+    // These depend on the request, so they wait for what has been typed, but not for more.
+    some(:start_game | :stop_game | :offer_restart) if @input.may_change_request() => @input.pause()
+    some(step) => @take_step(step)
+    none => {}
   }
 
-  if not others.is_empty() { @read_changes(others) }
+  @send_values()
 }
 
 fn Watcher.take_step(edit self, step: Step) {
