@@ -13,6 +13,22 @@ pub const max_own = 1000
 // They come at once, unless the file is in a folder that has only just arrived and isn't watched.
 const own_event_wait = 100ms
 
+// What a change is about.
+pub type Subject =
+  | entry(Text)  // a path below the top
+  | top          // The folder itself has changed, as by chmod.
+  | lost_events
+  | lost_folder
+
+pub fn subject_of(change: Change) -> Subject {
+  match change.kind {
+    :events_lost => :lost_events
+    :watch_ended => :lost_folder
+    _ if change.name.is_empty() => :top
+    else => :entry(system.decode_file_name(change.name))
+  }
+}
+
 pub type Events { watch: file_watch.TreeWatch }
 
 pub fn Events.new(watched: Tree) -> Events {

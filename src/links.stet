@@ -4,6 +4,7 @@ import io
 import system { Disk }
 
 pub type Destination =
+  | top
   | inside(Text)  // a path below the top, which may be missing
   | outside
   | nowhere  // The links go round in a loop.
@@ -36,6 +37,7 @@ pub fn follow(top: Path, link: Str) -> Route {
     ahead.append(names_in(target).reversed())
   }
 
+  if place == top_names { return Route { destination: :top, hops } }
   path = path_below(top_names, place) else return Route { destination: :outside, hops }
   Route { destination: :inside(path), hops }
 }

@@ -24,10 +24,16 @@ pub fn Overlap.new() -> Overlap { Overlap {} }
 // Returns the files whose saves have been read.
 pub fn Overlap.saved(self) -> List<Text> { @last_readings.keys() }
 
+pub fn Overlap.note_lost_events(edit self) {
+  claim identical(self, Overlap { ..old self, has_lost_events: true })
+
+  @has_lost_events = true
+}
+
 // `built` has the code that's being built.
 pub fn Overlap.note(edit self, path: Str, kind: ChangeKind, built: Snapshot) {
   claim @suspects.has_all(old @suspects) and @disturbed.has_all(old @disturbed)
-  claim @has_lost_events == (old @has_lost_events or kind is :events_lost)
+  claim @has_lost_events == old @has_lost_events
 
   // A finished save of one of the build's files waits to be checked, and is suspect if it replaces
   // one that's still waiting.
@@ -39,8 +45,6 @@ pub fn Overlap.note(edit self, path: Str, kind: ChangeKind, built: Snapshot) {
   claim if built.code.has(path) and kind is :created | :written {
     @writing.has(path) and @disturbed.has(path)
   }
-
-  if kind is :events_lost { @has_lost_events = true }
 
   // Editors make temporary files, but a build might pick up one that's named like a source.
   is_known = built.code.has(path)

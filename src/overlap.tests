@@ -85,7 +85,8 @@ test "a save is suspect if its file went before it was read" {
 
 test "a loss of events is remembered, and blamed on no file" {
   var overlap = Overlap.new()
-  overlap.see([:events_lost, :metadata_changed], "")
+  overlap.note_lost_events()
+  overlap.see([:metadata_changed])
   expect overlap.has_lost_events and overlap.suspects.is_empty()
 }
 

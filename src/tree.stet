@@ -38,39 +38,15 @@ pub fn ignore_option(file: Str) -> LogLine {
   system.unquoted_line("--ignore {shlex.quote("/{pattern}")}")
 }
 
-// Reads these paths again, with everything below them. "" is the top. Returns what was held before
-// for each file that was or now is among them, or that's a link which may lead elsewhere now.
-pub fn Tree.refresh(edit self, paths: Set<Text>) -> Map<Text, Source?> {
-  var before = @read_again(paths)
-  if @hops.any(hop => is_among(hop, paths)) {
-    others = Set.of(@links.keys().filter(link => not before.has(link)))
-    for link, source in @read_again(others) { before[link] = source }
-  }
+// Some of the watched folder. A path stands for all that's below it too.
+pub type Scope = everything | paths(Set<Text>)
 
-  before
+fn Scope.has(self, file: Str) -> Bool {
+  match self {
+    :everything => true
+    :paths(paths) => paths.has(file) or is_below_any(file, paths)
+  }
 }
-
-fn Tree.read_again(edit self, paths: Set<Text>) -> Map<Text, Source?> {
-  folder = io.Folder.open_to_read(@top)
-  var before = Map<Text, Source?>()
-  for file, source in @files {
-    if is_among(file, paths) { before[file] = source }
-  }
-
-  @files.retain((file, _) => not before.has(file))
-  @links.retain((link, _) => not before.has(link))
-  for path in paths {
-    if not is_below_any(path, paths) { @load(folder, path) }
-  }
-
-  for file, _ in @files {
-    if is_among(file, paths) and not before.has(file) { before[file] = none }
-  }
-
-  before
-}
-
-fn is_among(file: Str, paths: Set<Text>) -> Bool { paths.has(file) or is_below_any(file, paths) }
 
 fn is_below_any(path: Str, folders: Set<Text>) -> Bool {
   var rest = path
@@ -79,12 +55,54 @@ fn is_below_any(path: Str, folders: Set<Text>) -> Bool {
     rest = parent
   }
 
-  path != "" and folders.has("")
+  false
+}
+
+// Reads this much again. Returns what was held before for each file that was or now is in the
+// scope, or that's a link which may lead elsewhere now.
+pub fn Tree.refresh(edit self, scope: Scope) -> Map<Text, Source?> {
+  var before = @read_again(scope)
+  if @hops.any(hop => scope.has(hop)) {
+    others = Set.of(@links.keys().filter(link => not before.has(link)))
+    for link, source in @read_again(:paths(others)) { before[link] = source }
+  }
+
+  before
+}
+
+fn Tree.read_again(edit self, scope: Scope) -> Map<Text, Source?> {
+  folder = io.Folder.open_to_read(@top)
+  var before = Map<Text, Source?>()
+  for file, source in @files {
+    if scope.has(file) { before[file] = source }
+  }
+
+  @files.retain((file, _) => not before.has(file))
+  @links.retain((link, _) => not before.has(link))
+  match scope {
+    :everything => @load_top(folder)
+    :paths(paths) => for path in paths {
+      if not is_below_any(path, paths) { @load(folder, path) }
+    }
+  }
+
+  for file, _ in @files {
+    if scope.has(file) and not before.has(file) { before[file] = none }
+  }
+
+  before
+}
+
+// Unlike what's in it, the top can't be ignored, and it's a failure if it can't be read.
+fn Tree.load_top(edit self, folder: io.Folder) {
+  itself = ""  // as an `io.Folder` names it
+  if folder.stat(itself) is none { return }
+  for name in folder.list_names(itself) { @load(folder, name) }
 }
 
 fn Tree.load(edit self, folder: io.Folder, path: Str) fails io.Error {
   @read_entry(folder, path) catch e {
-    if path == "" or e.reason is :canceled { fail e }
+    if e.reason is :canceled { fail e }
     if e.reason is :missing | :not_folder { return }
 
     // It may hold anything now, so it counts as a change of code.
@@ -95,12 +113,10 @@ fn Tree.load(edit self, folder: io.Folder, path: Str) fails io.Error {
 
 fn Tree.read_entry(edit self, folder: io.Folder, path: Str) fails io.Error {
   stat = folder.stat(path) else return
-  if path != "" and @ignores(path, stat.kind is :folder) { return }
+  if @ignores(path, stat.kind is :folder) { return }
 
   match stat.kind {
-    :folder => for name in folder.list_names(path) {
-      @load(folder, if path == "" { name } else { "{path}/{name}" })
-    }
+    :folder => for name in folder.list_names(path) { @load(folder, "{path}/{name}") }
     :file => {
       source = read_source(folder, path)
       for warning in source.warnings {
@@ -114,7 +130,8 @@ fn Tree.read_entry(edit self, folder: io.Folder, path: Str) fails io.Error {
       target = file_details.link_target_in(folder, path)
 
       // Which ignored file it ends at is no more code than what's in that file.
-      end = if destination is :inside(file) and @ignores(file, true) { "" } else { "{destination}" }
+      is_ignored = destination is :inside(file) and @ignores(file, true)
+      end = if is_ignored { "ignored" } else { "{destination}" }
       @files[path] = sources.opaque("link", concat([target, "\0", end]))
       @links[path] = destination
       @hops.extend(hops)
@@ -157,14 +174,26 @@ pub fn Tree.is_made_whole(self, path: Str) -> Bool {
 // Adds the watched files that any links among these lead to, through however many more links.
 pub fn Tree.with_linked_files(self, take files: Set<Text>) -> Set<Text> {
   loop {
-    ends = Set.of(@links.filter_map((link, destination) => {
-      if files.has(link) and destination is :inside(path) { copy path } else { none }
-    }))
-
-    more = @files.keys().filter(file => is_among(file, ends) and not files.has(file))
+    ends = @ends_of(files)
+    more = @files.keys().filter(file => ends.has(file) and not files.has(file))
     if more.is_empty() { return files }
     files.extend(more)
   }
+}
+
+// Returns where the links among these files lead, within the folder.
+fn Tree.ends_of(self, files: Set<Text>) -> Scope {
+  var paths = Set<Text>()
+  for link, destination in @links {
+    if not files.has(link) { continue }
+    match destination {
+      :top => return :everything
+      :inside(path) => { paths.add(path) }
+      :outside | :nowhere => {}
+    }
+  }
+
+  :paths(paths)
 }
 
 // Returns false if the file is newer than `time`, or isn't there.

@@ -8,7 +8,7 @@ fn Tree.names(self) -> Text { @files.keys().sorted().join(" ") }
 
 fn loaded(patterns: [Text] = []) -> Tree {
   var tree = Tree.new("src", patterns)
-  _ = tree.refresh(Set.of([""]))
+  _ = tree.refresh(:everything)
   tree
 }
 
@@ -36,7 +36,7 @@ test "only the given paths are read again" {
   for path in ["a.c", "b.c"] { write(path) }
   var tree = loaded()
   for path in ["a.c", "b.c"] { write(path, `TUNE_INT("n", 1)`) }
-  _ = tree.refresh(Set.of(["a.c", "never-there.c"]))
+  _ = tree.refresh(:paths(Set.of(["a.c", "never-there.c"])))
   expect tree.names() == "a.c b.c"
   expect tree.files["a.c"].marks.size == 1 and tree.files["b.c"].marks.is_empty()
 }
@@ -45,7 +45,7 @@ test "a folder takes its files with it when it's moved" {
   for path in ["ai/deep/a.c", "ai/b.c", "aim.c"] { write(path) }
   var tree = loaded()
   io.rename("src/ai", "src/brain")
-  _ = tree.refresh(Set.of(["ai", "brain", "brain/b.c"]))
+  _ = tree.refresh(:paths(Set.of(["ai", "brain", "brain/b.c"])))
   expect tree.names() == "aim.c brain/b.c brain/deep/a.c"
 }
 
@@ -80,9 +80,17 @@ test "a hidden link on the way changes a link's code, unless it only picks among
   before = tree.files["link.c"]
 
   point(".now", "b.o")
-  expect tree.refresh(Set.of([".now"])).has("link.c") and tree.files["link.c"] == before
+  expect tree.refresh(:paths(Set.of([".now"]))).has("link.c") and tree.files["link.c"] == before
   point(".now", "a.c")
-  expect tree.refresh(Set.of([".now"])).has("link.c") and tree.files["link.c"] != before
+  expect tree.refresh(:paths(Set.of([".now"]))).has("link.c") and tree.files["link.c"] != before
+}
+
+test "a link to the top leads to every file" {
+  for path in ["a.c", "ai/b.c"] { write(path) }
+  point("here", ".")
+  tree = loaded()
+  expect tree.links["here"] == :top
+  expect tree.with_linked_files(Set.of(["here"])) == Set.of(["a.c", "ai/b.c", "here"])
 }
 
 test "a file that can't be read counts as changed" {
@@ -90,7 +98,7 @@ test "a file that can't be read counts as changed" {
   var tree = loaded()
   before = tree.files["a.c"].digest
   file_details.chmod("src/a.c", 0)
-  _ = tree.refresh(Set.of(["a.c"]))
+  _ = tree.refresh(:paths(Set.of(["a.c"])))
   expect tree.files["a.c"].digest != before and Log.lines.size == 1
 }
 
@@ -99,7 +107,7 @@ test "an empty file that can no longer be read has changed" {
   var tree = loaded()
   before = tree.files["a.txt"].digest
   file_details.chmod("src/a.txt", 0)
-  _ = tree.refresh(Set.of(["a.txt"]))
+  _ = tree.refresh(:paths(Set.of(["a.txt"])))
   expect tree.files["a.txt"].digest != before
 }
 

@@ -18,7 +18,7 @@ import ./reporter { Reporter }
 import ./session { Session, Step }
 import ./snapshots { Snapshot }
 import ./sources { Source }
-import ./tree { Tree }
+import ./tree { Scope, Tree }
 
 const pause_length = 5s
 
@@ -97,7 +97,7 @@ fn Watcher.watch(edit self, anchor: Anchor) {
 }
 
 fn Watcher.read_folder(edit self) {
-  _ = @tree.refresh(Set.of([""]))
+  _ = @tree.refresh(:everything)
   @refuse_outside_links()
   @burst = Burst.new(Clock.monotonic())
   Log.line("watching {@tree.top.display()}")
@@ -142,22 +142,8 @@ fn time_until(time: MonotonicTime?) -> Duration {
 fn Watcher.read_changes(edit self, changes: [unix.Change]) {
   arrival = Clock.monotonic()
   var current = @burst.take() else Burst.new(arrival)
-  var paths = Set<Text>()
-  for change in changes {
-    if change.kind is :watch_ended { fail @lost_folder() }
-    path = if change.kind is :events_lost { "" } else { system.decode_file_name(change.name) }
-    paths.add(path)
-    if path != "" and @tree.ignores(path, change.is_folder) { continue }  // A link goes through it.
-
-    // No close will follow a link's creation, unless it was found in a new folder.
-    is_whole = change.kind is :created and not change.was_listed and @tree.is_made_whole(path)
-    kind = if is_whole { ChangeKind.moved_here } else { change.kind }
-    current.note(path, kind, change.is_folder, arrival)
-    if edit @overlap is some(saves) { saves.note(path, kind, @session.sources) }
-  }
-
-  paths.retain(path => not current.open_files.has(path))
-  replaced = @reread(paths)
+  scope = @note_changes(changes, edit current, arrival)
+  replaced = @reread(scope)
   @times.check_floors(replaced.keys(), @tree)
 
   now = Clock.monotonic()
@@ -176,6 +162,40 @@ fn Watcher.read_changes(edit self, changes: [unix.Change]) {
   @burst = current
 }
 
+// Tells the burst and any build's overlap of the changes. Returns what has to be read again.
+fn Watcher.note_changes(
+  edit self,
+  changes: [unix.Change],
+  edit current: Burst,
+  arrival: MonotonicTime,
+) -> Scope {
+  var paths = Set<Text>(), reads_everything = false
+  for change in changes {
+    match events.subject_of(change) {
+      :lost_folder => fail @lost_folder()
+      :top => reads_everything = true
+      :lost_events => {
+        reads_everything = true
+        if edit @overlap is some(saves) { saves.note_lost_events() }
+      }
+      :entry(path) => {
+        paths.add(path)
+        if @tree.ignores(path, change.is_folder) { continue }  // A link goes through it.
+
+        // No close will follow a link's creation, unless it was found in a new folder.
+        is_whole = change.kind is :created and not change.was_listed and @tree.is_made_whole(path)
+        kind = if is_whole { ChangeKind.moved_here } else { change.kind }
+        current.note(path, kind, change.is_folder, arrival)
+        if edit @overlap is some(saves) { saves.note(path, kind, @session.sources) }
+      }
+    }
+  }
+
+  if reads_everything { return :everything }
+  paths.retain(path => not current.open_files.has(path))
+  :paths(paths)
+}
+
 // Returns whether the file was added, removed or given other code since the session last saw it.
 fn Watcher.is_altered(self, file: Str) -> Bool {
   source = @tree.files.get(file) else return @session.sources.code.has(file)
@@ -183,10 +203,10 @@ fn Watcher.is_altered(self, file: Str) -> Bool {
 }
 
 // Refreshes the tree, and checks the saves that a build may have met.
-fn Watcher.reread(edit self, paths: Set<Text>) -> Map<Text, Source?> {
-  edit saves = @overlap else return @tree.refresh(paths)
+fn Watcher.reread(edit self, scope: Scope) -> Map<Text, Source?> {
+  edit saves = @overlap else return @tree.refresh(scope)
   stats = saves.unread.map(file => ("{file}", @tree.stat(file)))
-  replaced = @tree.refresh(paths)
+  replaced = @tree.refresh(scope)
   for (file, before) in stats {
     saves.check(file, steady_reading(@tree, file, before), @session.sources)
   }
@@ -235,7 +255,7 @@ fn Watcher.catch_up(edit self) -> MonotonicTime {
 fn Watcher.count_saves(edit self) -> Release {
   var current = @burst.take() else panic("only a burst can be due")
   released = current.release(Clock.monotonic())
-  unclosed = @tree.refresh(released.unclosed)
+  unclosed = @tree.refresh(:paths(released.unclosed))
   @times.check_floors(unclosed.keys(), @tree)
   changed = @observe(
     if released.is_last {
