@@ -84,6 +84,9 @@ pub fn opaque_with<E>(label: Str, feed: fn(fn([u8])) fails E) -> Source {
   Source { digest: hash.digest() }
 }
 
+// Stands for contents that couldn't be read. It differs from any that could.
+pub fn unknown(reason: Str) -> Source { opaque(reason, []) }
+
 fn parse_c(contents: [u8]) -> Source {
   all = tokens.split(contents)
   var code = List<u8>(), marks = List<Mark>(), untunable = Set<Text>()

@@ -15,7 +15,9 @@ pub type Tree {
   ignored: glob.Gitignore,
   pub readonly files: Map<Text, Source> = Map(),       // by their paths below the top
   pub readonly links: Map<Text, Destination> = Map(),  // those of the files that are links
-  // Where those links have met a link. One that's gone is kept, since it may be made again.
+  // Those of the files that shrank as they were last read, which shows that a save had begun.
+  pub readonly cut_short: Set<Text> = Set(),
+  // Where the links have met a link. One that's gone is kept, since it may be made again.
   hops: Set<Text> = Set(),
 }
 
@@ -79,6 +81,7 @@ fn Tree.read_again(edit self, scope: Scope) -> Map<Text, Source?> {
 
   @files.retain((file, _) => not before.has(file))
   @links.retain((link, _) => not before.has(link))
+  @cut_short.retain(file => not before.has(file))
   match scope {
     :everything => @load_top(folder)
     :paths(paths) => for path in paths {
@@ -107,7 +110,7 @@ fn Tree.load(edit self, folder: io.Folder, path: Str) fails io.Error {
 
     // It may hold anything now, so it counts as a change of code.
     Log.line("warning: can't read {e}")
-    @files[path] = sources.opaque("unreadable", [])
+    @files[path] = sources.unknown("unreadable")
   }
 }
 
@@ -118,7 +121,12 @@ fn Tree.read_entry(edit self, folder: io.Folder, path: Str) fails io.Error {
   match stat.kind {
     :folder => for name in folder.list_names(path) { @load(folder, "{path}/{name}") }
     :file => {
-      source = read_source(folder, path)
+      source = read_source(folder, path) else {
+        @cut_short.add(path)
+        @files[path] = sources.unknown("cut short")
+        return
+      }
+
       for warning in source.warnings {
         Log.line("warning: {path}: {system.unquoted_line(warning)}")
       }
@@ -141,22 +149,18 @@ fn Tree.read_entry(edit self, folder: io.Folder, path: Str) fails io.Error {
 }
 
 // An asset can be huge, so a file is only held in memory if it has to be searched for marks.
-fn read_source(folder: io.Folder, path: Str) -> Source {
+// Returns none if any other was cut short.
+fn read_source(folder: io.Folder, path: Str) -> Source? {
   if sources.is_searched(path) { return sources.parse(path, folder.read(path)) }
 
   file = folder.open(path)
-  sources.opaque_with(
-    "file",
-    add => file.read_with(piece => add(piece)),
-  ) catch io.Error { reason: :busy, .. } {
-    cut_short
+  source = sources.opaque_with("file", add => file.read_with(piece => add(piece))) catch e {
+    if e.reason is :busy { return none }
+    fail e
   }
+
+  source
 }
-
-const cut_short = sources.opaque("cut short", [])
-
-// Returns whether the file shrank as it was last read, which shows that a save had begun.
-pub fn Tree.was_cut_short(self, file: Str) -> Bool { @files.get(file) == cut_short }
 
 // Returns none if the file is missing or out of reach.
 pub fn Tree.stat(self, file: Str) -> io.Stat? {

@@ -1,4 +1,4 @@
-import system { Disks, FakeDisk, FakeLog }
+import system { Disk, Disks, FakeDisk, FakeLog }
 import tasks
 
 with Fs, Disk, Disks, FileInfo, FileControl = FakeDisk.new(), Log = FakeLog.new()
@@ -53,6 +53,16 @@ test "an asset's digest covers all of its pieces" {
   text = "0123456789".repeat(each(0, 1, 30_000))
   write("art.pak", text)
   expect loaded().files["art.pak"] == sources.opaque("file", text)
+}
+
+test "an asset is cut short until it has been read whole" {
+  write("art.pak", "art")
+  Disk.read_at_yielding.answer_next(:failed(:busy))  // as when the file has become shorter
+  var tree = loaded()
+  expect tree.cut_short.keys() == ["art.pak"] and tree.names() == "art.pak"
+
+  _ = tree.refresh(:paths(Set.of(["art.pak"])))
+  expect tree.cut_short.is_empty() and tree.files["art.pak"] == sources.opaque("file", "art")
 }
 
 fn point(link: Str, target: Path) {

@@ -151,7 +151,7 @@ fn Watcher.read_changes(edit self, changes: [unix.Change]) {
     current.note_reading(file, before, @is_altered(file), now)
 
     // Linux doesn't report that a file was emptied until it's done, which is slow for a huge one.
-    if @tree.was_cut_short(file) { current.note(file, :written, false, now) }
+    if @tree.cut_short.has(file) { current.note(file, :written, false, now) }
   }
 
   if current.prolong(now) and changes.last() is some(last) {
