@@ -21,6 +21,35 @@ pub type Overlap {
 
 pub fn Overlap.new() -> Overlap { Overlap {} }
 
+// The files that are in the middle of a save, or may be, as a build starts.
+pub data UnderWay {
+  saved: List<Text>,  // They have other code than the build's, for now.
+  missing: List<Text>,
+  open: List<Text>,
+}
+
+// `built` has the code that's being built.
+pub fn Overlap.during(saves: UnderWay, built: Snapshot) -> Overlap {
+  claim every file in saves.saved {
+    if built.code.has(file) { result.unread.has(file) }
+  }
+
+  claim every file in saves.open {
+    if built.code.has(file) { result.writing.has(file) and result.disturbed.has(file) }
+  }
+
+  claim not result.has_lost_events
+
+  Overlap {
+    unread: Set.of(saves.saved.filter(file => built.code.has(file))),
+    writing: Set.of(saves.open.filter(file => built.code.has(file))),
+    disturbed: Set.of((saves.missing + saves.open).filter(file => may_be_read(file, built))),
+  }
+}
+
+// Editors make temporary files, but a build might pick up one that's named like a source.
+fn may_be_read(file: Str, built: Snapshot) -> Bool { built.code.has(file) or sources.is_c(file) }
+
 // Returns the files whose saves have been read.
 pub fn Overlap.saved(self) -> List<Text> { @last_readings.keys() }
 
@@ -46,11 +75,9 @@ pub fn Overlap.note(edit self, path: Str, kind: ChangeKind, built: Snapshot) {
     @writing.has(path) and @disturbed.has(path)
   }
 
-  // Editors make temporary files, but a build might pick up one that's named like a source.
-  is_known = built.code.has(path)
-  if not is_known and not sources.is_c(path) { return }
+  if not may_be_read(path, built) { return }
   if kind is :created | :written | :moved_away | :removed { @disturbed.add(path) }
-  if not is_known {
+  if not built.code.has(path) {
     if kind is :removed { @suspects.add(path) }
     return
   }

@@ -107,3 +107,24 @@ test "a file is disturbed if it's ever incomplete or missing" {
   overlap.see([each(:created, :written, :moved_away, :removed)])
   expect overlap.disturbed.keys() == ["a.c"]
 }
+
+test "saves that are under way as a build starts count as their events would during it" {
+  files: List<Text> = ["a.c", "new.c", "sedAbC"]
+  (is_saved, is_open) = (each(true, false), each(true, false))
+  var overlap = Overlap.new()
+  for file in files {
+    overlap.see([if is_saved { :moved_here } else { :moved_away }], file)
+  }
+
+  for file in files {
+    if is_open { overlap.see([:written], file) }
+  }
+
+  saves = UnderWay {
+    saved: if is_saved { files } else { [] },
+    missing: if is_saved { [] } else { files },
+    open: if is_open { files } else { [] },
+  }
+
+  expect Overlap.during(saves, built()) == overlap
+}

@@ -13,7 +13,7 @@ import ./commands { Commands }
 import ./events { Events }
 import ./file_times { FileTimes }
 import ./input { Input }
-import ./overlap { Overlap, Reading }
+import ./overlap { Overlap, Reading, UnderWay }
 import ./reporter { Reporter }
 import ./session { Session, Step }
 import ./snapshots { Snapshot }
@@ -373,18 +373,15 @@ fn Watcher.take_step(edit self, step: Step) {
 
 // A build that starts during a burst overlaps the saves that are held back.
 fn Watcher.saves_under_way(self) -> Overlap {
-  var saves = Overlap.new()
-  current = @burst else return saves
-  for file, _ in current.altered {
-    saves.note(
-      file,
-      if @tree.files.has(file) { :moved_here } else { :moved_away },
-      @session.sources,
-    )
+  current = @burst else return Overlap.new()
+  altered = current.altered.keys()
+  saves = UnderWay {
+    saved: altered.filter(file => @tree.files.has(file)),
+    missing: altered.filter(file => not @tree.files.has(file)),
+    open: current.open_files.keys(),
   }
 
-  for file, _ in current.open_files { saves.note(file, :written, @session.sources) }
-  saves
+  Overlap.during(saves, @session.sources)
 }
 
 fn Watcher.send_values(edit self) {
