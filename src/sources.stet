@@ -39,39 +39,34 @@ pub fn is_searched(file: Str) -> Bool { is_c(file) or has_extension(file, c_like
 pub fn parse(file: Str, contents: [u8]) -> Source {
   if is_c(file) {
     advice = doubts.advice_for(contents) else return parse_c(contents)
-    return parse_doubtful(contents, advice)
+
+    // One compiler may find a mark where another finds a comment, so the names of both are taken.
+    findings = doubts.readings_of(contents).map(reading => parse_c(reading))
+    return Source { ..byte_for_byte(contents, findings), doubt: advice }
   }
 
   // In an unknown language, any byte might matter.
-  whole = opaque("file", contents)
-  if not is_searched(file) { return whole }
+  if not is_searched(file) { return byte_for_byte(contents, []) }
 
-  // Its marks can't be tuned, but the game would still look them up by their names.
   found = parse_c(contents)
   reasons = found.marks.map(mark => "\"{mark.name}\" isn't tunable: this isn't a C or C++ file")
-  Source {
-    ..found,
-    digest: whole.digest,
-    marks: [],
-    untunable: found.mark_names(),
-    warnings: found.warnings + reasons,
-  }
+  warnings = found.warnings + reasons
+  Source { ..byte_for_byte(contents, [found]), warnings }
 }
 
-// One compiler may find a mark where another finds a comment, so the names of both are taken.
-fn parse_doubtful(contents: [u8], take advice: Text) -> Source {
-  var source = Source { ..opaque("file", contents), doubt: advice }
-  for reading in doubts.readings_of(contents) {
-    found = parse_c(reading)
-    source.untunable.add_all(found.mark_names())
+// Every byte is code, so no mark can be tuned. The game would still look the marks up by their
+// names, so this keeps the names that were found by reading the contents as C.
+fn byte_for_byte(contents: [u8], findings: [Source]) -> Source {
+  var source = opaque("file", contents)
+  for found in findings {
+    source.untunable.add_all(found.untunable)
+    for mark in found.marks { source.untunable.add(mark.name) }
     source.strings.add_all(found.strings)
     if found.has_wrapper { source.has_wrapper = true }
   }
 
   source
 }
-
-fn Source.mark_names(self) -> Set<Text> { @untunable.union(Set.of(@marks.map(mark => mark.name))) }
 
 // Stands for something that has no marks. The label keeps different kinds of thing apart.
 pub fn opaque(label: Str, contents: [u8]) -> Source { opaque_with(label, add => add(contents)) }
