@@ -1,4 +1,4 @@
-// Finds what has spoiled a running build, and which file is to blame, if any.
+// Finds why a running build is outdated, and which file is to blame for spoiling it, if any.
 import ./file_times { FileTimes }
 import ./overlap { Overlap }
 import ./snapshots { Snapshot }

@@ -1,5 +1,17 @@
 // Decides when to build, when to restart the game and which values to send. The watcher reports
 // what has happened, and then asks what to do.
+//
+// A running game is one of two things, and `status` uses the same words:
+// - *current*, if it was built from the code that's in the files. It's kept, unless it needs a
+//   restart for a startup number or one is asked for.
+// - *old*, if it wasn't. It still has the code of each file that hasn't changed, so those can be
+//   tuned.
+//
+// A build is:
+// - *outdated*, if it's still running and its result can't be used, whatever that is.
+// - *disturbed*, if a save may explain its failure.
+// - *spoiled*, if it has ended and has to be done again: it was outdated, or it was disturbed and
+//   failed with retries left.
 part proofs/session
 
 import ./snapshots { Code, Setting, Snapshot }
@@ -7,7 +19,7 @@ import ./snapshots { Code, Setting, Snapshot }
 pub type Build =
   | needed  // Nothing on the disk is known to be built from the current code.
   | running
-  | outdated  // It's still running, but the code has changed under it.
+  | outdated  // It's still running, but it may not be building the code that's in the files.
   | succeeded
   | failed
 
@@ -24,6 +36,10 @@ pub data Live {
   values: Map<Text, Text>,          // the last value that it was sent for each name
 }
 
+fn Live.has_code_of(self, file: Str, sources: Snapshot) -> Bool {
+  @code.get(file) == sources.code.get(file)
+}
+
 // The pause before a build, when too many have been spoiled.
 type Pause = not_begun | under_way | over
 
@@ -38,7 +54,7 @@ pub type Step = start_pause | start_build | stop_build | start_game | stop_game 
 // The game and the build, as the designer is told of them.
 pub table GameStatus | word: Str {
   current            | "current"
-  behind             | "old"
+  old_code           | "old"
   absent             | "none"
 }
 
@@ -86,15 +102,17 @@ spec fn Session.has_old_game(self) -> Bool {
   @game is :running(live) and live.code != @sources.code
 }
 
-// The game has the current code and isn't held, but was first sent other startup numbers.
-spec fn Session.has_stale_game(self) -> Bool {
+// The game is current and isn't held, but was first sent other startup numbers.
+spec fn Session.needs_startup_restart(self) -> Bool {
   not @holds
     and @game is :running(live)
     and live.code == @sources.code
     and snapshots.has_startup_change(live.first_batch, @sources.settings)
 }
 
-spec fn Session.has_fresh_game(self) -> Bool { @has_current_game() and not @has_stale_game() }
+spec fn Session.has_game_to_keep(self) -> Bool {
+  @has_current_game() and not @needs_startup_restart()
+}
 
 spec fn Session.must_pause(self) -> Bool { @spoiled >= 5 and @pause is not :over }
 
@@ -112,7 +130,7 @@ pub fn Session.observe(edit self, take sources: Snapshot) {
   claim if (old sources).code != (old @sources).code {
     @build is :needed | :outdated
   } else if old @build is :failed
-      and @has_stale_game()
+      and @needs_startup_restart()
       and snapshots.has_startup_change((old @sources).settings, @sources.settings) {
     @build is :needed
   } else {
@@ -147,15 +165,14 @@ pub fn Session.observe(edit self, take sources: Snapshot) {
   has_new_startup_value =
     snapshots.first_startup_change(@sources.settings, sources.settings) is not none
   @sources = sources
-  if @build is :failed and has_new_startup_value and @stale_number() is not none {
+  if @build is :failed and has_new_startup_value and @number_to_restart_for() is not none {
     @build = :needed
   }
 }
 
 // Returns whether this is one of the project's files, and no running game has its code.
 pub fn Session.awaits_build(self, file: Str) -> Bool {
-  @sources.code.has(file)
-    and not (@game is :running(live) and live.code.get(file) == @sources.code.get(file))
+  @sources.code.has(file) and not (@game is :running(live) and live.has_code_of(file, @sources))
 }
 
 // A compiler can refuse spacing, a comment or a number, so a save may mend a failed build without
@@ -217,8 +234,8 @@ pub fn Session.cancel_restart(edit self) -> Bool {
 }
 
 // Returns the startup number that calls for a restart, if the game isn't held or old anyway.
-pub fn Session.stale_number(self) -> Text? {
-  claim (result is not none) == @has_stale_game()
+pub fn Session.number_to_restart_for(self) -> Text? {
+  claim (result is not none) == @needs_startup_restart()
 
   :running(live) = @game else return none
   if @holds or live.code != @sources.code { return none }
@@ -228,7 +245,7 @@ pub fn Session.stale_number(self) -> Text? {
 pub fn Session.next_step(self) -> Step? {
   // A game that has the current code is left alone, unless a restart has been asked for or a
   // startup number calls for one.
-  claim if @has_fresh_game() and @request is :absent { result is none or result == :stop_build }
+  claim if @has_game_to_keep() and @request is :absent { result is none or result == :stop_build }
 
   // A game that lacks it is only left alone while it's being rebuilt, during the pause before that,
   // if that has failed, or if it's held and a restart has been offered.
@@ -252,11 +269,11 @@ pub fn Session.next_step(self) -> Step? {
     @build is :succeeded and @build_code == @sources.code
   }
 
-  // A game that's missing, out of date or asked for gets a build, and then takes the old one's
-  // place, unless that's held.
+  // A game that's missing, old, due a startup restart or asked for gets a build, and a new one then
+  // takes its place, unless it's held.
   claim if @game is :wanted
       or @has_old_game()
-      or @has_stale_game()
+      or @needs_startup_restart()
       or (@request is :asked and @game is not :stopping) {
     match @build {
       :needed if not @must_pause() => result == :start_build
@@ -283,7 +300,7 @@ pub fn Session.next_step(self) -> Step? {
 
   is_asked = @request is not :absent
   wants_new_game = match @game {
-    :running(live) => is_asked or live.code != @sources.code or @stale_number() is not none
+    :running(live) => is_asked or live.code != @sources.code or @number_to_restart_for() is not none
     :wanted => true
     :closed => is_asked
     :stopping => false
@@ -388,13 +405,13 @@ pub fn Session.build_ended(edit self, has_succeeded: Bool, was_disturbed: Bool) 
 }
 
 pub fn Session.game_ended(edit self) {
-  claim if (old self).has_fresh_game() { @game is :closed } else { @game is :wanted }
+  claim if (old self).has_game_to_keep() { @game is :closed } else { @game is :wanted }
   claim @paces_like(old self)
   claim @build == old @build
 
   // Quitting a game that's about to be replaced doesn't call off its replacement.
   was_current = @game is :running(live) and live.code == @sources.code
-  @game = if was_current and @stale_number() is none { :closed } else { :wanted }
+  @game = if was_current and @number_to_restart_for() is none { :closed } else { :wanted }
 }
 
 // Returns the values that the game should be sent, by name.
@@ -420,8 +437,8 @@ pub fn Session.unsent(self) -> Map<Text, Text> {
   var values = Map<Text, Text>()
   :running(live) = @game else return values
   for name, setting in @sources.settings {
-    has_same_code = live.code.get(setting.file) == @sources.code.get(setting.file)
-    if has_same_code and live.values.get(name) != setting.value { values[name] = setting.value }
+    has_code = live.has_code_of(setting.file, @sources)
+    if has_code and live.values.get(name) != setting.value { values[name] = setting.value }
   }
 
   values
@@ -466,18 +483,18 @@ pub fn Session.waiting(self) -> Map<Text, Setting> {
   if live.code == @sources.code { return settings }
 
   for name, setting in @sources.settings {
-    lacks_code = live.code.get(setting.file) != @sources.code.get(setting.file)
-    if lacks_code and live.values.get(name) != setting.value { settings[name] = setting }
+    has_code = live.has_code_of(setting.file, @sources)
+    if not has_code and live.values.get(name) != setting.value { settings[name] = setting }
   }
 
   settings
 }
 
 pub fn Session.game_status(self) -> GameStatus {
-  claim (result is :current) == @has_current_game() and (result is :behind) == @has_old_game()
+  claim (result is :current) == @has_current_game() and (result is :old_code) == @has_old_game()
 
   :running(live) = @game else return :absent
-  if live.code == @sources.code { :current } else { :behind }
+  if live.code == @sources.code { :current } else { :old_code }
 }
 
 pub fn Session.build_status(self) -> BuildStatus {

@@ -297,14 +297,14 @@ fn Watcher.end_build(edit self, status: exec.ExitStatus) {
   Log.line("the build {commands.describe(status)}")
   saves = @overlap.take() else panic("a build that ends has started")
   @times.note_misread(saves, @tree)
-  was_current = @session.build is :running
+  was_outdated = @session.build is not :running
   mended = saves.saved().filter(file => @session.awaits_build(file))
   disturbed = (saves.disturbed.keys() + mended).min()
   was_asked = @session.request is not :absent
   @session.build_ended(status is :exited(0), was_disturbed: disturbed is not none)
   if @session.build is :succeeded { @times.build_succeeded() }
   if was_asked and @session.request is :absent { Log.line("restart canceled: the build failed") }
-  if was_current and @session.build is :needed and disturbed is some(file) {
+  if not was_outdated and @session.build is :needed and disturbed is some(file) {
     @blamed = file
 
     // A build whose restart was canceled may not be wanted any more.
@@ -340,7 +340,7 @@ fn Watcher.act(edit self) {
 }
 
 fn Watcher.take_step(edit self, step: Step) {
-  if step is :stop_game and @session.stale_number() is some(name) {
+  if step is :stop_game and @session.number_to_restart_for() is some(name) {
     Log.line(system.unquoted_line("restarting for {name}"))
   }
 

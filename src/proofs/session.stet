@@ -20,14 +20,14 @@ spec fn Session.has_every_value(self) -> Bool {
 pub fn tuning_needs_no_build(take session: Session, take latest: Snapshot) -> ProofOnly<Bool> {
   claim result
 
-  spec applies = session.has_fresh_game()
+  spec applies = session.has_game_to_keep()
     and session.build is not :outdated
     and session.request is :absent
     and latest.code == session.sources.code
     and (session.holds
       or not snapshots.has_startup_change(session.sources.settings, latest.settings))
   session.observe(latest)
-  prove if applies { session.has_fresh_game() }
+  prove if applies { session.has_game_to_keep() }
   step = session.next_step()
   session.sent(session.unsent())
   proof_only(not applies or (step is none and session.has_every_value()))
@@ -48,7 +48,7 @@ pub fn a_startup_number_restarts_once(
     and latest.code == session.sources.code
     and snapshots.has_startup_change(live.first_batch, latest.settings)
   session.observe(latest)
-  prove if applies { session.has_stale_game() }
+  prove if applies { session.needs_startup_restart() }
   first_step = session.next_step()
   session.take_turn()
   prove if applies { session.game is :stopping and session.build is :succeeded }
@@ -93,7 +93,7 @@ spec fn Session.expects_current_game(self) -> Bool {
 }
 
 spec fn Session.is_settled(self) -> Bool {
-  @has_fresh_game() and @has_every_value() and @request is :absent
+  @has_game_to_keep() and @has_every_value() and @request is :absent
 }
 
 fn Session.settle(edit self) {
@@ -107,7 +107,8 @@ fn Session.settle(edit self) {
 // The code has been built, if it had to be.
 spec fn Session.is_built(self) -> Bool {
   @expects_current_game()
-    and (@build is :succeeded or (@build is :needed and @has_fresh_game() and @request is :absent))
+    and (@build is :succeeded
+      or (@build is :needed and @has_game_to_keep() and @request is :absent))
 }
 
 // A command that's being stopped ends, as does a pause, and a build that's left alone succeeds.
@@ -124,7 +125,7 @@ fn Session.let_build_end(edit self) {
 
 fn Session.let_old_game_end(edit self) {
   claim if (old self).is_built() {
-    @is_built() and (@game is :wanted or (@has_fresh_game() and @request is :absent))
+    @is_built() and (@game is :wanted or (@has_game_to_keep() and @request is :absent))
   }
 
   @take_turn()
@@ -194,7 +195,7 @@ pub fn each_stop_has_its_own_cause(
   spec var causes = 0
   for happening in happenings {
     invariant stops
-        + (if session.has_old_game() or session.has_stale_game() { 1 } else { 0 })
+        + (if session.has_old_game() or session.needs_startup_restart() { 1 } else { 0 })
         + (if session.request is :asked { 1 } else { 0 })
       <= causes
 
