@@ -1,4 +1,33 @@
-/* The game's end of retune's pipe. Any thread may call it. */
+/* The game's end of retune's pipe. Any thread may call it.
+
+   retune sends batches of "NAME VALUE" lines, each ended by an empty line, down the descriptor that
+   RETUNE_FD names. Every process that the game starts inherits that pipe, but just one may read it,
+   and its values have to outlast an exec. This is how that works, from start to end.
+
+   1. Securing the pipe, before main (secure_pipe). The first program with this client moves the pipe
+      to another descriptor and leaves /dev/null in its place, so that a program without the client
+      can't read it by accident. It also makes the journal, which is a file in memory. Both stay open
+      across fork and exec. A later program can't go by the environment, since it may be given
+      another. So it looks among its descriptors for the journal's name, which ends in the pipe's
+      number.
+
+   2. Choosing the game, at a process's first mark or poll (become_game_if_first). The first process
+      to get there is the game. That's recorded on the pipe itself, in two settings that all who have
+      inherited it share, and that otherwise mean nothing for a pipe that's only read:
+      - Its owner (F_SETOWN) is the game's process id. An exec keeps that id and a fork gets another,
+        so a program that takes the game's place is the game, and a child isn't.
+      - O_APPEND says that a game has been chosen. The owner alone can't, since it reads as 0 once
+        that process has ended.
+      Testing and setting those takes several calls, so processes that get there together are kept
+      apart by flock. One that finds the lock taken has lost, and doesn't wait.
+
+   3. Receiving, in the game alone (receive). All that comes down the pipe is moved to the journal,
+      and read from there. At its first mark or poll, the game reads the journal from its start, which
+      gives a program that has taken the game's place every value so far. It waits for the first batch
+      if that hasn't come. After that, tune_poll applies the batches that have arrived.
+
+   Any other process never reads or waits. Its marks give what it had when it was forked, or else
+   their compiled values. So do all marks when retune isn't there. */
 #ifndef _GNU_SOURCE
 #define _GNU_SOURCE
 #endif
@@ -21,10 +50,15 @@
 #include <sys/stat.h>
 #include <unistd.h>
 
-struct setting {
-  const char *name;
+/* The pipe doesn't say which type a mark has, so a value is kept as both. */
+struct value {
   int as_int;
   float as_float;
+};
+
+struct setting {
+  const char *name;
+  struct value value;
 };
 
 enum { read_size = 65536 };
@@ -32,11 +66,8 @@ enum { lowest_fd = 10 }; /* A shell that's on the way may use those below. */
 
 static pthread_mutex_t lock = PTHREAD_MUTEX_INITIALIZER;
 static void *settings; /* a tsearch tree */
-static bool has_started;
+static bool has_been_called; /* by a mark or a poll, in this program */
 static int pipe_fd = -1;
-
-/* A file in memory with all that has come down the pipe, for a program that takes the game's place.
-   Both stay open across exec, and the file's name has the pipe's number. */
 static int journal_fd = -1;
 static loff_t journal_size, journal_read;
 
@@ -55,7 +86,7 @@ static int by_name(const void *a, const void *b) {
 }
 
 static struct setting *find(const char *name) {
-  struct setting key = {name, 0, 0};
+  struct setting key = {name, {0, 0}};
   void *node = tfind(&key, &settings, by_name);
   return node ? *(struct setting **)node : NULL;
 }
@@ -67,8 +98,8 @@ static void set(const char *name, const char *value) {
     setting->name = (const char *)checked(strdup(name));
     checked(tsearch(setting, &settings, by_name));
   }
-  setting->as_int = (int)strtol(value, NULL, 10);
-  setting->as_float = strtof(value, NULL);
+  setting->value.as_int = (int)strtol(value, NULL, 10);
+  setting->value.as_float = strtof(value, NULL);
 }
 
 static void apply(char *lines) {
@@ -131,7 +162,7 @@ static void receive_pending(void) {
   while (pipe_fd >= 0 && (journal_read < journal_size || poll(&input, 1, 0) > 0)) receive();
 }
 
-/* This doesn't go by the environment, since a program may be given another. */
+/* Sets both journal_fd and pipe_fd, if it's found. */
 static bool find_inherited_journal(void) {
   DIR *fds = opendir("/proc/self/fd");
   if (!fds) return false;
@@ -144,8 +175,7 @@ static bool find_inherited_journal(void) {
   return journal_fd >= 0;
 }
 
-/* Leaves /dev/null in the pipe's place, or any program that the game starts could read from it. */
-static void move_pipe(int given) {
+static void move_pipe_and_make_journal(int given) {
   struct stat status;
   if (fstat(given, &status) != 0 || !S_ISFIFO(status.st_mode)) return;
   pipe_fd = checked_fd(fcntl(given, F_DUPFD, lowest_fd));
@@ -163,46 +193,46 @@ static void move_pipe(int given) {
 static void take_lock(void) { pthread_mutex_lock(&lock); }
 static void release_lock(void) { pthread_mutex_unlock(&lock); }
 
-static void set_up(void) {
+static void secure_pipe(void) {
   /* A child would wait forever for a lock that another thread held as it was forked. */
   pthread_atfork(take_lock, release_lock, release_lock);
 
   const char *given = getenv("RETUNE_FD");
-  if (!find_inherited_journal() && given) move_pipe(atoi(given));
+  if (!find_inherited_journal() && given) move_pipe_and_make_journal(atoi(given));
   unsetenv("RETUNE_FD");
 }
 
-/* This runs before main, since the game may start other programs before it reads a mark. */
-__attribute__((constructor(101))) static void set_up_once(void) {
+/* The game may start other programs before it reads a mark, even from a C++ global's initializer or
+   a constructor of its own. This has to come before those, and 101 is the earliest priority that's
+   allowed, since 0 to 100 are kept for the compiler and the C library. Some code can run earlier
+   still and read a mark, so the first mark calls this too. */
+__attribute__((constructor(101))) static void secure_pipe_once(void) {
   static pthread_once_t once = PTHREAD_ONCE_INIT;
-  pthread_once(&once, set_up);
+  pthread_once(&once, secure_pipe);
 }
 
-/* Every process that has the pipe shares its owner and its flags, which otherwise mean nothing here.
-   The owner is the game. O_APPEND says that there has been one, even after it has ended. */
 static bool is_game(void) { return pipe_fd >= 0 && fcntl(pipe_fd, F_GETOWN) == getpid(); }
 
 static void become_game_if_first(void) {
-  /* A lock would be shared too, unless the pipe is opened anew. Whoever holds it came first. */
+  /* Those who inherited the pipe would share a lock on it too, so it's opened anew. */
   char path[64];
   snprintf(path, sizeof path, "/proc/self/fd/%d", pipe_fd);
   int own = open(path, O_RDONLY | O_NONBLOCK | O_CLOEXEC);
   bool is_beaten = own >= 0 && flock(own, LOCK_EX | LOCK_NB) != 0 && errno == EWOULDBLOCK;
 
   int flags = fcntl(pipe_fd, F_GETFL);
-  if (!is_beaten && !(flags & O_APPEND)) {
+  bool has_been_chosen = flags & O_APPEND;
+  if (!is_beaten && !has_been_chosen) {
     fcntl(pipe_fd, F_SETOWN, getpid());
     fcntl(pipe_fd, F_SETFL, flags | O_APPEND);
   }
   if (own >= 0) close(own);
 }
 
-/* Waits for the first batch, so that even a number that's only read at startup has been replayed. */
-static void start_once(void) {
-  if (has_started) return;
-  has_started = true;
-
-  set_up_once();
+/* This waits for the first batch, so that even a number that's only read at startup is tuned. */
+static void get_first_values(void) {
+  has_been_called = true;
+  secure_pipe_once();
   if (pipe_fd >= 0) become_game_if_first();
   if (!is_game()) return;
   journal_size = lseek(journal_fd, 0, SEEK_END);
@@ -212,7 +242,7 @@ static void start_once(void) {
 
 void tune_poll(void) {
   pthread_mutex_lock(&lock);
-  start_once();
+  if (!has_been_called) get_first_values();
   if (is_game()) receive_pending();
   pthread_mutex_unlock(&lock);
 }
@@ -224,21 +254,23 @@ const char *tune_plain_name(const char *spelling, const char *name) {
   return is_plain ? name : "";
 }
 
-int tune_int(const char *name, int compiled) {
+/* Returns whether a value has come for the name, and if so copies it. */
+static bool look_up(const char *name, struct value *tuned) {
   pthread_mutex_lock(&lock);
-  start_once();
+  if (!has_been_called) get_first_values();
   struct setting *setting = find(name);
-  int value = setting ? setting->as_int : compiled;
+  if (setting) *tuned = setting->value;
   pthread_mutex_unlock(&lock);
-  return value;
+  return setting != NULL;
+}
+
+int tune_int(const char *name, int compiled) {
+  struct value tuned;
+  return look_up(name, &tuned) ? tuned.as_int : compiled;
 }
 
 float tune_float(const char *name, float compiled) {
-  pthread_mutex_lock(&lock);
-  start_once();
-  struct setting *setting = find(name);
-  float value = setting ? setting->as_float : compiled;
-  pthread_mutex_unlock(&lock);
-  return value;
+  struct value tuned;
+  return look_up(name, &tuned) ? tuned.as_float : compiled;
 }
 #endif
