@@ -12,7 +12,11 @@ TOP = Path.cwd()
 
 
 def start_afresh(files):
-    """Moves to a new folder that has these files, each given as text or bytes."""
+    """Moves to a new folder that has these files, each given as text or bytes.
+
+    The whole of it can be watched, unlike the script's first folder, where a compiler's temporary
+    files may go.
+    """
     os.chdir(tempfile.mkdtemp(dir=TOP))
     for name, contents in files.items():
         Path(name).parent.mkdir(parents=True, exist_ok=True)
@@ -47,10 +51,10 @@ def wait_for_line(line):
 
 
 @contextlib.contextmanager
-def watching(build, game, *options, folder="src", stdin=None):
+def watching(build, game, *options, folder="src", stdin=None, cwd=None):
     with open("output", "w") as out, open("log", "w") as errors:
         command = [os.environ["PROGRAM"], folder, "--build", build, "--game", game, *options]
-        watcher = subprocess.Popen(command, stdin=stdin, stdout=out, stderr=errors)
+        watcher = subprocess.Popen(command, cwd=cwd, stdin=stdin, stdout=out, stderr=errors)
     try:
         yield watcher
     finally:

@@ -4,23 +4,20 @@ import errno
 import os
 import random
 import re
-import shutil
 from pathlib import Path
 
-from harness import builds, log, wait_for, watching
+from harness import builds, log, start_afresh, wait_for, watching
 
 rng = random.Random(1)
-TOP = Path.cwd().resolve()
 FOLDERS = ["src", "src/ai", "src/.cache", "src2", "lib"]
 LINKS = ["src/a", "src/b", "src/ai/c", "src/.d", "src/.cache/e", "lib/f"]
 WATCHED = LINKS[:3]
-os.symlink(".", "alias")
-os.symlink("src", "sources")
 
 
 def draw_target(link):
+    top = Path.cwd()
     path = rng.choice(LINKS * 2 + FOLDERS + ["src/x.h", "src/missing", "lib/missing", "."])
-    target = rng.choice([os.path.relpath(path, Path(link).parent), f"{TOP}/{path}", f"{TOP}/alias/{path}"])
+    target = rng.choice([os.path.relpath(path, Path(link).parent), f"{top}/{path}", f"{top}/alias/{path}"])
     return target + rng.choice(["", "", "", "/..", "/ai", "/./../src//x.h"])
 
 
@@ -30,15 +27,16 @@ def leads_outside(link):
     except OSError as error:
         if error.errno == errno.ELOOP:  # A loop leads nowhere.
             return False
-    return not Path(os.path.realpath(link)).is_relative_to(TOP / "src")
+    return not Path(os.path.realpath(link)).is_relative_to(Path.cwd() / "src")
 
 
 outcomes = set()
 for _ in range(60):
+    start_afresh({"src/x.h": ""})
     for folder in FOLDERS:
-        shutil.rmtree(folder, ignore_errors=True)
-        Path(folder).mkdir()
-    Path("src/x.h").touch()
+        Path(folder).mkdir(exist_ok=True)
+    os.symlink(".", "alias")
+    os.symlink("src", "sources")
     targets = {link: draw_target(link) for link in LINKS}
     for link, target in targets.items():
         os.symlink(target, link)

@@ -1,10 +1,9 @@
 #!/usr/bin/env python3
 """Points links elsewhere in each way, and checks which files a build then sees as new."""
 import os
-import shutil
 from pathlib import Path
 
-from harness import log, wait_for, watching
+from harness import log, start_afresh, wait_for, watching
 
 OLD = 1_000_000_000
 FILES = ["src/easy/a.h", "src/hard/a.h", "src/hard/ai/b.h", "src/hard/.c.h", "src/boss.h", "src/d.h", "out/a.h"]
@@ -13,7 +12,7 @@ HARD = {"src/hard/a.h", "src/hard/ai/b.h", "src/boss.h"}
 # The links that there are at first, the one that's changed, and the watched files behind it.
 cases = [
     ({"level.h": "easy/a.h"}, ("level.h", "hard/a.h"), {"src/hard/a.h"}),
-    ({}, ("level.h", os.path.abspath("src/hard/a.h")), {"src/hard/a.h"}),
+    ({}, ("level.h", "$PWD/src/hard/a.h"), {"src/hard/a.h"}),
     ({"level": "easy"}, ("level", "hard"), HARD),
     ({"level.h": "easy/a.h", "next": "hard/a.h"}, ("level.h", "next"), {"src/hard/a.h"}),
     ({"level.h": "now/a.h", "now": "easy"}, ("now", "hard"), HARD),
@@ -24,10 +23,9 @@ cases = [
 ]
 
 for n, (links, (link, target), behind) in enumerate(cases):
-    shutil.rmtree("src", ignore_errors=True)
+    start_afresh({file: file for file in FILES})
+    target = target.replace("$PWD", os.getcwd())
     for file in FILES:
-        Path(file).parent.mkdir(parents=True, exist_ok=True)
-        Path(file).write_text(file)
         os.utime(file, (OLD, OLD))
     for at, to in {"hard/boss.h": "../boss.h", "hard/ai/up": "..", **links}.items():
         os.symlink(to, f"src/{at}")

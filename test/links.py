@@ -1,26 +1,19 @@
 #!/usr/bin/env python3
 """Checks with a real C game that a link doesn't leave it with old code."""
 import os
-import shutil
-import subprocess
 from pathlib import Path
 
-from harness import COMPILE, builds, log, output, wait_for, wait_for_line, watching
+from harness import COMPILE, builds, log, output, shell, start_afresh, wait_for, wait_for_line, watching
 
-# The compiler's temporary files may go in the first folder, so that one mustn't be watched.
-Path("project").mkdir()
-os.chdir("project")
-
-Path("src").mkdir()
-Path("engine").mkdir()
-Path("engine/boss.h").write_text('#define HP TUNE_INT("hp", 5)\n')
-Path("src/a.c").write_text(r"""
+GAME = r"""
 #include <stdio.h>
 #include "tune.h"
 #include "engine/boss.h"
 int main(void) { printf("%d\n", HP); }
-""")
+"""
 BUILD = f"{COMPILE} src/a.c -o game"
+
+start_afresh({"src/a.c": GAME, "engine/boss.h": '#define HP TUNE_INT("hp", 5)\n'})
 os.symlink("../engine", "src/.hidden")
 
 for target in ["../engine", ".hidden"]:
@@ -42,16 +35,15 @@ with watching(BUILD, "./game", "--ignore=/game", "--ignore=/log", "--ignore=/out
     assert "sent hp = 6" in log() and builds() == 1, log()
 
 # Make goes by the time of a link's target.
-shutil.rmtree("src")
-os.remove("game")
-Path("src").mkdir()
-Path("src/a.c").write_text('#include <stdio.h>\n#include "level.h"\nint main(void) { printf("%d\\n", LEVEL); }\n')
-Path("src/easy.h").write_text("#define LEVEL 1\n")
-Path("src/hard.h").write_text("#define LEVEL 2\n")
+start_afresh({
+    "Makefile": "game: src/a.c src/level.h\n\tcc src/a.c -o game\n",
+    "src/a.c": '#include <stdio.h>\n#include "level.h"\nint main(void) { printf("%d\\n", LEVEL); }\n',
+    "src/easy.h": "#define LEVEL 1\n",
+    "src/hard.h": "#define LEVEL 2\n",
+})
 os.symlink("easy.h", "src/level.h")
-Path("Makefile").write_text("game: src/a.c src/level.h\n\tcc src/a.c -o game\n")
 with watching("make -s", "./game"):
     wait_for_line("1")
-    subprocess.run(["ln", "-sfn", "hard.h", "src/level.h"], check=True)
+    shell("ln -sfn hard.h src/level.h")
     wait_for(lambda: len(output()) == 2)
     assert output() == ["1", "2"] and builds() == 2, output()

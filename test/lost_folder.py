@@ -13,8 +13,8 @@ B = 'g(TUNE_INT("b", 1));'
 
 
 @contextlib.contextmanager
-def playing(folder):
-    with watching("true", "echo $$; exec cat", folder=folder) as watcher:
+def playing(folder, cwd=None):
+    with watching("true", "echo $$; exec cat", folder=folder, cwd=cwd) as watcher:
         wait_for(lambda: "b 1" in output())
         yield watcher
 
@@ -53,12 +53,9 @@ with playing("src") as watcher:
 
 # The watcher may be in the folder itself, where . still leads to it once it has been removed.
 start_afresh({"src/b.c": B})
-command = [os.environ["PROGRAM"], ".", "--build", "true", "--game", "echo $$; exec cat"]
-with open("output", "w") as out, open("log", "w") as errors:
-    with subprocess.Popen(["timeout", "60", *command], cwd="src", stdout=out, stderr=errors) as watcher:
-        wait_for(lambda: "b 1" in output())
-        shell("rm src/*; sleep 1; rmdir src; mkdir src")
-        check_exit(watcher)
+with playing(".", cwd="src") as watcher:
+    shell("rm src/*; sleep 1; rmdir src; mkdir src")
+    check_exit(watcher)
 
 # If the folder that the watcher was started in is renamed, src still leads to the same one.
 start_afresh({"src/a.c": "f();", "src/b.c": B})

@@ -1,21 +1,15 @@
 #!/usr/bin/env python3
 """Makes saves meet the compiler's read. The build does the saving itself, to get the timing right."""
-import os
-import tempfile
 import time
-from pathlib import Path
 
-from harness import builds, log, output, wait_for, watching
+from harness import builds, log, output, start_afresh, wait_for, watching
 
 CODE = 'TUNE_INT("jump", 4)'
-TOP = Path.cwd()
 
 
 def run(first_read):
     """Runs a build that goes by file times, and that does `first_read` the first time."""
-    os.chdir(tempfile.mkdtemp(dir=TOP))
-    Path("src").mkdir()
-    Path("src/game.c").write_text(CODE + "\n")
+    start_afresh({"src/game.c": CODE + "\n"})
     build = f"""
     if test ! -e object -o src/game.c -nt object; then
       trap '' TERM

@@ -1,10 +1,9 @@
 #!/usr/bin/env python3
 """Checks with a real compiler that a value doesn't reach a mark that a macro stands for."""
 import itertools
-import shutil
 from pathlib import Path
 
-from harness import COMPILE, builds, log, output, wait_for, wait_for_line, watching
+from harness import COMPILE, builds, log, output, start_afresh, wait_for, wait_for_line, watching
 
 GAME = r"""
 #include <stdio.h>
@@ -51,9 +50,7 @@ uses = [
 cases = list(itertools.product(uses, ["h", "def"]))
 
 for macro_extension, macro in macros:
-    shutil.rmtree("src")
-    Path("src").mkdir()
-    Path(f"src/knob.{macro_extension}").write_text(macro + "\n")
+    start_afresh({f"src/knob.{macro_extension}": macro + "\n"})
     body = f'#include "knob.{macro_extension}"\nint first, second;\n'
     for n, (use, extension) in enumerate(cases):
         Path(f"src/{n}.{extension}").write_text(use.replace("@", str(n)) + "\n")
