@@ -1,11 +1,11 @@
 #!/usr/bin/env python3
 """Tests the game's end of the pipe by itself, as C and as C++, with this script as the watcher."""
-import os
 import subprocess
 import time
 from pathlib import Path
 
-from harness import COMPILE
+from client_harness import running
+from harness import COMPILE, shell
 
 # For each byte of its standard input, this polls if it's a p, and then prints its numbers.
 Path("game.c").write_text(r"""
@@ -41,85 +41,56 @@ int main(void) {
 
 
 def build(arguments):
-    subprocess.run(f"{COMPILE} {arguments} -o game", shell=True, check=True)
-
-
-def start():
-    """Returns the game and the pipe to it. A game that hangs is killed, and so gives no answer."""
-    theirs, ours = os.pipe()
-    game = subprocess.Popen(
-        ["timeout", "30", "./game"],
-        env={**os.environ, "RETUNE_FD": str(theirs)},
-        pass_fds=[theirs],
-        stdin=subprocess.PIPE,
-        stdout=subprocess.PIPE,
-        bufsize=0,
-    )
-    os.close(theirs)
-    return game, open(ours, "wb", buffering=0)
-
-
-def answer(game):
-    return game.stdout.readline().decode().strip()
-
-
-def ask(game, key=b"p"):
-    game.stdin.write(key)
-    return answer(game)
-
-
-def finish(game):
-    game.stdin.close()
-    assert game.wait() == 0
+    shell(f"{COMPILE} {arguments} -o game")
 
 
 for language in ["c", "c++"]:
     build(f"-x {language} game.c")
     assert subprocess.check_output("./game", input=b"p", timeout=30) == b"1 2 3.5\n"
 
-    # The first number that's read waits for the first batch, even with no poll.
-    game, pipe = start()
-    game.stdin.write(b".")
-    time.sleep(0.2)
-    pipe.write(b"life 7\njump -0.25\n\n")
-    assert answer(game) == "7 2 -0.25"
+    with running(pipe_is_stdin=False) as game:
+        # The first number that's read waits for the first batch, even with no poll.
+        game.press(".")
+        time.sleep(0.2)
+        game.send("life 7\njump -0.25\n\n")
+        assert game.answer() == "7 2 -0.25"
 
-    # Later batches wait for a poll, and the last value wins. 16777217 doesn't fit a float.
-    pipe.write(b"life 8\n\nlife -2147483648\nlife.max 16777217\nother 5\n\n")
-    assert ask(game, b".") == "7 2 -0.25"
-    assert ask(game) == "-2147483648 16777217 -0.25"
+        # Later batches wait for a poll, and the last value wins. 16777217 doesn't fit a float.
+        game.send("life 8\n\nlife -2147483648\nlife.max 16777217\nother 5\n\n")
+        assert game.ask(".") == "7 2 -0.25"
+        assert game.ask("p") == "-2147483648 16777217 -0.25"
 
-    # A batch takes effect whole, wherever it's cut.
-    for cut in range(1, len(b"life 10\njump 10\n\n")):
-        batch = f"life {10 + cut}\njump {10 + cut}\n\n".encode()
-        pipe.write(batch[:cut])
-        game.stdin.write(b"p")
-        time.sleep(0.01)
-        pipe.write(batch[cut:])
-        assert answer(game) == f"{10 + cut} 16777217 {10 + cut}"
+        # A batch takes effect whole, wherever it's cut.
+        for cut in range(1, len("life 10\njump 10\n\n")):
+            batch = f"life {10 + cut}\njump {10 + cut}\n\n"
+            game.send(batch[:cut])
+            game.press("p")
+            time.sleep(0.01)
+            game.send(batch[cut:])
+            assert game.answer() == f"{10 + cut} 16777217 {10 + cut}"
 
-    # If the watcher goes, the game keeps its values, and drops a batch that isn't complete.
-    pipe.write(b"life 1\njump 1\n\n")
-    assert ask(game) == "1 16777217 1"
-    pipe.write(b"life 9\n")
-    pipe.close()
-    assert ask(game) == ask(game) == "1 16777217 1"
-    finish(game)
+        # If the watcher goes, the game keeps its values, and drops a batch that isn't complete.
+        game.send("life 1\njump 1\n\n")
+        assert game.ask("p") == "1 16777217 1"
+        game.send("life 9\n")
+        game.pipe.close()
+        assert game.ask("p") == game.ask("p") == "1 16777217 1"
+        game.finish()
 
     # With nothing to tune, the first batch is empty.
-    game, pipe = start()
-    pipe.write(b"\n")
-    assert ask(game) == "1 2 3.5"
-    finish(game)
+    with running(pipe_is_stdin=False) as game:
+        game.send("\n")
+        assert game.ask("p") == "1 2 3.5"
+        game.finish()
 
 build("-DTUNE_DISABLED game.c")
-game, pipe = start()
-pipe.write(b"life 7\njump 7\n\n")
-assert ask(game) == "1 2 3.5"
-finish(game)
+with running(pipe_is_stdin=False) as game:
+    game.send("life 7\njump 7\n\n")
+    assert game.ask("p") == "1 2 3.5"
+    game.finish()
 
 build("threads.c")
-game, pipe = start()
-for n in range(1, 2001):
-    pipe.write(f"a {n}\nnew{n} 0\nb {n}\n\n".encode())
-finish(game)
+with running(pipe_is_stdin=False) as game:
+    for n in range(1, 2001):
+        game.send(f"a {n}\nnew{n} 0\nb {n}\n\n")
+    game.finish()

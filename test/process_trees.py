@@ -1,14 +1,10 @@
 #!/usr/bin/env python3
 """Draws runs of saves, helpers and programs that take the game's place, with this script as the watcher."""
-import contextlib
-import os
 import random
-import select
-import signal
-import subprocess
 import time
 from pathlib import Path
 
+from client_harness import running
 from harness import COMPILE, shell
 
 # This does what each byte in the pipe `keys` says, and answers with a line.
@@ -67,44 +63,19 @@ shell(f"{COMPILE} game.c -o game")
 EXECS, HELPERS = "EFNS", "12345"
 
 
-@contextlib.contextmanager
-def running(command):
-    game = subprocess.Popen(
-        command,
-        shell=True,
-        env={**os.environ, "RETUNE_FD": "0"},
-        stdin=subprocess.PIPE,
-        stdout=subprocess.PIPE,
-        bufsize=0,
-        start_new_session=True,
-    )
-    with game:
-        try:
-            yield game
-        finally:
-            with contextlib.suppress(ProcessLookupError):
-                os.killpg(game.pid, signal.SIGKILL)
-
-
-def answer(game):
-    is_ready = select.select([game.stdout], [], [], 20)[0]
-    return game.stdout.readline().decode().strip() if is_ready else "it hangs"
-
-
-def play(game, keys, draw):
+def play(game, draw):
     values, history = {"a": 0, "b": 0, "c": 0}, []
 
     def press(key, expected=None):
         history.append(key)
-        keys.write(key.encode())
         expected = expected or " ".join(map(str, values.values()))
-        assert (line := answer(game)) == expected, f"after {history}: {line}, and not {expected}"
+        assert (line := game.ask(key)) == expected, f"after {history}: {line}, and not {expected}"
 
     def save():
         batch = {name: draw.randrange(1, 1000) for name in draw.sample("abc", draw.randrange(3))}
         values.update(batch)
         history.append(batch)
-        game.stdin.write("".join(f"{name} {value}\n" for name, value in batch.items()).encode() + b"\n")
+        game.send("".join(f"{name} {value}\n" for name, value in batch.items()) + "\n")
         time.sleep(0.005)  # for a helper to take it, if one can
 
     save()
@@ -123,25 +94,20 @@ def play(game, keys, draw):
 
 
 for seed in range(60):
-    os.mkfifo("keys")
-    with open("keys", "r+b", buffering=0) as keys, running("./game") as game:
-        play(game, keys, random.Random(seed))
-    os.remove("keys")
+    with running() as game:
+        play(game, random.Random(seed))
 
 # Of several that start together, one is the game and waits. The rest don't, even once it has gone.
 for _ in range(40):
     with running("exec 3<&0; for n in 1 2 3 4; do ./game once <&3 & done; wait; ./game once") as game:
-        assert [answer(game) for _ in range(3)] == ["0 0 0"] * 3
-        game.stdin.write(b"a 1\n\n")
-        assert [answer(game) for _ in range(2)] == ["1 0 0", "0 0 0"]
+        assert [game.answer() for _ in range(3)] == ["0 0 0"] * 3
+        game.send("a 1\n\n")
+        assert [game.answer() for _ in range(2)] == ["1 0 0", "0 0 0"]
 
 # The game's place can be taken in the middle of a batch, and with more values than a pipe holds.
-os.mkfifo("keys")
-with open("keys", "r+b", buffering=0) as keys, running("./game") as game:
-    keys.write(b"t")
-    assert answer(game) == "thread"
-    game.stdin.write(b"a 1\n" + b"".join(b"enemy.%d 1\n" % n for n in range(100_000)) + b"b 1")
-    keys.write(b"Em")
-    assert answer(game) == "again"
-    game.stdin.write(b"2\n\n")
-    assert answer(game) == "1 12 0"
+with running() as game:
+    assert game.ask("t") == "thread"
+    game.send("a 1\n" + "".join(f"enemy.{n} 1\n" for n in range(100_000)) + "b 1")
+    assert game.ask("Em") == "again"
+    game.send("2\n\n")
+    assert game.answer() == "1 12 0"
