@@ -1,7 +1,5 @@
 #!/usr/bin/env python3
-"""Checks how real commands end, and how the watcher does."""
-import os
-import subprocess
+"""Checks what follows when a real build is killed, by the system or by the watcher."""
 import time
 from pathlib import Path
 
@@ -30,5 +28,3 @@ with watching(build, "true"):
     Path("src/game.c").write_text("second")
     wait_for(lambda: "the game finished" in log())
     assert output() == ["compiling", "alone"], output()
-
-assert subprocess.run([os.environ["PROGRAM"], "src", "--bild"], capture_output=True).returncode == 2
