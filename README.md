@@ -93,7 +93,7 @@ send. They're in src/snapshots.stet, src/session.stet and src/overlap.stet. They
 save is noticed and read correctly, that each decision is carried out, that builds and stopped games
 come to an end, and that a successful build has compiled the files as they are. None of that is proved,
 and it can fail: for example, make can skip a file that was copied in with an old date before retune
-started. REVIEWS.md and "What isn't caught" have the known cases.
+started. "Known limits" has the cases that have been found.
 
 Here, *the code* means each file's name and contents, apart from the comments, spacing and tunable
 numbers in C or C++ that isn't doubtful. A mark whose name is shared isn't tunable, so its number is
@@ -169,16 +169,28 @@ Its limits in package.stet keep that inside FOLDER, and are checked at run time.
 
 It's checked at run time that a build or a game is never started while another is running.
 
-## What isn't caught
+## Known limits
+These can leave the game with the wrong code:
+- A source file that's moved into FOLDER and out again during a build can stay in the game. That
+  happens if it's only there for a moment, or while something else is being saved.
+- An edit through a hard link's other name, outside FOLDER, isn't seen.
 - A build that reads a file in the middle of a save, and succeeds anyway, is trusted. The game then
-  lacks that code until the next build. An editor that saves by renaming rules this out.
-- Files that are given old dates while retune isn't running are left alone, so make may skip them. It
-  may also skip new code that's given an old date during a build, and a new one again before retune wakes.
-- A game that closes all its descriptors, as some do before they run themselves again, goes on untuned.
+  lacks that code until the next build, even after a restart. Saving by rename rules this out.
+- Files that are given old dates while retune isn't running are left alone, so make may skip them.
+- Make may skip new code that's given an old date during a build, and a new one again before retune
+  wakes.
+- An edit during a build is missed if it's made and undone by two renames from another folder, both
+  before retune wakes.
+- If a link leads to an ignored file, edits to that file aren't seen, and make may skip it when the
+  link is pointed there. If a link passes through another that's outside FOLDER or in an ignored
+  folder, pointing that one elsewhere isn't seen either. Such links only get the usual warning.
+- Edits to a file whose path is thousands of bytes long may not be seen.
 - If FOLDER leads elsewhere for less than a second, that may not be noticed.
 - A file that isn't doubtful is read byte by byte, as ASCII or UTF-8, with no trigraphs. If your
   compiler reads it otherwise, as with ISO-2022-JP, `??'` or a Shift-JIS name in the code, a change
   of code can be taken for a comment or for spacing.
+
+These can leave it with the wrong values:
 - A mark that isn't found gets the value of one that is, if they have the same name. That happens if:
   - the mark, a macro that wraps it, or the string that's handed to that macro is in a file that
     isn't watched or has an unknown extension
@@ -188,14 +200,35 @@ It's checked at run time that a build or a game is never started while another i
   it, and that reads its standard input. And if the command pipes something else into a program with
   the client, as in `./game | ./viewer`, that's taken for retune's pipe. Put `env -u RETUNE_FD`
   before such a program.
-- An edit during a build is missed if it's made and undone by two renames from another folder, both
-  before retune wakes.
-- If a link leads to an ignored file, edits to that file aren't seen, and make may skip it when the
-  link is pointed there. If a link passes through another that's outside FOLDER or in an ignored
-  folder, pointing that one elsewhere isn't seen either.
-- A save can take over ten seconds to count if just reading the folder takes seconds. That's so with
-  an asset of many gigabytes that keeps changing, or a flood of hundreds of thousands of new files.
+- A game that closes all its descriptors, as some do before they run themselves again, goes on untuned.
+- With `--hold`, a startup number is logged as `sent` and `status` says `game current`, though the game
+  won't use the new value until you type `restart`.
+
+These can stop the game:
+- A game that uses the terminal, as curses does, is stopped at once.
+- A game whose pipe is full, as when thousands of numbers change while it's paused, is killed without
+  SIGTERM when it's restarted, so it has no chance to save.
+- If you save broken code while the game is stopping for a restart, no game runs until it's mended.
+- If Linux runs out of watches for a new folder, retune exits and says `too many files are open`. The
+  limit to raise is `fs.inotify.max_user_watches`.
+
+These cause a build that isn't needed, or miss one that is:
+- Changing a comment rebuilds if its line has a lone apostrophe before it, as in
+  `#pragma region Player's moves // old`.
+- A backup such as b.c.bak counts as code, so `sed -i.bak` rebuilds unless you add `--ignore '*.bak'`.
+- If code is changed and changed back while the game is stopping for a startup number, the new game
+  waits for a build.
+- If a number that's saved by rename during a build makes it fail, and the game has that file's code,
+  mending the number doesn't try again. Save the file that has the new code.
+- If a build fails when the only change is a removed file, mending a Makefile outside FOLDER doesn't
+  try again. It takes another change of code, or `restart`.
+
+These make it slow or large:
+- A save can take over ten seconds to count if just reading the folder takes seconds. Touching a 20 GB
+  asset held up tuning for 25 s, and a flood of hundreds of thousands of new files does much the same.
   A command may then act before an earlier save has counted.
-- A file that's searched for marks, even a generated .inc, is held in memory while it's read.
+- If one file has many thousands of marks whose names are shared, tuning any file takes seconds.
+- A file that's searched for marks, even a generated .inc, is held in memory while it's read. A 50 MB
+  array can take 1 to 2 GB.
 
 NOTES.md has the reasons, and the finer rules.
