@@ -1,89 +1,109 @@
 # retune
-Change a game's numbers in its C or C++ source while it runs. On Linux, retune builds the game,
-starts it, and compares each file that you save with the version that the game was built from.
+retune lets you change a game's numbers, such as jump heights and enemy speeds, in its C or C++ source
+while the game is running. You mark the numbers that you want to tune, and when you save a new value,
+the game has it in about a tenth of a second, with no rebuild. It runs on Linux.
 
-| You change | retune |
-|-|-|
-| a marked number, or undo that | sends the value to the game, in about a tenth of a second |
-| a marked number whose name begins with `startup.` | restarts the game with that value |
-| comments or spacing | does nothing |
-| anything else | rebuilds, restarts the game, and replays the tuning that you did meanwhile |
-
-During a build, and after a failed one, the old game keeps running, and the files whose code it has can
-be tuned as usual. After a failure, any save of a file that has new code tries again. A
-number in such a file has to wait for the next game, and retune logs `waiting: NAME = VALUE in FILE`.
+retune builds your game and starts it. Then it compares each file that you save with the version that
+the game was built from:
+- If you change a marked number, it sends the new value to the game. If you undo that, it sends the
+  old value back.
+- If you only change comments or spacing, it does nothing.
+- If you change anything else, it rebuilds and restarts the game. The new game gets all your tuning,
+  including what you did during the build.
 
 ## Try it
+You need `stet` and a C compiler. From the top of this project, build retune and run it on the demo:
+
     stet build -o tmp/retune
     tmp/retune demo --build 'cc demo/jump.c client/tune.c -o tmp/jump' --game tmp/jump
 
-Change `4.5` in demo/jump.c and save, and the jump is drawn again. Change the `'o'`, and it's
-rebuilt. Ctrl-C stops everything.
+retune says what it's doing, and then the demo draws a jump:
+
+    watching demo
+    building
+    the build finished
+    starting the game
+    sent jump.height = 4.5
+    sent jump.length = 30
+
+                   o
+            ooooooo ooooooo
+         ooo               ooo
+       oo                     oo
+     oo                         oo
+    o                             o_____________________________
+
+Leave it running, change `4.5` to `7` in demo/jump.c, and save. The same game draws a higher jump:
+
+    sent jump.height = 7
+
+               ooooooooo
+             oo         oo
+           oo             oo
+         oo                 oo
+       oo                     oo
+      o                         o
+     o                           o
+    o                             o_____________________________
+
+Now change the `'o'` to `'*'`. That isn't a marked number, so a new game draws the jump in stars:
+
+    code changed in jump.c
+    building
+    the build finished
+    the game was stopped
+    starting the game
+    sent jump.height = 7
+    sent jump.length = 30
+
+Ctrl-C stops retune and the game.
 
 ## Use it in your game
 Compile client/tune.c with your game, include client/tune.h, and call `tune_poll()` between frames.
-Then give each tunable number a name that no other mark has:
+Then mark each number that you want to tune, and give it a name that no other mark has:
 
     velocity.y = TUNE_FLOAT("player.jump", 4.5);
     lives = TUNE_INT("player.lives", 3);
 
-A mark gives its latest value each time that it's evaluated, so put it where the number is used. If
-the game only reads it once, as in a global's initializer, begin its name with `startup.`:
+A mark gives its latest value each time that it's evaluated, so put it where the number is used. When
+you ship the game, compile it with `-DTUNE_DISABLED`, which makes the marks constants.
 
-    static const int width = TUNE_INT("startup.width", 640);
-
-When that differs from the value that the game started with, retune logs `restarting for NAME` and
-starts another. That takes no build, unless one has started since the game's own. Then the game runs
-on until the current code is built, and if that fails, the next change of a startup number tries again.
-
-Ship with `-DTUNE_DISABLED`, which makes the marks constants.
+Then tell retune which folder has the source, and how to build and run the game:
 
     retune FOLDER --build COMMAND --game COMMAND [--ignore PATTERN]... [--hold]
 
 Both commands run in `sh`, in the current folder, and the game's has to stay in the foreground.
-Everything below FOLDER is watched, apart from the files and folders that are ignored by default:
-`.*`, `*~`, `#*#` and `*.tmp`. Any other temporary file that lingers, for a tenth of a second or more,
-counts as code. **Ignore whatever the build or the game writes there,** or it counts as new code and
-the build starts over. Patterns are as in .gitignore: `--ignore '*.o' --ignore /build/`. Once five
-builds in a row have been spoiled, retune waits five seconds before each further one, and names any
-file that's to blame.
 
-retune won't start if a link leads outside FOLDER: watch a folder that holds both ends, or ignore it.
-If the folder goes, or FOLDER comes to lead to another, as after a fresh checkout, retune says so,
-stops the game and any build, and exits with 1.
+**Ignore whatever the build or the game writes in FOLDER,** or it counts as new code and the build
+starts over. Patterns are written as in .gitignore, such as `--ignore '*.o' --ignore /build/`.
 
-You can copy files in with their dates while retune runs. It keeps new code newer than the last build,
-so that make doesn't skip it.
+During a build, and after a failed one, the old game keeps running, and you can go on tuning the files
+whose code it has. A number in a file with new code has to wait for the next game, and retune logs
+`waiting: NAME = VALUE in FILE`. After a failure, any save of such a file tries the build again.
 
-Compilers differ over where a comment or a string ends in some C and C++ files. Such a file is
-*doubtful*: it's compared byte for byte, its marks aren't tunable, and a warning says what to change.
-An edit that makes a file doubtful, or ends that, rebuilds. A file is doubtful if:
-- it contains `??/`, or
-- it isn't valid UTF-8, and has a backslash byte straight after a non-ASCII byte and straight before
-  white space, a quote or another backslash. A Shift-JIS comment that ends in 能 does.
+### Numbers that are only read at startup
+If the game only reads a number once, begin its name with `startup.`:
 
-The pipe is the game's standard input, and `RETUNE_FD=0` tells the game so. Each save is a line of
-`NAME VALUE` for each changed number, and then an empty line. A new game is first sent every value,
-or just the empty line if there are none. To watch that, pass `--game cat`.
+    int main(void) {
+      int width = TUNE_INT("startup.width", 640);
 
-The game is the first process to read a mark or poll. If it runs a program with the client in its own
-place, as a "restart" in a menu might, that goes on at once with every tuned value, and can be tuned
-further. Any other process, such as a helper or a fork, **isn't tuned**: it never waits, and takes
-nothing from the game. To that end, the client moves the pipe before `main`, leaves /dev/null as the
-standard input and unsets `RETUNE_FD`. Don't close the two descriptors that it keeps, even for an exec,
-or the tuning ends.
+In C++, such a mark can also initialize a global. In C it can't, since a mark is a function call.
 
-## Restart when you say so
+When the number differs from the value that the game started with, retune logs `restarting for NAME`
+and starts another game. That takes no build, unless one has started since the game's own. In that
+case the game runs on until the current code is built.
+
+### Restart when you say so
 With `--hold`, a rebuild leaves the game running, and logs `ready: type restart`. You can go on tuning
-the files whose code it has, and quitting it brings up its replacement. retune then takes commands
-from its standard input, one to a line, and answers in its log. Not even a startup number restarts a
-held game: type `restart` to see its new value.
-
-| Type | To |
-|-|-|
-| `restart` | get one new game with the current code and every tuned value, after a build if that's needed. If the build fails, the request ends and the old game runs on. |
-| `cancel` | withdraw that request, unless the old game has already been told to stop |
-| `status` | see whether the game is `current`, `old` or `none`, whether the build is `running`, `ready`, `failed` or `needed`, and which values are waiting |
+the files whose code it has, and quitting it brings up its replacement. Not even a startup number
+restarts a held game. retune takes three commands from its standard input, one to a line, and answers
+in its log:
+- `restart` gives you one new game with the current code and every tuned value, after a build if that's
+  needed. If the build fails, the request ends and the old game runs on.
+- `cancel` withdraws that request, unless the old game has already been told to stop.
+- `status` says whether the game is `current`, `old` or `none`, whether the build is `running`, `ready`,
+  `failed` or `needed`, and which values are waiting. A current game was built from the code that's in
+  the files, and an old one wasn't.
 
 Each command acts after the saves that finished before it, so you can save and type `restart` at once.
 
@@ -96,10 +116,11 @@ and it can fail: for example, make can skip a file that was copied in with an ol
 started. "Known limits" has the cases that have been found.
 
 Here, *the code* means each file's name and contents, apart from the comments, spacing and tunable
-numbers in C or C++ that isn't doubtful. A mark whose name is shared isn't tunable, so its number is
-code.
+numbers in C or C++. A mark whose name is shared isn't tunable, so its number is code. All of a
+*doubtful* file is code, as "Files that compilers read differently" explains. A build is *spoiled* if a
+change means that it has to be done again.
 
-Tuning:
+These rules about tuning are proved:
 - Changing only tunable numbers never changes the code. A game that has the current code gets the new
   values. It isn't rebuilt or restarted unless you ask, or a startup number differs from the value
   that it started with.
@@ -110,7 +131,7 @@ Tuning:
   sent if its file has the game's code, and otherwise it waits. That covers undoing, tuning during a
   build, and a held game.
 
-Restarting:
+So are these, about restarting:
 - A game is only started after a successful build of the current code. A build doesn't count if other
   code was noticed while it ran, even code that was undone.
 - A game that lacks the current code is rebuilt and replaced. Once the saves stop and the build
@@ -126,7 +147,7 @@ Restarting:
   canceled. Asking again while a request stands changes nothing. A request outlasts spoiled builds,
   and ends with a failure that isn't tried again.
 
-Building again:
+And so are these, about building again:
 - A save that's checked during a build only passes if it could be read, and had the build's code.
 - A failed build is tried again at once if a save disturbed it. That stops after three retries in a
   row with no change of code or a number. Which saves disturb a build is only tested: those that leave
@@ -142,30 +163,30 @@ The compiler also checks that retune itself never writes to a file. It only sets
 Its limits in package.stet keep that inside FOLDER, and are checked at run time.
 
 ## What's only tested
-- Splitting files into tokens, and finding the marks, the strings and the macros that wrap marks.
-  So it's only tested that comments, spacing and marked numbers are left out of a file's code, and
-  that any other edit changes it. Symbols are compared with the C++ standard's list, and the numbers'
-  spellings and values with a real compiler's. Which files are doubtful is tested against what they
-  mean in CP932, GBK and Latin-1, and with trigraphs.
-- The loop in src/watcher.stet, which tells the session what happened and carries out its steps. That
-  includes waiting for a save to finish, noticing each save during a build and one that was replaced
-  before it could be read, and letting tuning through without starting the build over. It also
-  includes the ten seconds that a save may take, the pause's length, and the file that's blamed.
-  Generated saves are run against the whole program, on a fake disk.
-- Reading commands, putting each after the saves from before it, and what's logged, including that
-  `ready` and `waiting` lines come just once. Generated saves and commands are run against the whole
-  program too, and the session is compared with a model of holding.
-- The `restarting` line, that a new game's first batch is sent as it starts, and that saves made while
-  the old one is stopping are read before then. The whole program is compared with a model of which
-  builds and restarts the startup numbers cause.
-- That a new game has the folder's code whatever the files' dates, against a model of make and a real
-  one. That setting times spoils no build, that lost events start one over once, and that retune
-  exits when its folder goes.
-- That the game gets every value whatever it starts or runs in its place, and that nothing else waits.
-  Generated runs of saves, forks and execs are tried on the real client.
-- All the work with files, links, their times, processes and the pipe, including client/. The scripts
-  in test/ tune a real C program, make saves meet a build's reads, compare where links lead with
-  Linux, type through a pipe and a terminal, and watch a million lines and a 1 GB asset.
+- Splitting files into tokens is only tested, and so is finding the marks, the strings and the macros
+  that wrap marks. So it isn't proved that comments, spacing and marked numbers are left out of a file's
+  code, or that any other edit changes it. Symbols are compared with the C++ standard's list, and the
+  numbers' spellings and values with a real compiler's. Which files are doubtful is tested against what
+  they mean in CP932, GBK and Latin-1, and with trigraphs.
+- The loop that reports what happened, and carries out the decisions, is tested by running generated
+  saves against the whole program, on a fake disk. That covers waiting for a save to finish, noticing
+  each save during a build and one that was replaced before it could be read, and letting tuning
+  through without starting the build over. It also covers the ten seconds that a save may take, the
+  pause's length, and the file that's blamed.
+- Generated saves and commands test that each command acts after the saves from before it, and the
+  decisions are compared with a model of holding. What's logged is only tested, including that `ready`
+  and `waiting` lines come just once.
+- The whole program is compared with a model of which builds and restarts the startup numbers cause.
+  Tests also check the `restarting` line, that a new game's first batch is sent as it starts, and that
+  saves made while the old one is stopping are read before then.
+- A model of make and a real one test that a new game has the folder's code whatever the files' dates.
+  Tests also check that setting times spoils no build, that lost events start one over once, and that
+  retune exits when its folder goes.
+- Generated runs of saves, forks and execs are tried on the real client. They test that the game gets
+  every value whatever it starts or runs in its place, and that nothing else waits.
+- All the work with files, links, their times, processes and the pipe is only tested, and that includes
+  client/. The scripts in test/ tune a real C program, make saves meet a build's reads, compare where
+  links lead with Linux, type through a pipe and a terminal, and watch a million lines and a 1 GB asset.
 
 It's checked at run time that a build or a game is never started while another is running.
 
@@ -206,8 +227,8 @@ These can leave it with the wrong values:
 
 These can stop the game:
 - A game that uses the terminal, as curses does, is stopped at once.
-- A game whose pipe is full, as when thousands of numbers change while it's paused, is killed without
-  SIGTERM when it's restarted, so it has no chance to save.
+- A game whose pipe is full, as when thousands of numbers change while it's paused, is killed at once
+  when it's restarted, with no chance to save.
 - If you save broken code while the game is stopping for a restart, no game runs until it's mended.
 - If Linux runs out of watches for a new folder, retune exits and says `too many files are open`. The
   limit to raise is `fs.inotify.max_user_watches`.
@@ -231,4 +252,48 @@ These make it slow or large:
 - A file that's searched for marks, even a generated .inc, is held in memory while it's read. A 50 MB
   array can take 1 to 2 GB.
 
-NOTES.md has the reasons, and the finer rules.
+## In more detail
+### What's watched
+Everything below FOLDER is watched, apart from the files and folders that you ignore and those that are
+ignored by default: `.*`, `*~`, `#*#` and `*.tmp`. A pattern that begins with `!` brings one back. Any
+other temporary file that lingers, for a tenth of a second or more, counts as code. Once changes have
+spoiled five builds in a row, retune waits five seconds before each further one, and names any file
+that's to blame.
+
+retune won't start if a link leads outside FOLDER, so watch a folder that holds both ends, or ignore
+the link. If the folder goes, or FOLDER comes to lead to another, as after a fresh checkout, retune
+says so, stops the game and any build, and exits with 1.
+
+You can copy files in with their dates while retune runs. It keeps new code newer than the last build,
+so that make doesn't skip it.
+
+### Files that compilers read differently
+Compilers differ over where a comment or a string ends in some C and C++ files. Such a file is
+*doubtful*: it's compared byte for byte, its marks aren't tunable, and a warning says what to change.
+An edit that makes a file doubtful, or ends that, rebuilds. A file is doubtful if:
+- it contains `??/`, or
+- it isn't valid UTF-8, and has a backslash byte straight after a non-ASCII byte and straight before
+  white space, a quote or another backslash. A Shift-JIS comment that ends in 能 does.
+
+### How values reach the game
+Values go down a pipe, which is the game's standard input, and `RETUNE_FD=0` tells the game so. Each
+save is a line of `NAME VALUE` for each changed number, and then an empty line. A new game is first
+sent every value, or just the empty line if there are none. To watch that, pass `--game cat`.
+
+The game is the first process to read a mark or poll. If it runs a program with the client in its own
+place, as a "restart" in a menu might, that goes on at once with every tuned value, and can be tuned
+further. Any other process, such as a helper or a fork, **isn't tuned**: it never waits, and takes
+nothing from the game. To that end, the client moves the pipe before `main`, leaves /dev/null as the
+standard input and unsets `RETUNE_FD`. Don't close the two descriptors that it keeps, even for an exec,
+or the tuning ends.
+
+## Working on retune
+NOTES.md has the rules that must always hold, and the finer ones that this page leaves out.
+
+Start with src/session.stet, which makes the decisions, and src/watcher.stet, which is the loop around
+it. Most other files begin by saying what they're for. The tests of the whole program are in src/scenes/,
+with a file for each kind of rule, and run on the fake machine in src/main.fakes. The scripts in test/
+run the built program and the real client. To check a change, run:
+
+    stet prove --thorough
+    stet test --thorough --scripts
