@@ -37,35 +37,34 @@ pub fn is_c(file: Str) -> Bool { has_extension(file, c_extensions) }
 pub fn is_searched(file: Str) -> Bool { is_c(file) or has_extension(file, c_like_extensions) }
 
 pub fn parse(file: Str, contents: [u8]) -> Source {
-  if is_c(file) {
-    advice = doubts.advice_for(contents) else return parse_c(contents)
+  doubt = if is_c(file) { doubts.advice_for(contents) } else { none }
+  if is_c(file) and doubt is none { return parse_c(contents) }
 
+  // In a doubtful file or an unknown language, any byte might matter.
+  var source = Source { ..opaque("file", contents), doubt }
+  if source.doubt is not none {
     // One compiler may find a mark where another finds a comment, so the names of both are taken.
-    findings = doubts.readings_of(contents).map(reading => parse_c(reading))
-    return Source { ..byte_for_byte(contents, findings), doubt: advice }
-  }
-
-  // In an unknown language, any byte might matter.
-  if not is_searched(file) { return byte_for_byte(contents, []) }
-
-  found = parse_c(contents)
-  reasons = found.marks.map(mark => "\"{mark.name}\" isn't tunable: this isn't a C or C++ file")
-  warnings = found.warnings + reasons
-  Source { ..byte_for_byte(contents, [found]), warnings }
-}
-
-// Every byte is code, so no mark can be tuned. The game would still look the marks up by their
-// names, so this keeps the names that were found by reading the contents as C.
-fn byte_for_byte(contents: [u8], findings: [Source]) -> Source {
-  var source = opaque("file", contents)
-  for found in findings {
-    source.untunable.add_all(found.untunable)
-    for mark in found.marks { source.untunable.add(mark.name) }
-    source.strings.add_all(found.strings)
-    if found.has_wrapper { source.has_wrapper = true }
+    for reading in doubts.readings_of(contents) { source.take_names(parse_c(reading)) }
+  } else if is_searched(file) {
+    found = parse_c(contents)
+    reasons = found.marks.map(mark => "\"{mark.name}\" isn't tunable: this isn't a C or C++ file")
+    source.warnings = found.warnings + reasons
+    source.take_names(found)
   }
 
   source
+}
+
+// No mark can be tuned in a file that's compared byte for byte, but the game would still look each
+// one up by its name. `found` comes of reading the file as C.
+fn Source.take_names(edit self, take found: Source) {
+  @untunable.add_all(found.untunable)
+  for mark in found.marks { @untunable.add(mark.name) }
+  if found.has_wrapper { @has_wrapper = true }
+
+  // A generated table can have millions of strings, so they're moved and not copied.
+  earlier = replace(edit @strings, take found.strings)
+  @strings.add_all(earlier)
 }
 
 // Stands for something that has no marks. The label keeps different kinds of thing apart.
